@@ -1,0 +1,49 @@
+// The ice on the grid, and the sheets that it forms.
+import ./clock { Turn }
+import ./lake { Seam, Square, all_seams, seam_slots, square_count }
+
+// A closed seam is slush until the turn that it holds, and is firm ice from then on.
+pub type Joint = open | closed(firm_at: Turn)
+
+// How many cups of punch a square has soaked up. After two, there's nothing left to weaken.
+pub const max_cups = 2
+pub type Cups = Int where 0 <= it <= max_cups
+
+pub data Ice {
+  joints: [Joint; seam_slots] = [:open; seam_slots],
+  cups: [Cups; square_count] = [0; square_count],
+}
+
+pub fn Ice.joint(self, seam: Seam) -> Joint { @joints[seam.slot()] }
+pub fn Ice.set_joint(edit self, seam: Seam, joint: Joint) { @joints[seam.slot()] = joint }
+pub fn Ice.cups_in(self, square: Square) -> Cups { @cups[Int(square)] }
+
+pub fn Ice.is_firm(self, seam: Seam, now: Turn) -> Bool {
+  @joint(seam) is :closed(firm_at) and firm_at <= now
+}
+
+// Squares have the same label exactly when firm seams join them into one sheet.
+pub data Sheets { labels: [u8; square_count] }
+
+pub fn Sheets.label(self, square: Square) -> u8 { @labels[Int(square)] }
+pub fn Sheets.joins(self, a: Square, b: Square) -> Bool { @label(a) == @label(b) }
+
+pub fn Sheets.squares_with(self, square: Square) -> List<Square> {
+  Square.all.filter(other => @joins(square, other))
+}
+
+pub fn Ice.sheets(self, now: Turn) -> Sheets {
+  var labels: [u8; square_count] = [0; square_count]
+  for at in 0..square_count { labels[at] = u8(at) }
+
+  for seam in all_seams {
+    if not @is_firm(seam, now) { continue }
+    kept = labels[Int(seam.near)]
+    dropped = labels[Int(seam.far)]
+    for edit label in labels {
+      label = if label == dropped { kept } else { label }
+    }
+  }
+
+  Sheets { labels }
+}
