@@ -33,10 +33,18 @@ pub fn Sheets.squares_with(self, square: Square) -> List<Square> {
 }
 
 pub fn Ice.sheets(self, now: Turn) -> Sheets {
+  claim every seam in all_seams {
+    if @is_firm(seam, now) { result.joins(seam.near, seam.far) }
+  }
+
   var labels: [u8; square_count] = [0; square_count]
   for at in 0..square_count { labels[at] = u8(at) }
 
-  for seam in all_seams {
+  for done, seam in all_seams {
+    invariant every earlier in all_seams[..done] {
+      if @is_firm(earlier, now) { labels[Int(earlier.near)] == labels[Int(earlier.far)] }
+    }
+
     if not @is_firm(seam, now) { continue }
     kept = labels[Int(seam.near)]
     dropped = labels[Int(seam.far)]
