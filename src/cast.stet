@@ -1,0 +1,29 @@
+// The eight people of the camp, in the order of the roster, and the stones that they've adopted.
+import ./lake { Square }
+
+pub const cast_size = 8
+
+pub table Person | title: Str | role: Str                | stone: Str {
+  odile          | "Odile"    | "professor emerita"      | "Tenure"
+  tully          | "Tully"    | "park ranger"            | "Exhibit A"
+  gus            | "Gus"      | "cook"                   | "Dumpling"
+  juno           | "Juno"     | "meteorologist"          | "Chance of Rain"
+  mei            | "Mei"      | "shrimp biologist"       | "Gerald"
+  lucian         | "Lucian"   | "modeler, your rival"    | "Reviewer Two"
+  kwame          | "Kwame"    | "drone pilot"            | "Firmware Update"
+  you            | "you"      | "keeper of the notebook" | "Control Sample"
+}
+
+pub const colleagues: List<Person> = Person.all.filter(person => person != :you)
+
+// Stands for the person's stone on a map.
+pub fn Person.initial(self) -> Text { @name.first_bytes(1).upper_ascii() }
+
+// The square that each person's stone lies in.
+pub data Stones { squares: [Square; cast_size] }
+
+pub fn Stones.of(self, owner: Person) -> Square { @squares[Int(owner)] }
+
+pub fn Stones.owner_at(self, square: Square) -> Person? {
+  Person.all.first_where(person => @of(person) == square)
+}
