@@ -1,0 +1,28 @@
+// A night that's laid out by hand, for tests that need to know where everything is.
+import ./cast { Stones }
+import ./ice { Ice }
+import ./lake { Seam, Square }
+import ./night { Night }
+import ./weather { Weather }
+
+pub fn seam(near: Square, far: Square) -> Seam { Seam { near, far } }
+
+// The wind ends in the west.
+//
+//        A   B   C   D   E
+//    1   O===T   .   .   G
+//    2   .   .   .   .   J
+//    3   M   .   .   .   .
+//    4   L   .   .===K===Y
+pub fn plain_night() -> Night {
+  var dusk_ice = Ice {}
+  for frozen in [seam(:a1, :b1), seam(:c4, :d4), seam(:d4, :e4)] {
+    dusk_ice.set_joint(frozen, :closed(0))
+  }
+
+  Night {
+    stones: Stones { squares: [:a1, :b1, :e1, :e2, :a3, :a4, :d4, :e4] },
+    dusk_ice,
+    weather: Weather { dusk_wind: :east, veers: [10, 45] },
+  }
+}

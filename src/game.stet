@@ -1,0 +1,76 @@
+// A night in progress: what you can do, and what happens while you do it.
+import ./clock { Turn, sunrise }
+import ./lake { Direction, Square, urn_square }
+import ./night { Night }
+
+// An order that needs you to be somewhere else includes the walk there.
+pub type Order = walk(Square) | wait(until: Turn)
+
+pub type Refusal = night_is_over | already_there
+
+pub type Event = walked(Square) | waited | wind_veered(Direction)
+
+pub data Entry { at: Turn, event: Event }
+
+pub type Game {
+  pub readonly night: Night,
+  pub readonly now: Turn = 0,
+  pub readonly square: Square = urn_square,
+  pub readonly entries: List<Entry> = [],
+}
+
+pub fn Game.new(take night: Night) -> Game { Game { night } }
+
+pub fn Game.is_over(self) -> Bool { @now == sunrise }
+pub fn Game.wind(self) -> Direction { @night.weather.wind_at(@now) }
+
+pub fn Game.perform(edit self, order: Order) {
+  // A refused order changes nothing, not even the time.
+  claim if fails { identical(self, old self) }
+
+  // No order moves a stone, or changes anything else that was settled at dusk.
+  claim identical(@night, old @night)
+
+  if @refusal(order) is some(refusal) { fail refusal }
+  @walk_for(order)
+  if @is_over() { return }
+
+  match order {
+    :walk(_) => @note(:walked(@square))
+    :wait(until) => {
+      @note(:waited)
+      while @now < until { @pass_turn() }
+    }
+  }
+}
+
+fn Game.refusal(self, order: Order) -> Refusal? {
+  if @is_over() { return :night_is_over }
+  match order {
+    :walk(square) => if square == @square { :already_there } else { none }
+    :wait(_) => none
+  }
+}
+
+// Where you have to stand to carry out the order.
+fn Game.destination(self, order: Order) -> Square {
+  match order {
+    :walk(square) => square
+    :wait(_) => @square
+  }
+}
+
+fn Game.walk_for(edit self, order: Order) {
+  while not @is_over() and @destination(order) != @square {
+    @square = @square.step_toward(@destination(order))
+    @pass_turn()
+  }
+}
+
+// The world moves on only here, and does so wherever you are.
+fn Game.pass_turn(edit self) {
+  @now += 1
+  if @night.weather.veers.has(@now) { @note(:wind_veered(@wind())) }
+}
+
+fn Game.note(edit self, take event: Event) { @entries.push(Entry { at: @now, event }) }
