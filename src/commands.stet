@@ -1,0 +1,85 @@
+// Turns a typed line into a command.
+import ./clock { Turn, minutes_per_turn, sunrise }
+import ./game { Order }
+import ./lake { Direction, Square, urn_square }
+
+// Only an order takes any time.
+pub type Command = order(Order) | look | map | help | touch_stone | quit
+
+pub table Confusion | reply: Str {
+  unknown_verb      | "Not a recognized field procedure. HELP lists them."
+  which_place       | "Where? Give a direction, a square such as B2, or a landmark such as MAST."
+  off_the_grid      | "The survey grid ends there, and so does the ice."
+  how_long          | "For how long? Give a number of minutes, as in WAIT 30."
+}
+
+const fillers: List<Text> = [
+  "the", "to", "at", "a", "of", "for", "with", "on", "in", "into", "some",
+]
+
+fn words_of(line: Str) -> List<Text> {
+  line.lower_ascii()
+    .replace("-", " ")
+    .words()
+    .filter(word => not fillers.has(word))
+    .map(word => Text(word))
+}
+
+// Directions and lengths of time are taken from `here` and `now`.
+pub fn parse(line: Str, here: Square, now: Turn) -> Command {
+  words = words_of(line)
+  verb = words.first() else fail Confusion.unknown_verb
+  rest = words[1..]
+  match verb[..] {
+    "go" | "walk" => :order(:walk(parse_place(rest, here)))
+    "wait" | "z" => :order(:wait(parse_wait(rest, now)))
+    "sleep" => :order(:wait(sunrise))
+    "look" | "l" => :look
+    "map" | "m" => :map
+    "help" | "?" => :help
+    "touch" | "push" | "pull" | "move" | "kick" | "take" | "lift" | "nudge" => :touch_stone
+    "quit" | "q" => :quit
+    else => {
+      if direction_of(verb) is none and Square.from_name(verb) is none {
+        fail Confusion.unknown_verb
+      }
+
+      :order(:walk(parse_place(words, here)))
+    }
+  }
+}
+
+fn direction_of(word: Str) -> Direction? {
+  Direction.all.first_where(direction => word == direction.name or word == direction.name[..1])
+}
+
+fn parse_place(words: [Text], here: Square) -> Square {
+  if words is [word] {
+    if direction_of(word) is some(side) {
+      return here.neighbor(side) else fail Confusion.off_the_grid
+    }
+
+    if Square.from_name(word) is some(square) { return square }
+    if word == "urn" { return urn_square }
+  }
+
+  Square.all.first_where(square => is_called(square.title, words)) else fail Confusion.which_place
+}
+
+// A name can be shortened to any of its words.
+fn is_called(name: Str, words: [Text]) -> Bool {
+  name_words = words_of(name)
+  not words.is_empty() and words.all(word => name_words.has(word))
+}
+
+// Returns when the wait ends. It's rounded up to a whole turn, and sunrise cuts it short.
+fn parse_wait(words: [Text], now: Turn) -> Turn {
+  minutes = match words {
+    [] => minutes_per_turn
+    [number] | [number, "minutes"] => number.to_int() else fail Confusion.how_long
+    else => fail Confusion.how_long
+  }
+
+  if minutes < 1 { fail Confusion.how_long }
+  now + min(minutes.ceil_div(minutes_per_turn), sunrise - now)
+}

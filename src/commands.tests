@@ -1,0 +1,20 @@
+// The player stands at C4, at 21:00.
+fn read(line: Str) -> Command { parse(line, :c4, 6) }
+
+expect read(each("n", "NORTH", "go north", "c3", "Walk to the Crossroads")) == :order(:walk(:c3))
+expect read("go to the time-lapse camera") == :order(:walk(:d1))
+expect read("south") fails :off_the_grid
+expect read(each("go", "go f1", "go north east")) fails :which_place
+expect read(each("the", "xyzzy", "é")) fails :unknown_verb
+expect read("kick Gerald") == :touch_stone
+
+expect read("wait") == :order(:wait(7))
+expect read("wait for 25 minutes") == :order(:wait(9))
+expect read(each("sleep", "wait 9223372036854775807")) == :order(:wait(sunrise))
+expect read(each("wait 0", "wait soon", "wait 2 hours")) fails :how_long
+
+test "every landmark can be reached by its name, and by the last word of it" {
+  square = each(Square.all)
+  expect read("go {square.title}") == :order(:walk(square))
+  expect read("go {square.title.cut_last(' ').1 else ""}") == :order(:walk(square))
+}
