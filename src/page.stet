@@ -22,9 +22,10 @@ pub fn Page.paragraph(edit self, text: Str) {
   @say(text)
 }
 
-// Wraps the text to the right of its label.
+// Wraps the text to the right of its label, and ignores any line breaks of its own.
 pub fn Page.hang(edit self, label: Str, text: Str) {
-  rows = wrapping.at_spaces(text, F64(page_width - label.size), word => F64(word.char_count()))
+  width = F64(page_width - label.size)
+  rows = wrapping.at_spaces(text.replace("\n", " "), width, word => F64(word.char_count()))
   for at, row in rows {
     @line((if at == 0 { Text(label) } else { " ".repeat(label.size) }) + row)
   }
@@ -45,6 +46,6 @@ expect capitalized("the Mirror") == "The Mirror"
 
 test "an entry wraps beside its label" {
   var page = Page()
-  page.hang("20:00  ", "ice ".repeat(20))
+  page.hang("20:00  ", "ice\n".repeat(20))
   expect page.lines == ["20:00 " + " ice".repeat(18), "       ice ice"]
 }

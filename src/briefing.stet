@@ -1,0 +1,28 @@
+// The opening page, and the help.
+import ./page { Page }
+
+pub fn write_opening(edit page: Page, seed: Int) {
+  page.line("PARTNERS FOR THE STONE DANCE")
+  page.line("Field notebook, Lake Perhaps research camp. Night no. {seed}.")
+  page.paragraph("""
+    Last night of the season. It has rained, for once, and seven centimeters of water are freezing
+    on the dry lake. At sunrise (06:00) the ice will break up, and the wind will sail it across the
+    mud with our stones aboard.
+    """)
+  page.paragraph("""
+    By tradition, those whose stones finish closest dance together at the farewell breakfast.
+    Touching a stone is forbidden. The rules say nothing about the ice. I have signed out a lantern,
+    a saw and a flask of hot punch, for scientific reasons.
+    """)
+}
+
+const help_rows: List<(Text, Text)> = [
+  ("north, s, go B2", "Walk, at 10 minutes a square. GO also takes a landmark."),
+  ("wait, wait 30", "Let 10 minutes pass, or more. SLEEP lasts until sunrise."),
+  ("look, map", "Look around, or at the survey of the ice."),
+  ("help, quit", "This page, and the way out."),
+]
+
+pub fn write_help(edit page: Page) {
+  for (example, meaning) in help_rows { page.hang(example.pad_end(22), meaning) }
+}

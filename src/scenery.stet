@@ -1,0 +1,67 @@
+// What the lantern shows.
+import ./cast { Person }
+import ./game { Game }
+import ./ice { Joint }
+import ./clock { Turn, time_of }
+import ./lake { Direction, Square }
+import ./page { Page }
+
+table scenery(square: Square) -> Str {
+  :a1 => "The limit of the survey. Beyond this stake, nothing is significant."
+  :b1 => "A knob of black rock, from which people have watched nothing happen since 1948."
+  :c1 => "Last century's furrows run under the ice, side by side. Two of them swerve as one."
+  :d1 => "It has taken 400,000 photographs. Its battery has failed on three nights, all of them eventful."
+  :e1 => "Where stones come from. They fall off, and then take a decade to think about it."
+  :a2 => "Eleven thousand years old, and has never once been asked to dance."
+  :b2 => "A left boot, upright in the mud since March. It has been given a sample number."
+  :c2 => "Ten meters of guy wire and spinning cups. A barograph ticks in a box at its foot."
+  :d2 => "The ice is so clear here that there are two of every star. Not relevant to the study."
+  :e2 => "Three small craters, each with a flag. Kwame calls them landings."
+  :a3 => "Eggs that waited nine years for rain have hatched, and are courting at once. No comment."
+  :b3 => "A brass disk that gives the elevation. A second disk, a foot away, disagrees."
+  :c3 => "Every path in camp crosses here. People meet by accident, some of them several times a day."
+  :d3 => "Depth: seven centimeters. Tully has installed a life ring."
+  :e3 => "DO NOT TOUCH THE STONES, it says, and under that, in newer paint, WITH ANYTHING."
+  :a4 => "It coughs like someone about to say something, and then doesn't."
+  :b4 => "Eight tents, pitched at carefully casual distances."
+  :c4 => "Duckboards lead down from the mess tent. The punch urn mutters on a camp stove."
+  :d4 => "Four sheets of plywood and a wind-up gramophone, under a tarpaulin, waiting."
+  :e4 => "It was only going to be parked here for a minute."
+}
+
+pub table stone_portrait(owner: Person) -> Str {
+  :odile  => "It weighs ninety kilos, has not moved in years, and can't be got rid of."
+  :tully  => "It has been cautioned twice for leaving the marked trail."
+  :gus    => "It is round and pale, and someone has put a windbreak up for it."
+  :juno   => "It is gray, with brighter patches later."
+  :mei    => "It is the only stone that she could name without a dichotomous key."
+  :lucian => "It is small and sharp, and lies exactly where people need to walk."
+  :kwame  => "It always seems about to start, and then needs another twenty minutes."
+  :you    => "It is an ordinary stone, to which nothing is supposed to happen."
+}
+
+pub fn stone_title(owner: Person) -> Text {
+  if owner == :you { "{owner.stone} (mine)" } else { "{owner.stone} ({owner.title}'s)" }
+}
+
+pub fn describe_place(edit page: Page, game: Game) {
+  here = game.square
+  page.paragraph("{here.label()}, {here.title}. {scenery(here)}")
+  if game.night.stones.owner_at(here) is some(owner) {
+    page.say("Stone present: {stone_title(owner)}. {stone_portrait(owner)}")
+  }
+
+  seams = Direction.all.filter_map(side => {
+    seam = try here.seam(side)
+    some("{side.name} {joint_state(game.night.dusk_ice.joint(seam), game.now)}")
+  })
+
+  page.say("Seams: {seams.join(", ")}.")
+}
+
+pub fn joint_state(joint: Joint, now: Turn) -> Text {
+  match joint {
+    :open => "open"
+    :closed(firm_at) => if firm_at <= now { "frozen" } else { "slush until {time_of(firm_at)}" }
+  }
+}

@@ -1,0 +1,75 @@
+// One sitting at the game: a line comes in, and a page goes out.
+import ./briefing
+import ./chart
+import ./clock { time_of }
+import ./commands { Command }
+import ./entries
+import ./game { Game, Order }
+import ./night { Night }
+import ./page { Page }
+import ./scenery
+
+pub type Session { game: Game, has_quit: Bool = false }
+
+pub fn Session.new(take night: Night) -> Session { Session { game: Game(night) } }
+
+pub fn Session.is_over(self) -> Bool { @has_quit or @game.is_over() }
+
+pub fn Session.opening(self, seed: Int) -> Page {
+  var page = Page()
+  briefing.write_opening(edit page, seed)
+  scenery.describe_place(edit page, @game)
+  @write_status(edit page)
+  page
+}
+
+pub fn Session.answer(edit self, line: Str) -> Page {
+  var page = Page()
+  if line.is_blank() { return page }
+
+  command = commands.parse(line, @game.square, @game.now) catch confusion {
+    page.say(confusion.reply)
+    return page
+  }
+
+  @obey(edit page, command)
+  page
+}
+
+fn Session.obey(edit self, edit page: Page, command: Command) {
+  match command {
+    :order(order) => @play(edit page, order)
+    :look => {
+      scenery.describe_place(edit page, @game)
+      @write_status(edit page)
+    }
+    :map => chart.draw_ice(edit page, @game)
+    :help => briefing.write_help(edit page)
+    :touch_stone =>
+      page.say("Touching a stone is forbidden. Somewhere in the dark, Tully's head comes up.")
+    :quit => {
+      @has_quit = true
+      page.say("Observations discontinued. The stones will have to manage.")
+    }
+  }
+}
+
+fn Session.play(edit self, edit page: Page, order: Order) {
+  entries_before = @game.entries.size
+  square_before = @game.square
+  @game.perform(order) catch refusal {
+    page.say(entries.refusal_text(refusal))
+    return
+  }
+
+  for entry in @game.entries[entries_before..] { entries.write_entry(edit page, entry) }
+  if @game.is_over() { return }
+
+  if @game.square != square_before { scenery.describe_place(edit page, @game) }
+  @write_status(edit page)
+}
+
+fn Session.write_status(self, edit page: Page) {
+  page.gap()
+  page.line("[{time_of(@game.now)} | {@game.square.label()} | wind from the {@game.wind().name}]")
+}
