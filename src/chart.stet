@@ -9,7 +9,7 @@ const cell_width = 6
 const gap_width = 3
 
 pub fn draw_ice(edit page: Page, game: Game) {
-  ice = game.night.dusk_ice
+  ice = game.ice
   letters = ["A", "B", "C", "D", "E"].map(letter => letter.pad_end(cell_width + gap_width))
   page.line("      {letters.join("")}")
   for row in Square.all.chunks(columns) {
@@ -26,17 +26,23 @@ pub fn draw_ice(edit page: Page, game: Game) {
     page.line(below)
   }
 
-  page.line("North is up.  === and || frozen seam   @ you")
-  page.line("A letter is a stone, by its owner's initial.")
+  page.line("North is up.  === and || frozen seam   ~~~ and :: slush")
+  page.line("A letter is a stone, by its owner's initial.  @ me   * a cup of punch")
 }
 
 fn marks(game: Game, square: Square) -> Text {
   stone = game.night.stones.owner_at(square)?.initial() else " "
   you = if game.square == square { "@" } else { " " }
-  "{you}{stone}"
+  "{you}{stone}{"*".repeat(game.ice.cups_in(square))}"
 }
 
 fn seam_mark(ice: Ice, square: Square, side: Direction, now: Turn) -> Str {
   seam = square.seam(side) else return " "
-  if not ice.is_firm(seam, now) { " " } else if side == :east { "=" } else { "|" }
+  if ice.joint(seam) is :open { return " " }
+  match (ice.is_firm(seam, now), side == :east) {
+    (true, true) => "="
+    (true, false) => "|"
+    (false, true) => "~"
+    (false, false) => ":"
+  }
 }

@@ -1,7 +1,8 @@
 // Turns a typed line into a command.
 import ./clock { Turn, minutes_per_turn, sunrise }
+import ./deeds { Deed }
 import ./game { Order }
-import ./lake { Direction, Square, urn_square }
+import ./lake { Direction, Seam, Square, urn_square }
 
 // Only an order takes any time.
 pub type Command = order(Order) | look | map | help | touch_stone | quit
@@ -9,12 +10,19 @@ pub type Command = order(Order) | look | map | help | touch_stone | quit
 pub table Confusion | reply: Str {
   unknown_verb      | "Not a recognized field procedure. HELP lists them."
   which_place       | "Where? Give a direction, a square such as B2, or a landmark such as MAST."
+  which_seam        | "Which seam? Give a side of this square, as in SAW EAST, or two neighbors, as in SAW B2-C2."
   off_the_grid      | "The survey grid ends there, and so does the ice."
   how_long          | "For how long? Give a number of minutes, as in WAIT 30."
 }
 
 const fillers: List<Text> = [
   "the", "to", "at", "a", "of", "for", "with", "on", "in", "into", "some",
+  "and",
+  "between",
+  "ice",
+  "seam",
+  "punch",
+  "here",
 ]
 
 fn words_of(line: Str) -> List<Text> {
@@ -30,10 +38,12 @@ pub fn parse(line: Str, here: Square, now: Turn) -> Command {
   words = words_of(line)
   verb = words.first() else fail Confusion.unknown_verb
   rest = words[1..]
+  if parse_deed(words, here) is some(deed) { return :order(:work(deed)) }
   match verb[..] {
     "go" | "walk" => :order(:walk(parse_place(rest, here)))
     "wait" | "z" => :order(:wait(parse_wait(rest, now)))
     "sleep" => :order(:wait(sunrise))
+    "fill" | "refill" => :order(:fill_flask)
     "look" | "l" => :look
     "map" | "m" => :map
     "help" | "?" => :help
@@ -47,6 +57,34 @@ pub fn parse(line: Str, here: Square, now: Turn) -> Command {
       :order(:walk(parse_place(words, here)))
     }
   }
+}
+
+// Returns none if the first word isn't a way to work on the ice.
+fn parse_deed(words: [Text], here: Square) -> Deed? {
+  verb = try words.first()
+  rest = words[1..]
+  match verb[..] {
+    "saw" | "cut" => :saw(parse_seam(rest, here))
+    "freeze" | "join" => :freeze(parse_seam(rest, here))
+    "pour" | "weaken" => :pour(if rest.is_empty() { here } else { parse_place(rest, here) })
+    else => none
+  }
+}
+
+// Takes "east", "b2 east" or "b2 c2". A square alone is a neighbor of this one.
+fn parse_seam(words: [Text], here: Square) -> Seam {
+  (from, toward) = match words {
+    [word] => (here, word)
+    [first, second] => (Square.from_name(first) else fail Confusion.which_seam, second)
+    else => fail Confusion.which_seam
+  }
+
+  side = direction_of(toward)
+    else Direction.all.first_where(
+      side => from.neighbor(side) is some(next) and next.name == toward
+    )
+    else fail Confusion.which_seam
+  from.seam(side) else fail Confusion.off_the_grid
 }
 
 fn direction_of(word: Str) -> Direction? {

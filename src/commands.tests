@@ -18,3 +18,11 @@ test "every landmark can be reached by its name, and by the last word of it" {
   expect read("go {square.title}") == :order(:walk(square))
   expect read("go {square.title.cut_last(' ').1 else ""}") == :order(:walk(square))
 }
+
+expect read(each("saw north", "cut c3", "saw C3-C4", "saw c3 s", "saw the seam between c4 and c3"))
+  == :order(:work(:saw(Seam { near: :c3, far: :c4 })))
+
+expect read("freeze b2 west") == :order(:work(:freeze(Seam { near: :a2, far: :b2 })))
+expect read(each("saw", "saw a1 c3", "saw a1 a1", "freeze e1 a2", "saw n s")) fails :which_seam
+expect read("saw south") fails :off_the_grid
+expect read(each("pour", "pour punch on the ice", "pour c4")) == :order(:work(:pour(:c4)))

@@ -1,14 +1,30 @@
 // A night in progress: what you can do, and what happens while you do it.
 import ./clock { Turn, sunrise }
+import ./deeds { Deed, Obstacle }
+import ./ice { Ice }
 import ./lake { Direction, Square, urn_square }
 import ./night { Night }
 
+pub const flask_size = 3
+pub type Flask = Int where 0 <= it <= flask_size  // in cups
+
 // An order that needs you to be somewhere else includes the walk there.
-pub type Order = walk(Square) | wait(until: Turn)
+pub type Order = walk(Square) | wait(until: Turn) | work(Deed) | fill_flask
 
-pub type Refusal = night_is_over | already_there
+pub type Refusal =
+  | night_is_over
+  | already_there
+  | pointless(Obstacle)
+  | flask_is_empty
+  | flask_is_full
 
-pub type Event = walked(Square) | waited | wind_veered(Direction)
+pub type Event =
+  | walked(Square)
+  | waited
+  | worked(Deed)
+  | sheet_still_whole  // other seams still join the two sides of a cut
+  | filled_flask
+  | wind_veered(Direction)
 
 pub data Entry { at: Turn, event: Event }
 
@@ -16,10 +32,12 @@ pub type Game {
   pub readonly night: Night,
   pub readonly now: Turn = 0,
   pub readonly square: Square = urn_square,
+  pub readonly ice: Ice,
+  pub readonly flask: Flask = flask_size,
   pub readonly entries: List<Entry> = [],
 }
 
-pub fn Game.new(take night: Night) -> Game { Game { night } }
+pub fn Game.new(take night: Night) -> Game { Game { ice: night.dusk_ice, night } }
 
 pub fn Game.is_over(self) -> Bool { @now == sunrise }
 pub fn Game.wind(self) -> Direction { @night.weather.wind_at(@now) }
@@ -41,14 +59,26 @@ pub fn Game.perform(edit self, order: Order) {
       @note(:waited)
       while @now < until { @pass_turn() }
     }
+    :work(deed) => @work(deed)
+    :fill_flask => {
+      @flask = flask_size
+      @note(:filled_flask)
+      @pass_turn()
+    }
   }
 }
 
 fn Game.refusal(self, order: Order) -> Refusal? {
   if @is_over() { return :night_is_over }
   match order {
-    :walk(square) => if square == @square { :already_there } else { none }
-    :wait(_) => none
+    :walk(square) if square == @square => :already_there
+    :work(:pour(_)) if @flask == 0 => :flask_is_empty
+    :work(deed) => {
+      arrival = min(@now + @square.steps_to(@destination(order)), sunrise)
+      deed.obstacle(@ice, arrival).map(obstacle => Refusal.pointless(obstacle))
+    }
+    :fill_flask if @flask == flask_size => :flask_is_full
+    :walk(_) | :wait(_) | :fill_flask => none
   }
 }
 
@@ -57,7 +87,20 @@ fn Game.destination(self, order: Order) -> Square {
   match order {
     :walk(square) => square
     :wait(_) => @square
+    :work(deed) => deed.worksite(@square)
+    :fill_flask => urn_square
   }
+}
+
+fn Game.work(edit self, deed: Deed) {
+  deed.apply(edit @ice, @now)
+  if deed is :pour(_) { @flask -= 1 }
+  @note(:worked(deed))
+  if deed is :saw(seam) and @ice.sheets(sunrise).joins(seam.near, seam.far) {
+    @note(:sheet_still_whole)
+  }
+
+  for _ in 0..deed.turns() { @pass_turn() }
 }
 
 fn Game.walk_for(edit self, order: Order) {

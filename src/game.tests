@@ -1,4 +1,4 @@
-import ./fixtures { plain_night }
+import ./fixtures { plain_night, seam }
 
 test "a walk takes a turn for each square" {
   var game = Game(plain_night())
@@ -21,4 +21,46 @@ test "sunrise ends a walk halfway, and nothing can be done afterward" {
   game.perform(:walk(:a1))
   expect game.is_over() and game.square == :a4
   expect game.perform(:walk(:a1)) fails :night_is_over
+}
+
+test "sawing takes two turns, and parts a sheet" {
+  var game = Game(plain_night())
+  game.perform(:work(:saw(seam(:d4, :e4))))
+  expect game.square == :d4 and game.now == 3
+  expect not game.ice.sheets(sunrise).joins(:d4, :e4)
+  expect game.perform(:work(:saw(seam(:d4, :e4)))) fails :pointless(:already_open)
+}
+
+test "floes take three turns to freeze together, and a cut in a ring leaves it whole" {
+  var game = Game(plain_night())
+  game.perform(:work(:freeze(seam(:c3, :c4))))
+  expect not game.ice.sheets(2).joins(:c3, :e4) and game.ice.sheets(3).joins(:c3, :e4)
+  expect game.perform(:work(:freeze(seam(:c3, :c4)))) fails :pointless(:already_closed)
+
+  game.perform(:work(:freeze(seam(:c3, :d3))))
+  game.perform(:work(:freeze(seam(:d3, :d4))))
+  game.perform(:work(:saw(seam(:c4, :d4))))
+  expect game.entries.any(entry => entry.event == :sheet_still_whole)
+}
+
+test "work that couldn't be finished by sunrise is refused, counting the walk" {
+  var game = Game(plain_night())
+  game.perform(:wait(57))
+  expect game.perform(:work(:freeze(seam(:c2, :c3)))) fails :pointless(:too_late)
+  expect game.perform(:work(:saw(seam(:a1, :b1)))) fails :pointless(:too_late)
+  game.perform(:work(:freeze(seam(:c3, :c4))))
+  game.perform(:work(:saw(seam(:c4, :d4))))
+  expect game.is_over() and game.ice.sheets(sunrise).squares_with(:c4) == [:c3, :c4]
+}
+
+test "the flask holds three cups, and is filled at the urn" {
+  var game = Game(plain_night())
+  expect game.perform(:fill_flask) fails :flask_is_full
+  game.perform(:work(:pour(:c3)))
+  game.perform(:work(:pour(:c3)))
+  expect game.perform(:work(:pour(:c3))) fails :pointless(:already_rotten)
+  game.perform(:work(:pour(:c2)))
+  expect game.perform(:work(:pour(:c2))) fails :flask_is_empty
+  game.perform(:fill_flask)
+  expect game.flask == 3 and game.square == :c4 and game.now == 8
 }

@@ -71,5 +71,11 @@ fn Session.play(edit self, edit page: Page, order: Order) {
 
 fn Session.write_status(self, edit page: Page) {
   page.gap()
-  page.line("[{time_of(@game.now)} | {@game.square.label()} | wind from the {@game.wind().name}]")
+  facts = [
+    time_of(@game.now),
+    @game.square.label(),
+    "wind from the {@game.wind().name}",
+    "{@game.flask.with_noun("cup", "cups")} of punch",
+  ]
+  page.line("[{facts.join(" | ")}]")
 }

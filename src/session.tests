@@ -26,3 +26,9 @@ test "reading, mistakes and refusals cost nothing" {
   _ = session.answer(line)
   expect session.game == Game(plain_night())
 }
+
+test "the map shows slush and punch" {
+  var session = Session(plain_night())
+  for line in ["pour", "freeze west"] { _ = session.answer(line) }
+  expect session.answer("map").lines[7] == "4   [ L  ]   [    ]~~~[@ * ]===[ K  ]===[ Y  ]"
+}
