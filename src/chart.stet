@@ -1,16 +1,22 @@
 // The maps in the notebook.
+import ./cast { Person }
+import ./dance { Finish }
 import ./game { Game }
 import ./ice { Ice }
 import ./clock { Turn }
-import ./lake { Direction, Square, columns }
+import ./lake { Direction, Square, columns, rows }
 import ./page { Page }
+import ./sailing { Point }
 
 const cell_width = 6
 const gap_width = 3
+const finish_width = 4
+const column_letters: List<Text> = ["A", "B", "C", "D", "E"]
+const meters_per_square = 10.0
 
 pub fn draw_ice(edit page: Page, game: Game) {
   ice = game.ice
-  letters = ["A", "B", "C", "D", "E"].map(letter => letter.pad_end(cell_width + gap_width))
+  letters = column_letters.map(letter => letter.pad_end(cell_width + gap_width))
   page.line("      {letters.join("")}")
   for row in Square.all.chunks(columns) {
     var cells = "{row[0].row() + 1}   ", below = "    "
@@ -45,4 +51,38 @@ fn seam_mark(ice: Ice, square: Square, side: Direction, now: Turn) -> Str {
     (false, true) => "~"
     (false, false) => ":"
   }
+}
+
+// Draws the grid, and as much of the lake around it as the stones reach.
+pub fn draw_finish(edit page: Page, finish: Finish) {
+  var west = 0, east = columns - 1, north = 0, south = rows - 1
+  for point in finish.points {
+    west = min(west, point.x)
+    east = max(east, point.x)
+    north = min(north, point.y)
+    south = max(south, point.y)
+  }
+
+  var heading = "    "
+  for x in west..=east {
+    heading.add((column_letters.get(x) else "").pad_end(finish_width))
+  }
+
+  page.line(heading)
+
+  for y in north..=south {
+    var line = if 0 <= y < rows { "{y + 1}   " } else { "    " }
+    for x in west..=east {
+      owners = Person.all.filter(owner => finish.of(owner) == Point { x, y })
+      cell = if owners.is_empty() { "." } else { owners.map(owner => owner.initial()).join("") }
+      line.add("{cell} ".pad_end(finish_width))
+    }
+
+    page.line(line)
+  }
+}
+
+pub fn gap_text(distance_squared: Int) -> Text {
+  if distance_squared == 0 { return "side by side" }
+  "{(F64(distance_squared).sqrt() * meters_per_square).to_fixed(1)} m apart"
 }

@@ -1,6 +1,8 @@
 // Who dances with whom, given where the stones finish.
 import arrays
 import ./cast { Person, Stones, cast_size }
+import ./ice { Ice }
+import ./lake { Direction }
 import ./sailing { Breakup, Point }
 
 // Where each person's stone finished.
@@ -93,4 +95,9 @@ pub fn pair_off(finish: Finish) -> Pairing {
   }
 
   Pairing { partners: draft.partners }
+}
+
+// Who would dance with whom, if the sun rose on this ice and this wind.
+pub fn outcome(stones: Stones, ice: Ice, wind: Direction) -> Pairing {
+  pair_off(Finish(Breakup(ice, wind), stones))
 }

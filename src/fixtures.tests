@@ -1,5 +1,6 @@
 // A night that's laid out by hand, for tests that need to know where everything is.
 import ./cast { Stones }
+import ./dance { outcome }
 import ./ice { Ice }
 import ./lake { Seam, Square }
 import ./night { Night }
@@ -7,7 +8,8 @@ import ./weather { Weather }
 
 pub fn seam(near: Square, far: Square) -> Seam { Seam { near, far } }
 
-// The wind ends in the west.
+// The wind ends in the west, and everyone hopes for what the ice would bring about if left alone:
+// Odile and Tully, Gus and Juno, Mei and Lucian, Kwame and you.
 //
 //        A   B   C   D   E
 //    1   O===T   .   .   G
@@ -20,9 +22,11 @@ pub fn plain_night() -> Night {
     dusk_ice.set_joint(frozen, :closed(0))
   }
 
+  stones = Stones { squares: [:a1, :b1, :e1, :e2, :a3, :a4, :d4, :e4] }
   Night {
-    stones: Stones { squares: [:a1, :b1, :e1, :e2, :a3, :a4, :d4, :e4] },
+    stones,
     dusk_ice,
     weather: Weather { dusk_wind: :east, veers: [10, 45] },
+    hopes: outcome(stones, dusk_ice, :west),
   }
 }

@@ -1,11 +1,14 @@
 // Everything about a night that's settled before it begins.
 import random { Rng }
 import ./cast { Stones }
+import ./clock { sunrise }
+import ./dance { Pairing, outcome }
+import ./deeds { Deed }
 import ./ice { Ice }
 import ./lake { Square, all_seams }
 import ./weather { Weather }
 
-pub data Night { stones: Stones, dusk_ice: Ice, weather: Weather }
+pub data Night { stones: Stones, dusk_ice: Ice, weather: Weather, hopes: Pairing }
 
 // Few enough that the ice lies in several sheets, of different sizes.
 const frozen_seam_count = 12
@@ -19,7 +22,20 @@ pub fn Night.draw(edit rng: Rng) -> Night {
   var dusk_ice = Ice {}
   for seam in rng.sample(all_seams, frozen_seam_count) { dusk_ice.set_joint(seam, :closed(0)) }
 
-  Night { stones, dusk_ice, weather: Weather.draw(edit rng) }
+  weather = Weather.draw(edit rng)
+  hopes = outcome(stones, reworked(dusk_ice, edit rng), weather.wind_at(sunrise))
+  Night { stones, dusk_ice, weather, hopes }
+}
+
+// The ice after one deed of each kind. People hope for what this would bring about, so that their
+// hopes are within reach.
+fn reworked(take ice: Ice, edit rng: Rng) -> Ice {
+  frozen = all_seams.filter(seam => ice.is_firm(seam, 0))
+  open = all_seams.filter(seam => not ice.is_firm(seam, 0))
+  Deed.saw(frozen[rng.below(frozen.size)]).apply(edit ice, 0)
+  Deed.freeze(open[rng.below(open.size)]).apply(edit ice, 0)
+  Deed.pour(Square.all[rng.below(Square.all.size)]).apply(edit ice, 0)
+  ice
 }
 
 test "each stone has a square to itself" (seed: Int) {

@@ -2,6 +2,7 @@
 //
 // The wind blows once from its last quarter, and pushes each sheet as far as the sheet is big. Then
 // it veers, and pushes each sheet as far as the sheet is sound.
+import ./cast { Person, Stones }
 import ./clock { sunrise }
 import ./ice { Ice, Sheets }
 import ./lake { Direction, Square, all_seams }
@@ -57,6 +58,11 @@ pub fn Breakup.new(ice: Ice, wind: Direction) -> Breakup {
 
 pub fn Breakup.track(self, start: Square) -> Track {
   sheet_track(@ice, @sheets, @sheets.label(start), @wind)
+}
+
+// The owners of the stones in each sheet that has any.
+pub fn Breakup.crews(self, stones: Stones) -> List<List<Person>> {
+  Person.all.group_by(owner => @sheets.label(stones.of(owner))).values()
 }
 
 // Stones on either side of a firm seam leave the same track, and so all those in one sheet do.

@@ -4,6 +4,7 @@ import ./chart
 import ./clock { time_of }
 import ./commands { Command }
 import ./entries
+import ./finale
 import ./game { Game, Order }
 import ./night { Night }
 import ./page { Page }
@@ -63,7 +64,10 @@ fn Session.play(edit self, edit page: Page, order: Order) {
   }
 
   for entry in @game.entries[entries_before..] { entries.write_entry(edit page, entry) }
-  if @game.is_over() { return }
+  if @game.is_over() {
+    finale.write_sunrise(edit page, @game)
+    return
+  }
 
   if @game.square != square_before { scenery.describe_place(edit page, @game) }
   @write_status(edit page)

@@ -32,3 +32,24 @@ test "the map shows slush and punch" {
   for line in ["pour", "freeze west"] { _ = session.answer(line) }
   expect session.answer("map").lines[7] == "4   [ L  ]   [    ]~~~[@ * ]===[ K  ]===[ Y  ]"
 }
+
+test "sunrise reports each sheet's track, and who is happy" {
+  ending = reply(["sleep"])
+  expect ending.contains("Tenure and Exhibit A observed to proceed 2 squares east, all of a piece.")
+  expect ending.contains("Tenure and Exhibit A: 2 squares south")
+  expect ending.contains("ODILE AND TULLY (10.0 m apart) Odile throws her walking stick")
+  expect ending.ends_with("Happy couples: 4 of 4.")
+}
+
+test "work on the ice changes who dances with whom" {
+  // Gerald stops next to Tenure, but the tie goes to Tully.
+  ending = reply(["pour a3", "pour a3", "sleep"])
+  expect ending.contains("Gerald: no swerve!")
+  expect ending.contains("ODILE AND TULLY")
+
+  // Now Gerald has a sheet of two, and runs into the very square where Tenure stops.
+  upset = reply(["pour a3", "pour a3", "freeze a3 b3", "sleep"])
+  expect upset.contains("ODILE AND MEI (side by side) It turns into a thesis defense.")
+  expect upset.contains("(Odile keeps looking at Tully, and Mei keeps looking at Lucian.)")
+  expect upset.ends_with("Happy couples: 2 of 4.")
+}
