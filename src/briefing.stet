@@ -18,12 +18,14 @@ pub fn write_opening(edit page: Page, seed: Int) {
 
 const help_rows: List<(Text, Text)> = [
   ("north, s, go B2", "Walk, at 10 minutes a square. GO also takes a landmark."),
+  ("find Mei", "Follow someone's lantern until I catch up."),
   ("saw east, saw B2-C2", "Cut a seam open. Takes 20 minutes."),
   ("freeze north", "Close a seam. Takes 10 minutes, and holds after 30."),
   ("pour, pour B2", "Weaken a whole sheet with a cup of punch. There's no undoing it."),
   ("fill", "Refill the flask at the urn (C4)."),
   ("wait, wait 30", "Let 10 minutes pass, or more. SLEEP lasts until sunrise."),
   ("look, map", "Look around, or at the survey of the ice."),
+  ("people", "Where everyone is, and whose stone is whose."),
   ("help, quit", "This page, and the way out."),
 ]
 

@@ -9,7 +9,7 @@ pub table Person | title: Str | role: Str                | stone: Str {
   gus            | "Gus"      | "cook"                   | "Dumpling"
   juno           | "Juno"     | "meteorologist"          | "Chance of Rain"
   mei            | "Mei"      | "shrimp biologist"       | "Gerald"
-  lucian         | "Lucian"   | "modeler, your rival"    | "Reviewer Two"
+  lucian         | "Lucian"   | "modeler and rival"      | "Reviewer Two"
   kwame          | "Kwame"    | "drone pilot"            | "Firmware Update"
   you            | "you"      | "keeper of the notebook" | "Control Sample"
 }

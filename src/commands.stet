@@ -1,17 +1,19 @@
 // Turns a typed line into a command.
+import ./cast { Person }
 import ./clock { Turn, minutes_per_turn, sunrise }
 import ./deeds { Deed }
 import ./game { Order }
 import ./lake { Direction, Seam, Square, urn_square }
 
 // Only an order takes any time.
-pub type Command = order(Order) | look | map | help | touch_stone | quit
+pub type Command = order(Order) | look | map | people | help | touch_stone | quit
 
 pub table Confusion | reply: Str {
   unknown_verb      | "Not a recognized field procedure. HELP lists them."
   which_place       | "Where? Give a direction, a square such as B2, or a landmark such as MAST."
   which_seam        | "Which seam? Give a side of this square, as in SAW EAST, or two neighbors, as in SAW B2-C2."
   off_the_grid      | "The survey grid ends there, and so does the ice."
+  which_person      | "Who? PEOPLE lists the camp."
   how_long          | "For how long? Give a number of minutes, as in WAIT 30."
 }
 
@@ -40,12 +42,16 @@ pub fn parse(line: Str, here: Square, now: Turn) -> Command {
   rest = words[1..]
   if parse_deed(words, here) is some(deed) { return :order(:work(deed)) }
   match verb[..] {
-    "go" | "walk" => :order(:walk(parse_place(rest, here)))
+    "go" | "walk" => :order(
+      if person_of(rest) is some(person) { :find(person) } else { :walk(parse_place(rest, here)) }
+    )
+    "find" | "follow" => :order(:find(parse_person(rest)))
     "wait" | "z" => :order(:wait(parse_wait(rest, now)))
     "sleep" => :order(:wait(sunrise))
     "fill" | "refill" => :order(:fill_flask)
     "look" | "l" => :look
     "map" | "m" => :map
+    "people" | "who" | "p" => :people
     "help" | "?" => :help
     "touch" | "push" | "pull" | "move" | "kick" | "take" | "lift" | "nudge" => :touch_stone
     "quit" | "q" => :quit
@@ -86,6 +92,13 @@ fn parse_seam(words: [Text], here: Square) -> Seam {
     else fail Confusion.which_seam
   from.seam(side) else fail Confusion.off_the_grid
 }
+
+fn person_of(words: [Text]) -> Person? {
+  [word] = words else return none
+  if word == "me" or word == "myself" { :you } else { Person.from_name(word) }
+}
+
+fn parse_person(words: [Text]) -> Person { person_of(words) else fail Confusion.which_person }
 
 fn direction_of(word: Str) -> Direction? {
   Direction.all.first_where(direction => word == direction.name or word == direction.name[..1])

@@ -26,3 +26,6 @@ expect read("freeze b2 west") == :order(:work(:freeze(Seam { near: :a2, far: :b2
 expect read(each("saw", "saw a1 c3", "saw a1 a1", "freeze e1 a2", "saw n s")) fails :which_seam
 expect read("saw south") fails :off_the_grid
 expect read(each("pour", "pour punch on the ice", "pour c4")) == :order(:work(:pour(:c4)))
+
+expect read(each("find Mei", "go to mei")) == :order(:find(:mei))
+expect read(each("find", "find godot")) fails :which_person

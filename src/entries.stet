@@ -11,6 +11,8 @@ fn event_text(event: Event) -> Text {
   match event {
     :walked(square) => "Proceeded to {square.label()}."
     :waited => "Waited."
+    :came_by(person) => "{person.title} came by."
+    :moved_on(person, toward) => "{person.title} moved on, to {toward.label()}."
     :worked(:saw(seam)) => "Sawed along {seam.label()}. Purpose: sampling."
     :worked(:freeze(seam)) => """
       Coaxed the floes at {seam.label()} together, and packed the gap with slush. They need half an
@@ -30,6 +32,7 @@ pub fn refusal_text(refusal: Refusal) -> Text {
   match refusal {
     :night_is_over => "The night is over."
     :already_there => "Already there."
+    :only_myself => "I am right here, and have nothing to declare."
     :pointless(:already_open) => "By my survey that seam is open water, which saws badly."
     :pointless(:already_closed) => "By my survey that seam is closed already."
     :pointless(:already_rotten) => "That square is as much punch as ice. More would do nothing."

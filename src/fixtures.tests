@@ -1,9 +1,10 @@
 // A night that's laid out by hand, for tests that need to know where everything is.
-import ./cast { Stones }
+import ./cast { Stones, colleagues }
 import ./dance { outcome }
 import ./ice { Ice }
 import ./lake { Seam, Square }
 import ./night { Night }
+import ./rounds { Round }
 import ./weather { Weather }
 
 pub fn seam(near: Square, far: Square) -> Seam { Seam { near, far } }
@@ -23,8 +24,15 @@ pub fn plain_night() -> Night {
   }
 
   stones = Stones { squares: [:a1, :b1, :e1, :e2, :a3, :a4, :d4, :e4] }
+
+  // Gus fetches things from the urn, and visits Juno. Everyone else stays by their stone.
+  var rounds =
+    Map.of(colleagues, person => (person, Round { stops: [stones.of(person); 3], linger: 3 }))
+  rounds[:gus] = Round { stops: [:c4, :e2, :e1], linger: 6 }
+
   Night {
     stones,
+    rounds,
     dusk_ice,
     weather: Weather { dusk_wind: :east, veers: [10, 45] },
     hopes: outcome(stones, dusk_ice, :west),

@@ -1,4 +1,5 @@
 // A night in progress: what you can do, and what happens while you do it.
+import ./cast { Person, colleagues }
 import ./clock { Turn, sunrise }
 import ./deeds { Deed, Obstacle }
 import ./ice { Ice }
@@ -9,11 +10,12 @@ pub const flask_size = 3
 pub type Flask = Int where 0 <= it <= flask_size  // in cups
 
 // An order that needs you to be somewhere else includes the walk there.
-pub type Order = walk(Square) | wait(until: Turn) | work(Deed) | fill_flask
+pub type Order = walk(Square) | find(Person) | wait(until: Turn) | work(Deed) | fill_flask
 
 pub type Refusal =
   | night_is_over
   | already_there
+  | only_myself
   | pointless(Obstacle)
   | flask_is_empty
   | flask_is_full
@@ -21,6 +23,8 @@ pub type Refusal =
 pub type Event =
   | walked(Square)
   | waited
+  | came_by(Person)
+  | moved_on(Person, toward: Square)
   | worked(Deed)
   | sheet_still_whole  // other seams still join the two sides of a cut
   | filled_flask
@@ -42,6 +46,15 @@ pub fn Game.new(take night: Night) -> Game { Game { ice: night.dusk_ice, night }
 pub fn Game.is_over(self) -> Bool { @now == sunrise }
 pub fn Game.wind(self) -> Direction { @night.weather.wind_at(@now) }
 
+pub fn Game.square_of(self, person: Person) -> Square {
+  if person == :you { @square } else { @night.round_of(person).square_at(@now) }
+}
+
+// The colleagues who are in the same square as you.
+pub fn Game.company(self) -> List<Person> {
+  colleagues.filter(person => @square_of(person) == @square)
+}
+
 pub fn Game.perform(edit self, order: Order) {
   // A refused order changes nothing, not even the time.
   claim if fails { identical(self, old self) }
@@ -54,16 +67,16 @@ pub fn Game.perform(edit self, order: Order) {
   if @is_over() { return }
 
   match order {
-    :walk(_) => @note(:walked(@square))
+    :walk(_) | :find(_) => @note(:walked(@square))
     :wait(until) => {
       @note(:waited)
-      while @now < until { @pass_turn() }
+      while @now < until { @stay_a_turn() }
     }
     :work(deed) => @work(deed)
     :fill_flask => {
       @flask = flask_size
       @note(:filled_flask)
-      @pass_turn()
+      @stay_a_turn()
     }
   }
 }
@@ -72,13 +85,15 @@ fn Game.refusal(self, order: Order) -> Refusal? {
   if @is_over() { return :night_is_over }
   match order {
     :walk(square) if square == @square => :already_there
+    :find(:you) => :only_myself
+    :find(person) if @square_of(person) == @square => :already_there
     :work(:pour(_)) if @flask == 0 => :flask_is_empty
     :work(deed) => {
       arrival = min(@now + @square.steps_to(@destination(order)), sunrise)
       deed.obstacle(@ice, arrival).map(obstacle => Refusal.pointless(obstacle))
     }
     :fill_flask if @flask == flask_size => :flask_is_full
-    :walk(_) | :wait(_) | :fill_flask => none
+    :walk(_) | :find(_) | :wait(_) | :fill_flask => none
   }
 }
 
@@ -86,6 +101,7 @@ fn Game.refusal(self, order: Order) -> Refusal? {
 fn Game.destination(self, order: Order) -> Square {
   match order {
     :walk(square) => square
+    :find(person) => @square_of(person)
     :wait(_) => @square
     :work(deed) => deed.worksite(@square)
     :fill_flask => urn_square
@@ -100,13 +116,24 @@ fn Game.work(edit self, deed: Deed) {
     @note(:sheet_still_whole)
   }
 
-  for _ in 0..deed.turns() { @pass_turn() }
+  for _ in 0..deed.turns() { @stay_a_turn() }
 }
 
 fn Game.walk_for(edit self, order: Order) {
   while not @is_over() and @destination(order) != @square {
     @square = @square.step_toward(@destination(order))
     @pass_turn()
+  }
+}
+
+// When you stand still, you notice who comes and goes.
+fn Game.stay_a_turn(edit self) {
+  before = @company()
+  @pass_turn()
+  after = @company()
+  for person in colleagues {
+    if after.has(person) and not before.has(person) { @note(:came_by(person)) }
+    if before.has(person) and not after.has(person) { @note(:moved_on(person, @square_of(person))) }
   }
 }
 

@@ -64,3 +64,20 @@ test "the flask holds three cups, and is filled at the urn" {
   game.perform(:fill_flask)
   expect game.flask == 3 and game.square == :c4 and game.now == 8
 }
+
+test "colleagues make their rounds whether or not you watch" {
+  var watching = Game(plain_night()), away = Game(plain_night())
+  watching.perform(:wait(10))
+  away.perform(:walk(:a1))
+  away.perform(:wait(10))
+  expect watching.square_of(:gus) == :e2 and away.square_of(:gus) == :e2
+  expect watching.entries.has(Entry { at: 6, event: :moved_on(:gus, :d4) })
+}
+
+test "you can catch up with someone who is walking away" {
+  var game = Game(plain_night())
+  expect game.perform(:find(:gus)) fails :already_there
+  game.perform(:wait(7))
+  game.perform(:find(:gus))
+  expect game.square == :e2 and game.company() == [:gus, :juno]
+}

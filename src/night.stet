@@ -1,14 +1,25 @@
 // Everything about a night that's settled before it begins.
 import random { Rng }
-import ./cast { Stones }
+import ./cast { Person, Stones, colleagues }
 import ./clock { sunrise }
 import ./dance { Pairing, outcome }
 import ./deeds { Deed }
 import ./ice { Ice }
 import ./lake { Square, all_seams }
+import ./rounds { Round }
 import ./weather { Weather }
 
-pub data Night { stones: Stones, dusk_ice: Ice, weather: Weather, hopes: Pairing }
+pub data Night {
+  stones: Stones,
+  dusk_ice: Ice,
+  weather: Weather,
+  hopes: Pairing,
+  rounds: Map<Person, Round>,  // for everyone but you
+}
+
+pub fn Night.round_of(self, colleague: Person) -> Round {
+  @rounds.get(colleague) else panic("every colleague has a round")
+}
 
 // Few enough that the ice lies in several sheets, of different sizes.
 const frozen_seam_count = 12
@@ -24,7 +35,8 @@ pub fn Night.draw(edit rng: Rng) -> Night {
 
   weather = Weather.draw(edit rng)
   hopes = outcome(stones, reworked(dusk_ice, edit rng), weather.wind_at(sunrise))
-  Night { stones, dusk_ice, weather, hopes }
+  rounds = Map.of(colleagues, person => (person, Round.draw(edit rng, person, stones.of(person))))
+  Night { stones, dusk_ice, weather, hopes, rounds }
 }
 
 // The ice after one deed of each kind. People hope for what this would bring about, so that their

@@ -40,6 +40,18 @@ pub table stone_portrait(owner: Person) -> Str {
   :you    => "It is an ordinary stone, to which nothing is supposed to happen."
 }
 
+// What someone may be found doing. They take these in turn.
+table pastimes(person: Person) -> [Str; 3] {
+  :odile  => ["is here on a shooting stick. In 41 seasons she has never seen a stone move, and she is not going to blink now.", "is here, telling the ice that it was thicker in her day.", "is here, resting her eyes in a scholarly manner."]
+  :tully  => ["is here, counting the stones. Still eight.", "is here, writing a citation for a moth.", "is here, brushing out his own footprints as he makes them."]
+  :gus    => ["is here, whisking something in the dark.", "is here with a tray of buns, in case of emergency.", "is here, tasting the lake. It needs less salt."]
+  :juno   => ["is here, holding up a wet finger and a calibrated spare.", "is here, frowning at a cloud that she didn't authorize.", "is here, probably."]
+  :mei    => ["is here on her knees, whispering encouragement into a jar.", "is here, carrying a shrimp across the path.", "is here, dripping to the elbows and perfectly content."]
+  :lucian => ["is here, in a scarf, being disappointed by the data.", "is here, dictating his acceptance speech.", "is here, trying to read this over my shoulder. GO AWAY LUCIAN."]
+  :kwame  => ["is here, looking upward with fading confidence.", "is here, warming six batteries in his armpits.", "is here, apologizing to a propeller."]
+  :you    => ["am here."; 3]
+}
+
 pub fn stone_title(owner: Person) -> Text {
   if owner == :you { "{owner.stone} (mine)" } else { "{owner.stone} ({owner.title}'s)" }
 }
@@ -57,6 +69,19 @@ pub fn describe_place(edit page: Page, game: Game) {
   })
 
   page.say("Seams: {seams.join(", ")}.")
+  for person in game.company() {
+    page.say("{person.title} {pastimes(person)[game.now / 4 % 3]}")
+  }
+}
+
+// The lake is so flat that everyone's lantern can be seen from anywhere.
+pub fn list_people(edit page: Page, game: Game) {
+  page.line("{"Who".pad_end(30)}{"Now at".pad_end(8)}Stone")
+  for person in Person.all {
+    who = "{if person == :you { "Me" } else { person.title }}, {person.role}"
+    stone = "{person.stone}, {game.night.stones.of(person).label()}"
+    page.line("{who.pad_end(30)}{game.square_of(person).label().pad_end(8)}{stone}")
+  }
 }
 
 pub fn joint_state(joint: Joint, now: Turn) -> Text {

@@ -45,6 +45,7 @@ fn Session.obey(edit self, edit page: Page, command: Command) {
       @write_status(edit page)
     }
     :map => chart.draw_ice(edit page, @game)
+    :people => scenery.list_people(edit page, @game)
     :help => briefing.write_help(edit page)
     :touch_stone =>
       page.say("Touching a stone is forbidden. Somewhere in the dark, Tully's head comes up.")

@@ -22,7 +22,7 @@ test "the map shows the stones, the frozen seams and you" {
 
 test "reading, mistakes and refusals cost nothing" {
   var session = Session(plain_night())
-  line = each("look", "map", "help", "", "frobnicate", "south", "go c4", "push gerald")
+  line = each("look", "map", "people", "help", "", "frobnicate", "south", "go c4", "push gerald")
   _ = session.answer(line)
   expect session.game == Game(plain_night())
 }
@@ -52,4 +52,9 @@ test "work on the ice changes who dances with whom" {
   expect upset.contains("ODILE AND MEI (side by side) It turns into a thesis defense.")
   expect upset.contains("(Odile keeps looking at Tully, and Mei keeps looking at Lucian.)")
   expect upset.ends_with("Happy couples: 2 of 4.")
+}
+
+test "the roster says where everyone is" {
+  expect reply(["wait 100", "people"]).contains("Gus, cook E2 Dumpling, E1")
+  expect reply(["look"]).contains("Gus is here, whisking")
 }

@@ -1,0 +1,57 @@
+// The rounds that colleagues make, which depend on nothing but the time.
+import random { Rng }
+import ./cast { Person }
+import ./clock { Turn }
+import ./lake { Square, mast_square, urn_square }
+
+// Someone stays at each stop for `linger` turns, walks to the next, and at last starts again.
+pub data Round { stops: [Square; 3], linger: Linger }
+pub type Linger = Int where 3 <= it <= 6
+
+// Where each person's duties take them.
+table post(person: Person) -> Square {
+  :odile  => :b1
+  :tully  => :e3
+  :gus    => :d4
+  :juno   => mast_square
+  :mei    => :a3
+  :lucian => :a4
+  :kwame  => :e2
+  :you    => :b4
+}
+
+// Everyone visits their post, their stone and the urn, in some order.
+pub fn Round.draw(edit rng: Rng, person: Person, stone: Square) -> Round {
+  var stops = [post(person), stone, urn_square]
+  rng.shuffle(edit stops)
+  Round { stops, linger: rng.between(3, 6) }
+}
+
+pub fn Round.square_at(self, now: Turn) -> Square {
+  var stop = 0, square = @stops[0], stayed = 0
+  for _ in 0..now {
+    if square == @stops[stop] {
+      stayed += 1
+      if stayed < @linger { continue }
+      stop = (stop + 1) % @stops.size
+      stayed = 0
+    }
+
+    square = square.step_toward(@stops[stop])
+  }
+
+  square
+}
+
+test "a round lingers at each stop, and starts again" {
+  round = Round { stops: [:a1, :c1, :b1], linger: 3 }
+  var path = List<Text>()
+  for turn in 0..12 { path.push(round.square_at(turn).name) }
+  expect path.join(" ") == "a1 a1 a1 b1 c1 c1 c1 b1 b1 b1 a1 a1"
+}
+
+test "nobody moves more than a square in a turn" (round: Round, now: Turn) {
+  if now > 0 {
+    expect round.square_at(now - 1).steps_to(round.square_at(now)) <= 1
+  }
+}
