@@ -1,7 +1,8 @@
 // The opening page, and the help.
+import ./cast { Person }
 import ./page { Page }
 
-pub fn write_opening(edit page: Page, seed: Int) {
+pub fn write_opening(edit page: Page, seed: Int, own_hope: Person) {
   page.line("PARTNERS FOR THE STONE DANCE")
   page.line("Field notebook, Lake Perhaps research camp. Night no. {seed}.")
   page.paragraph("""
@@ -14,11 +15,19 @@ pub fn write_opening(edit page: Page, seed: Int) {
     Touching a stone is forbidden. The rules say nothing about the ice. I have signed out a lantern,
     a saw and a flask of hot punch, for scientific reasons.
     """)
+  page.paragraph("""
+    Everyone here secretly hopes for someone, and every hope is returned, which eight trained
+    observers have failed to notice. I myself have no preference. ({own_hope.title}.)
+    """)
+  page.paragraph("Type HELP for what I can do.")
 }
 
 const help_rows: List<(Text, Text)> = [
   ("north, s, go B2", "Walk, at 10 minutes a square. GO also takes a landmark."),
   ("find Mei", "Follow someone's lantern until I catch up."),
+  ("talk to Mei", "People drop a hint at first, and confide later if we're alone."),
+  ("offer Mei punch", "Costs a cup, and gets the secret at once."),
+  ("douse, light", "In the dark I can overhear people talking to their own stones."),
   ("saw east, saw B2-C2", "Cut a seam open. Takes 20 minutes."),
   ("freeze north", "Close a seam. Takes 10 minutes, and holds after 30."),
   ("pour, pour B2", "Weaken a whole sheet with a cup of punch. There's no undoing it."),

@@ -24,6 +24,7 @@ const fillers: List<Text> = [
   "ice",
   "seam",
   "punch",
+  "cup",
   "here",
 ]
 
@@ -46,6 +47,10 @@ pub fn parse(line: Str, here: Square, now: Turn) -> Command {
       if person_of(rest) is some(person) { :find(person) } else { :walk(parse_place(rest, here)) }
     )
     "find" | "follow" => :order(:find(parse_person(rest)))
+    "talk" | "ask" | "t" => :order(:talk(parse_person(rest)))
+    "offer" | "give" => :order(:offer_punch(parse_person(rest)))
+    "light" => :order(:set_lantern(true))
+    "douse" | "extinguish" => :order(:set_lantern(false))
     "wait" | "z" => :order(:wait(parse_wait(rest, now)))
     "sleep" => :order(:wait(sunrise))
     "fill" | "refill" => :order(:fill_flask)

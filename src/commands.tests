@@ -29,3 +29,6 @@ expect read(each("pour", "pour punch on the ice", "pour c4")) == :order(:work(:p
 
 expect read(each("find Mei", "go to mei")) == :order(:find(:mei))
 expect read(each("find", "find godot")) fails :which_person
+expect read(each("talk to Gus", "t gus")) == :order(:talk(:gus))
+expect read(each("offer Gus punch", "give a cup of punch to gus")) == :order(:offer_punch(:gus))
+expect read("douse the lantern") == :order(:set_lantern(false))

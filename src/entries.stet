@@ -1,13 +1,17 @@
 // The notebook's words for what happens, and for what can't.
+import ./cast { Person }
 import ./clock { time_of }
+import ./dance { Pairing }
 import ./game { Entry, Event, Refusal }
+import ./gossip
 import ./page { Page }
+import ./secrets { Reply }
 
-pub fn write_entry(edit page: Page, entry: Entry) {
-  page.hang("{time_of(entry.at)}  ", event_text(entry.event))
+pub fn write_entry(edit page: Page, entry: Entry, hopes: Pairing) {
+  page.hang("{time_of(entry.at)}  ", event_text(entry.event, hopes))
 }
 
-fn event_text(event: Event) -> Text {
+fn event_text(event: Event, hopes: Pairing) -> Text {
   match event {
     :walked(square) => "Proceeded to {square.label()}."
     :waited => "Waited."
@@ -24,8 +28,38 @@ fn event_text(event: Event) -> Text {
       """
     :sheet_still_whole => "The sheet is still in one piece. It's joined by another way around."
     :filled_flask => "Refilled the flask. Signed for it as \"reagent\"."
+    :talked(person, reply) => talk_text(person, reply, hopes)
+    :shared_punch(person) => {
+      "Administered one cup of punch to {person.title}. Onset was rapid. {confession(person, hopes)}"
+    }
+    :overheard(person) => {
+      "{person.title} has not seen me, and is confiding in {person.stone}. {confession(person, hopes)}"
+    }
+    :set_lantern(true) => "Lit the lantern."
+    :set_lantern(false) => "Doused the lantern. This is to save fuel."
     :wind_veered(wind) => "Wind veered. Now from the {wind.name}."
   }
+}
+
+fn talk_text(person: Person, reply: Reply, hopes: Pairing) -> Text {
+  name = person.title
+  match reply {
+    :hints => {
+      "Interviewed {name}, who has no views on the dance, and only wonders {gossip.telltale_question(hopes.partner(person))}. There may be more."
+    }
+    :shy_before(other) =>
+      "{name} starts to say something, sees {other.title}, and makes it a cough."
+    :too_proud =>
+      "{name} does not have hopes, he has projections. It would take punch, or eavesdropping."
+    :confides => "{name} checks that we are alone. {confession(person, hopes)}"
+    :chats => "{name}: {gossip.small_talk(person)}"
+  }
+}
+
+fn confession(person: Person, hopes: Pairing) -> Text {
+  hoped_for = hopes.partner(person)
+  remark = if hoped_for == :you { "Pencil broke. Cause unknown." } else { "Noted." }
+  "{gossip.confession(person, hoped_for)} {remark}"
 }
 
 pub fn refusal_text(refusal: Refusal) -> Text {
@@ -39,5 +73,9 @@ pub fn refusal_text(refusal: Refusal) -> Text {
     :pointless(:too_late) => "There isn't time for that before sunrise."
     :flask_is_empty => "The flask is empty. I can FILL it at the urn (C4)."
     :flask_is_full => "The flask is full."
+    :already_confided => "I have that secret already. More punch would only bring on singing."
+    :too_dark => "Not in the dark. I should LIGHT the lantern."
+    :lantern_is_already(true) => "The lantern is lit already."
+    :lantern_is_already(false) => "The lantern is out already."
   }
 }

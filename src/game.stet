@@ -5,12 +5,21 @@ import ./deeds { Deed, Obstacle }
 import ./ice { Ice }
 import ./lake { Direction, Square, urn_square }
 import ./night { Night }
+import ./secrets { Reply, Secrets }
 
 pub const flask_size = 3
 pub type Flask = Int where 0 <= it <= flask_size  // in cups
 
 // An order that needs you to be somewhere else includes the walk there.
-pub type Order = walk(Square) | find(Person) | wait(until: Turn) | work(Deed) | fill_flask
+pub type Order =
+  | walk(Square)
+  | find(Person)
+  | wait(until: Turn)
+  | work(Deed)
+  | fill_flask
+  | talk(Person)
+  | offer_punch(Person)
+  | set_lantern(is_lit: Bool)
 
 pub type Refusal =
   | night_is_over
@@ -19,6 +28,9 @@ pub type Refusal =
   | pointless(Obstacle)
   | flask_is_empty
   | flask_is_full
+  | already_confided
+  | too_dark
+  | lantern_is_already(is_lit: Bool)
 
 pub type Event =
   | walked(Square)
@@ -28,6 +40,10 @@ pub type Event =
   | worked(Deed)
   | sheet_still_whole  // other seams still join the two sides of a cut
   | filled_flask
+  | talked(Person, Reply)
+  | shared_punch(Person)
+  | overheard(Person)
+  | set_lantern(is_lit: Bool)
   | wind_veered(Direction)
 
 pub data Entry { at: Turn, event: Event }
@@ -38,6 +54,8 @@ pub type Game {
   pub readonly square: Square = urn_square,
   pub readonly ice: Ice,
   pub readonly flask: Flask = flask_size,
+  pub readonly is_lit: Bool = true,
+  pub readonly secrets: Secrets = Secrets(),
   pub readonly entries: List<Entry> = [],
 }
 
@@ -78,6 +96,21 @@ pub fn Game.perform(edit self, order: Order) {
       @note(:filled_flask)
       @stay_a_turn()
     }
+    :talk(person) => {
+      bystander = @company().first_where(other => other != person)
+      @note(:talked(person, @secrets.ask(person, bystander)))
+      @stay_a_turn()
+    }
+    :offer_punch(person) => {
+      @flask -= 1
+      @secrets.learn(person)
+      @note(:shared_punch(person))
+      @stay_a_turn()
+    }
+    :set_lantern(is_lit) => {
+      @is_lit = is_lit
+      @note(:set_lantern(is_lit))
+    }
   }
 }
 
@@ -85,15 +118,18 @@ fn Game.refusal(self, order: Order) -> Refusal? {
   if @is_over() { return :night_is_over }
   match order {
     :walk(square) if square == @square => :already_there
-    :find(:you) => :only_myself
+    :find(:you) | :talk(:you) | :offer_punch(:you) => :only_myself
     :find(person) if @square_of(person) == @square => :already_there
-    :work(:pour(_)) if @flask == 0 => :flask_is_empty
+    :offer_punch(person) if @secrets.knows(person) => :already_confided
+    :work(_) if not @is_lit => :too_dark
+    :work(:pour(_)) | :offer_punch(_) if @flask == 0 => :flask_is_empty
     :work(deed) => {
       arrival = min(@now + @square.steps_to(@destination(order)), sunrise)
       deed.obstacle(@ice, arrival).map(obstacle => Refusal.pointless(obstacle))
     }
     :fill_flask if @flask == flask_size => :flask_is_full
-    :walk(_) | :find(_) | :wait(_) | :fill_flask => none
+    :set_lantern(is_lit) if is_lit == @is_lit => :lantern_is_already(is_lit)
+    else => none
   }
 }
 
@@ -101,8 +137,8 @@ fn Game.refusal(self, order: Order) -> Refusal? {
 fn Game.destination(self, order: Order) -> Square {
   match order {
     :walk(square) => square
-    :find(person) => @square_of(person)
-    :wait(_) => @square
+    :find(person) | :talk(person) | :offer_punch(person) => @square_of(person)
+    :wait(_) | :set_lantern(_) => @square
     :work(deed) => deed.worksite(@square)
     :fill_flask => urn_square
   }
@@ -141,6 +177,16 @@ fn Game.stay_a_turn(edit self) {
 fn Game.pass_turn(edit self) {
   @now += 1
   if @night.weather.veers.has(@now) { @note(:wind_veered(@wind())) }
+  if not @is_lit { @eavesdrop() }
+}
+
+// Someone who thinks that they're alone with their stone tells it everything.
+fn Game.eavesdrop(edit self) {
+  [person] = @company() else return
+  if @night.stones.of(person) == @square and not @secrets.knows(person) {
+    @secrets.learn(person)
+    @note(:overheard(person))
+  }
 }
 
 fn Game.note(edit self, take event: Event) { @entries.push(Entry { at: @now, event }) }

@@ -81,3 +81,32 @@ test "you can catch up with someone who is walking away" {
   game.perform(:find(:gus))
   expect game.square == :e2 and game.company() == [:gus, :juno]
 }
+
+test "someone who is shy in company confides once you're alone" {
+  var game = Game(plain_night())
+  game.perform(:walk(:e2))
+  game.perform(:wait(10))  // Gus is here from turn 9 to turn 14.
+  for _ in 0..2 { game.perform(:talk(:juno)) }
+  expect game.entries.any(entry => entry.event == :talked(:juno, :shy_before(:gus)))
+  expect not game.secrets.knows(:juno)
+  game.perform(:wait(17))
+  game.perform(:talk(:juno))
+  expect game.secrets.knows(:juno)
+}
+
+test "a cup of punch gets a secret at once, and isn't wasted on one that you know" {
+  var game = Game(plain_night())
+  game.perform(:offer_punch(:lucian))
+  expect game.secrets.knows(:lucian) and game.flask == 2
+  expect game.perform(:offer_punch(:lucian)) fails :already_confided
+}
+
+test "in the dark you overhear people at their own stones, but can't work" {
+  var game = Game(plain_night())
+  game.perform(:walk(:a3))
+  expect not game.secrets.knows(:mei)
+  game.perform(:set_lantern(false))
+  game.perform(:walk(:a4))
+  expect game.secrets.knows(:lucian) and not game.secrets.knows(:mei)
+  expect game.perform(:work(:pour(:a4))) fails :too_dark
+}

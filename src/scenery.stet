@@ -58,6 +58,12 @@ pub fn stone_title(owner: Person) -> Text {
 
 pub fn describe_place(edit page: Page, game: Game) {
   here = game.square
+  if not game.is_lit {
+    page.paragraph("{here.label()}, {here.title}. Too dark to make out the ice.")
+    for person in game.company() { page.say("{person.title} is here, and has not noticed me.") }
+    return
+  }
+
   page.paragraph("{here.label()}, {here.title}. {scenery(here)}")
   if game.night.stones.owner_at(here) is some(owner) {
     page.say("Stone present: {stone_title(owner)}. {stone_portrait(owner)}")

@@ -18,7 +18,7 @@ pub fn Session.is_over(self) -> Bool { @has_quit or @game.is_over() }
 
 pub fn Session.opening(self, seed: Int) -> Page {
   var page = Page()
-  briefing.write_opening(edit page, seed)
+  briefing.write_opening(edit page, seed, @game.night.hopes.partner(:you))
   scenery.describe_place(edit page, @game)
   @write_status(edit page)
   page
@@ -64,7 +64,10 @@ fn Session.play(edit self, edit page: Page, order: Order) {
     return
   }
 
-  for entry in @game.entries[entries_before..] { entries.write_entry(edit page, entry) }
+  for entry in @game.entries[entries_before..] {
+    entries.write_entry(edit page, entry, @game.night.hopes)
+  }
+
   if @game.is_over() {
     finale.write_sunrise(edit page, @game)
     return
@@ -81,6 +84,7 @@ fn Session.write_status(self, edit page: Page) {
     @game.square.label(),
     "wind from the {@game.wind().name}",
     "{@game.flask.with_noun("cup", "cups")} of punch",
+    if @game.is_lit { "lantern lit" } else { "lantern out" },
   ]
   page.line("[{facts.join(" | ")}]")
 }

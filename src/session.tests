@@ -58,3 +58,9 @@ test "the roster says where everyone is" {
   expect reply(["wait 100", "people"]).contains("Gus, cook E2 Dumpling, E1")
   expect reply(["look"]).contains("Gus is here, whisking")
 }
+
+test "a hint describes the one hoped for, and a confession names them" {
+  expect reply(["talk to lucian"]).contains("a suitable present for four hundred shrimp")
+  expect reply(["offer lucian punch"]).contains("it kept saying Mei")
+  expect reply(["talk kwame", "talk kwame"]).contains("it's mostly you.\" Pencil broke.")
+}
