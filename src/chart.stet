@@ -8,14 +8,14 @@ import ./lake { Direction, Square, columns, rows }
 import ./page { Page }
 import ./sailing { Point }
 
-const cell_width = 6
+const cell_width = 7
 const gap_width = 3
 const finish_width = 4
 const column_letters: List<Text> = ["A", "B", "C", "D", "E"]
 const meters_per_square = 10.0
 
 pub fn draw_ice(edit page: Page, game: Game) {
-  ice = game.ice
+  ice = game.survey.noted
   letters = column_letters.map(letter => letter.pad_end(cell_width + gap_width))
   page.line("      {letters.join("")}")
   for row in Square.all.chunks(columns) {
@@ -34,12 +34,16 @@ pub fn draw_ice(edit page: Page, game: Game) {
 
   page.line("North is up.  === and || frozen seam   ~~~ and :: slush")
   page.line("A letter is a stone, by its owner's initial.  @ me   * a cup of punch")
+  if not game.survey.doubted().is_empty() {
+    page.line("? I heard something there, and should go and look")
+  }
 }
 
 fn marks(game: Game, square: Square) -> Text {
   stone = game.night.stones.owner_at(square)?.initial() else " "
   you = if game.square == square { "@" } else { " " }
-  "{you}{stone}{"*".repeat(game.ice.cups_in(square))}"
+  doubt = if game.survey.is_in_doubt(square) { "?" } else { "" }
+  "{you}{stone}{"*".repeat(game.survey.noted.cups_in(square))}{doubt}"
 }
 
 fn seam_mark(ice: Ice, square: Square, side: Direction, now: Turn) -> Str {

@@ -38,6 +38,13 @@ fn event_text(event: Event, hopes: Pairing) -> Text {
     :set_lantern(true) => "Lit the lantern."
     :set_lantern(false) => "Doused the lantern. This is to save fuel."
     :wind_veered(wind) => "Wind veered. Now from the {wind.name}."
+    :heard_snap(:gust, square) =>
+      "A gust, and a long crack like a rifle shot, from {square.label()}."
+    :heard_snap(:frost, square) =>
+      "Sharply colder. Creaking and knitting noises from {square.label()}."
+    :found_changed(seam, :open) => "{seam.label()} is open water now. Survey corrected."
+    :found_changed(seam, :closed(_)) => "{seam.label()} has closed. Survey corrected."
+    :thwarted(refusal) => "Arrived, and thought again. {refusal_text(refusal)}"
   }
 }
 

@@ -9,7 +9,7 @@ import ./page { Page, listed }
 import ./sailing { Breakup }
 
 pub fn write_sunrise(edit page: Page, game: Game) {
-  breakup = Breakup(game.ice, game.wind())
+  breakup = Breakup(game.survey.actual, game.wind())
   finish = Finish(breakup, game.night.stones)
   pairing = pair_off(finish)
 

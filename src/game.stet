@@ -2,10 +2,12 @@
 import ./cast { Person, colleagues }
 import ./clock { Turn, sunrise }
 import ./deeds { Deed, Obstacle }
-import ./ice { Ice }
-import ./lake { Direction, Square, urn_square }
+import ./ice { Joint }
+import ./lake { Direction, Seam, Square, urn_square }
 import ./night { Night }
 import ./secrets { Reply, Secrets }
+import ./survey { Survey }
+import ./weather { SnapKind }
 
 pub const flask_size = 3
 pub type Flask = Int where 0 <= it <= flask_size  // in cups
@@ -45,6 +47,9 @@ pub type Event =
   | overheard(Person)
   | set_lantern(is_lit: Bool)
   | wind_veered(Direction)
+  | heard_snap(SnapKind, Square)
+  | found_changed(Seam, Joint)
+  | thwarted(Refusal)  // by something that happened on the way
 
 pub data Entry { at: Turn, event: Event }
 
@@ -52,14 +57,14 @@ pub type Game {
   pub readonly night: Night,
   pub readonly now: Turn = 0,
   pub readonly square: Square = urn_square,
-  pub readonly ice: Ice,
+  pub readonly survey: Survey,
   pub readonly flask: Flask = flask_size,
   pub readonly is_lit: Bool = true,
   pub readonly secrets: Secrets = Secrets(),
   pub readonly entries: List<Entry> = [],
 }
 
-pub fn Game.new(take night: Night) -> Game { Game { ice: night.dusk_ice, night } }
+pub fn Game.new(take night: Night) -> Game { Game { survey: Survey(night.dusk_ice), night } }
 
 pub fn Game.is_over(self) -> Bool { @now == sunrise }
 pub fn Game.wind(self) -> Direction { @night.weather.wind_at(@now) }
@@ -83,6 +88,11 @@ pub fn Game.perform(edit self, order: Order) {
   if @refusal(order) is some(refusal) { fail refusal }
   @walk_for(order)
   if @is_over() { return }
+
+  if order is not :walk(_) | :find(_) and @refusal(order) is some(refusal) {
+    @note(:thwarted(refusal))
+    return
+  }
 
   match order {
     :walk(_) | :find(_) => @note(:walked(@square))
@@ -110,6 +120,7 @@ pub fn Game.perform(edit self, order: Order) {
     :set_lantern(is_lit) => {
       @is_lit = is_lit
       @note(:set_lantern(is_lit))
+      if is_lit { @observe() }
     }
   }
 }
@@ -125,7 +136,7 @@ fn Game.refusal(self, order: Order) -> Refusal? {
     :work(:pour(_)) | :offer_punch(_) if @flask == 0 => :flask_is_empty
     :work(deed) => {
       arrival = min(@now + @square.steps_to(@destination(order)), sunrise)
-      deed.obstacle(@ice, arrival).map(obstacle => Refusal.pointless(obstacle))
+      deed.obstacle(@survey.noted, arrival).map(obstacle => Refusal.pointless(obstacle))
     }
     :fill_flask if @flask == flask_size => :flask_is_full
     :set_lantern(is_lit) if is_lit == @is_lit => :lantern_is_already(is_lit)
@@ -145,10 +156,10 @@ fn Game.destination(self, order: Order) -> Square {
 }
 
 fn Game.work(edit self, deed: Deed) {
-  deed.apply(edit @ice, @now)
+  @survey.work(deed, @now)
   if deed is :pour(_) { @flask -= 1 }
   @note(:worked(deed))
-  if deed is :saw(seam) and @ice.sheets(sunrise).joins(seam.near, seam.far) {
+  if deed is :saw(seam) and @survey.noted.sheets(sunrise).joins(seam.near, seam.far) {
     @note(:sheet_still_whole)
   }
 
@@ -177,7 +188,21 @@ fn Game.stay_a_turn(edit self) {
 fn Game.pass_turn(edit self) {
   @now += 1
   if @night.weather.veers.has(@now) { @note(:wind_veered(@wind())) }
-  if not @is_lit { @eavesdrop() }
+  for snap in @night.weather.snaps.filter(snap => snap.at == @now) {
+    if not snap.changes(@survey.actual) { continue }
+    @survey.disturb(snap.seam, snap.joint())
+    @note(:heard_snap(snap.kind, snap.seam.near))
+  }
+
+  @observe()
+}
+
+fn Game.observe(edit self) {
+  if @is_lit {
+    for seam in @survey.inspect(@square) { @note(:found_changed(seam, @survey.noted.joint(seam))) }
+  } else {
+    @eavesdrop()
+  }
 }
 
 // Someone who thinks that they're alone with their stone tells it everything.

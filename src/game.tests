@@ -1,4 +1,5 @@
 import ./fixtures { plain_night, seam }
+import ./weather { Snap }
 
 test "a walk takes a turn for each square" {
   var game = Game(plain_night())
@@ -27,14 +28,15 @@ test "sawing takes two turns, and parts a sheet" {
   var game = Game(plain_night())
   game.perform(:work(:saw(seam(:d4, :e4))))
   expect game.square == :d4 and game.now == 3
-  expect not game.ice.sheets(sunrise).joins(:d4, :e4)
+  expect not game.survey.actual.sheets(sunrise).joins(:d4, :e4)
   expect game.perform(:work(:saw(seam(:d4, :e4)))) fails :pointless(:already_open)
 }
 
 test "floes take three turns to freeze together, and a cut in a ring leaves it whole" {
   var game = Game(plain_night())
   game.perform(:work(:freeze(seam(:c3, :c4))))
-  expect not game.ice.sheets(2).joins(:c3, :e4) and game.ice.sheets(3).joins(:c3, :e4)
+  expect not game.survey.actual.sheets(2).joins(:c3, :e4)
+    and game.survey.actual.sheets(3).joins(:c3, :e4)
   expect game.perform(:work(:freeze(seam(:c3, :c4)))) fails :pointless(:already_closed)
 
   game.perform(:work(:freeze(seam(:c3, :d3))))
@@ -50,7 +52,7 @@ test "work that couldn't be finished by sunrise is refused, counting the walk" {
   expect game.perform(:work(:saw(seam(:a1, :b1)))) fails :pointless(:too_late)
   game.perform(:work(:freeze(seam(:c3, :c4))))
   game.perform(:work(:saw(seam(:c4, :d4))))
-  expect game.is_over() and game.ice.sheets(sunrise).squares_with(:c4) == [:c3, :c4]
+  expect game.is_over() and game.survey.actual.sheets(sunrise).squares_with(:c4) == [:c3, :c4]
 }
 
 test "the flask holds three cups, and is filled at the urn" {
@@ -109,4 +111,29 @@ test "in the dark you overhear people at their own stones, but can't work" {
   game.perform(:walk(:a4))
   expect game.secrets.knows(:lucian) and not game.secrets.knows(:mei)
   expect game.perform(:work(:pour(:a4))) fails :too_dark
+}
+
+fn gusty_night() -> Night {
+  var night = plain_night()
+  night.weather.snaps.push(Snap { at: 2, seam: seam(:a1, :b1), kind: :gust })
+  night
+}
+
+test "the ice cracks while you're away, and you hear where, but need light to see what" {
+  var game = Game(gusty_night())
+  game.perform(:wait(2))
+  expect game.entries.has(Entry { at: 2, event: :heard_snap(:gust, :a1) })
+  expect game.survey.actual.joint(seam(:a1, :b1)) == :open
+
+  game.perform(:set_lantern(false))
+  game.perform(:walk(:a1))
+  expect game.survey.noted == game.night.dusk_ice
+  game.perform(:set_lantern(true))
+  expect game.entries.last()?.event == :found_changed(seam(:a1, :b1), :open)
+}
+
+test "work is dropped if the weather does it while you walk there" {
+  var game = Game(gusty_night())
+  game.perform(:work(:saw(seam(:a1, :b1))))
+  expect game.now == 4 and game.entries.last()?.event == :thwarted(:pointless(:already_open))
 }

@@ -1,5 +1,6 @@
 // The ice on the grid, and the sheets that it forms.
-import ./clock { Turn }
+import random { Rng }
+import ./clock { Turn, sunrise }
 import ./lake { Seam, Square, all_seams, seam_slots, square_count }
 
 // A closed seam is slush until the turn that it holds, and is firm ice from then on.
@@ -20,6 +21,12 @@ pub fn Ice.cups_in(self, square: Square) -> Cups { @cups[Int(square)] }
 
 pub fn Ice.is_firm(self, seam: Seam, now: Turn) -> Bool {
   @joint(seam) is :closed(firm_at) and firm_at <= now
+}
+
+// Picks one of the seams that would be firm at sunrise, or one of those that wouldn't.
+pub fn Ice.draw_seam(self, edit rng: Rng, is_firm: Bool) -> Seam {
+  rng.choice(all_seams.filter(seam => @is_firm(seam, sunrise) == is_firm))
+    else panic("a night's ice has seams of both kinds")
 }
 
 // Squares have the same label exactly when firm seams join them into one sheet.

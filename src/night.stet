@@ -33,8 +33,8 @@ pub fn Night.draw(edit rng: Rng) -> Night {
   var dusk_ice = Ice {}
   for seam in rng.sample(all_seams, frozen_seam_count) { dusk_ice.set_joint(seam, :closed(0)) }
 
-  weather = Weather.draw(edit rng)
-  hopes = outcome(stones, reworked(dusk_ice, edit rng), weather.wind_at(sunrise))
+  weather = Weather.draw(edit rng, dusk_ice)
+  hopes = outcome(stones, reworked(weather.weathered(dusk_ice), edit rng), weather.wind_at(sunrise))
   rounds = Map.of(colleagues, person => (person, Round.draw(edit rng, person, stones.of(person))))
   Night { stones, dusk_ice, weather, hopes, rounds }
 }
@@ -42,10 +42,9 @@ pub fn Night.draw(edit rng: Rng) -> Night {
 // The ice after one deed of each kind. People hope for what this would bring about, so that their
 // hopes are within reach.
 fn reworked(take ice: Ice, edit rng: Rng) -> Ice {
-  frozen = all_seams.filter(seam => ice.is_firm(seam, 0))
-  open = all_seams.filter(seam => not ice.is_firm(seam, 0))
-  Deed.saw(frozen[rng.below(frozen.size)]).apply(edit ice, 0)
-  Deed.freeze(open[rng.below(open.size)]).apply(edit ice, 0)
+  (firm, open) = (ice.draw_seam(edit rng, is_firm: true), ice.draw_seam(edit rng, is_firm: false))
+  Deed.saw(firm).apply(edit ice, 0)
+  Deed.freeze(open).apply(edit ice, 0)
   Deed.pour(Square.all[rng.below(Square.all.size)]).apply(edit ice, 0)
   ice
 }

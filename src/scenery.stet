@@ -71,7 +71,7 @@ pub fn describe_place(edit page: Page, game: Game) {
 
   seams = Direction.all.filter_map(side => {
     seam = try here.seam(side)
-    some("{side.name} {joint_state(game.ice.joint(seam), game.now)}")
+    some("{side.name} {joint_state(game.survey.noted.joint(seam), game.now)}")
   })
 
   page.say("Seams: {seams.join(", ")}.")

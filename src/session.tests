@@ -16,8 +16,8 @@ test "a walk is entered in the notebook, and ends with a look around" {
 test "the map shows the stones, the frozen seams and you" {
   var session = Session(plain_night())
   lines = session.answer("map").lines
-  expect lines[1] == "1   [ O  ]===[ T  ]   [    ]   [    ]   [ G  ]"
-  expect lines[7] == "4   [ L  ]   [    ]   [@   ]===[ K  ]===[ Y  ]"
+  expect lines[1] == "1   [ O   ]===[ T   ]   [     ]   [     ]   [ G   ]"
+  expect lines[7] == "4   [ L   ]   [     ]   [@    ]===[ K   ]===[ Y   ]"
 }
 
 test "reading, mistakes and refusals cost nothing" {
@@ -30,7 +30,7 @@ test "reading, mistakes and refusals cost nothing" {
 test "the map shows slush and punch" {
   var session = Session(plain_night())
   for line in ["pour", "freeze west"] { _ = session.answer(line) }
-  expect session.answer("map").lines[7] == "4   [ L  ]   [    ]~~~[@ * ]===[ K  ]===[ Y  ]"
+  expect session.answer("map").lines[7] == "4   [ L   ]   [     ]~~~[@ *  ]===[ K   ]===[ Y   ]"
 }
 
 test "sunrise reports each sheet's track, and who is happy" {

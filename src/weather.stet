@@ -1,15 +1,35 @@
 // The night's weather, which is settled at dusk and doesn't depend on anything that people do.
 import random { Rng }
 import ./clock { Turn }
-import ./lake { Direction }
+import ./ice { Ice, Joint }
+import ./lake { Direction, Seam }
+
+// A gust cracks a seam open, or a frost closes one, unless it's that way already.
+pub data Snap { at: Turn, seam: Seam, kind: SnapKind }
+pub type SnapKind = gust | frost
+
+pub fn Snap.joint(self) -> Joint {
+  if @kind == :gust { :open } else { :closed(@at) }
+}
+
+pub fn Snap.changes(self, ice: Ice) -> Bool { (ice.joint(@seam) is :open) == (@kind == :frost) }
 
 // A wind is named for where it blows from. It veers a quarter turn at each of `veers`.
-pub data Weather { dusk_wind: Direction, veers: List<Turn> }
+pub data Weather { dusk_wind: Direction, veers: List<Turn>, snaps: List<Snap> = [] }
 
-pub fn Weather.draw(edit rng: Rng) -> Weather {
+pub fn Weather.draw(edit rng: Rng, dusk_ice: Ice) -> Weather {
   var veers: List<Turn> = [rng.between(8, 18), rng.between(40, 50)]
   if rng.chance(0.5) { veers.insert(1, rng.between(24, 34)) }
-  Weather { dusk_wind: Direction.all[rng.below(4)], veers }
+
+  snaps = [
+    Snap { at: veers[0], seam: dusk_ice.draw_seam(edit rng, is_firm: true), kind: :gust },
+    Snap {
+      at: rng.between(24, 36),
+      seam: dusk_ice.draw_seam(edit rng, is_firm: false),
+      kind: :frost,
+    },
+  ]
+  Weather { dusk_wind: Direction.all[rng.below(4)], veers, snaps }
 }
 
 pub fn Weather.wind_at(self, now: Turn) -> Direction {
@@ -19,6 +39,12 @@ pub fn Weather.wind_at(self, now: Turn) -> Direction {
   }
 
   wind
+}
+
+// What the night would make of this ice, if nobody touched it.
+pub fn Weather.weathered(self, take ice: Ice) -> Ice {
+  for snap in @snaps { ice.set_joint(snap.seam, snap.joint()) }
+  ice
 }
 
 test "the wind veers clockwise at each of its times" {

@@ -1,0 +1,57 @@
+// The ice as it is, beside the ice as your notebook has it.
+import ./clock { Turn }
+import ./deeds { Deed }
+import ./ice { Ice, Joint }
+import ./lake { Direction, Seam, Square, square_count }
+
+// A square is in doubt from when you hear a noise there until you go and look.
+pub type Survey {
+  pub readonly actual: Ice,
+  pub readonly noted: Ice,
+  doubts: [Bool; square_count] = [false; square_count],
+}
+  // The notebook is right about all the ice, except for seams of the squares that are in doubt.
+  claim every seam: Seam {
+    @doubts[Int(seam.near)] or @noted.joint(seam) == @actual.joint(seam)
+  }
+  claim @noted.cups == @actual.cups
+
+// You surveyed the whole grid at dusk.
+pub fn Survey.new(ice: Ice) -> Survey { Survey { actual: ice, noted: ice } }
+
+pub fn Survey.is_in_doubt(self, square: Square) -> Bool { @doubts[Int(square)] }
+pub fn Survey.doubted(self) -> List<Square> { Square.all.filter(square => @is_in_doubt(square)) }
+
+// Your own work goes straight into the notebook.
+pub fn Survey.work(edit self, deed: Deed, now: Turn) {
+  deed.apply(edit @actual, now)
+  deed.apply(edit @noted, now)
+}
+
+// Anyone else's work, and the weather's, you only hear.
+pub fn Survey.disturb(edit self, seam: Seam, joint: Joint) {
+  @actual.set_joint(seam, joint)
+  @doubts[Int(seam.near)] = true
+}
+
+// Looks at the seams around a square, and returns those that the notebook had wrong.
+pub fn Survey.inspect(edit self, square: Square) -> List<Seam> {
+  claim @actual == old @actual and not @is_in_doubt(square)
+
+  corrected = Direction.all
+    .filter_map(side => square.seam(side))
+    .filter(seam => @noted.joint(seam) != @actual.joint(seam))
+  for seam in corrected { @noted.set_joint(seam, @actual.joint(seam)) }
+  @doubts[Int(square)] = false
+  corrected
+}
+
+test "a change is only a doubt until you look" {
+  seam = Seam { near: :b2, far: :c2 }
+  var survey = Survey(Ice {})
+  survey.disturb(seam, :closed(0))
+  expect survey.doubted() == [:b2] and survey.noted == Ice {}
+  expect survey.inspect(:b3).is_empty() and survey.doubted() == [:b2]
+  expect survey.inspect(:b2) == [seam]
+  expect survey.doubted().is_empty() and survey.noted == survey.actual
+}
