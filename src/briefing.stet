@@ -17,7 +17,9 @@ pub fn write_opening(edit page: Page, seed: Int, own_hope: Person) {
     """)
   page.paragraph("""
     Everyone here secretly hopes for someone, and every hope is returned, which eight trained
-    observers have failed to notice. I myself have no preference. ({own_hope.title}.)
+    observers have failed to notice. I myself have no preference. ({own_hope.title}.) Lucian
+    has bet a case of whisky that nobody gets who they want, and he doesn't like to leave things to
+    chance.
     """)
   page.paragraph("Type HELP for what I can do.")
 }

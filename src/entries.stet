@@ -42,6 +42,18 @@ fn event_text(event: Event, hopes: Pairing) -> Text {
       "A gust, and a long crack like a rifle shot, from {square.label()}."
     :heard_snap(:frost, square) =>
       "Sharply colder. Creaking and knitting noises from {square.label()}."
+    :rival(:set_out) =>
+      "Lucian's lantern has left its round. He is whistling, and the spare saw is missing."
+    :rival(:began(errand)) => {
+      noise = if errand.joint is :open { "Incompetent sawing" } else { "Furtive slopping of slush" }
+      "{noise} from {errand.seam.near.label()}. At that rate he'll be half an hour."
+    }
+    :rival(:caught) => """
+      Raised the lantern on Lucian, crouched over a seam. He says that he has dropped a contact lens,
+      and leaves to look for it elsewhere. No harm done.
+      """
+    :rival(:finished(errand)) =>
+      "The noise at {errand.seam.near.label()} has stopped. A smug cough."
     :found_changed(seam, :open) => "{seam.label()} is open water now. Survey corrected."
     :found_changed(seam, :closed(_)) => "{seam.label()} has closed. Survey corrected."
     :thwarted(refusal) => "Arrived, and thought again. {refusal_text(refusal)}"

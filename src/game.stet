@@ -5,6 +5,7 @@ import ./deeds { Deed, Obstacle }
 import ./ice { Joint }
 import ./lake { Direction, Seam, Square, urn_square }
 import ./night { Night }
+import ./rival { Mischief, Rival }
 import ./secrets { Reply, Secrets }
 import ./survey { Survey }
 import ./weather { SnapKind }
@@ -48,6 +49,7 @@ pub type Event =
   | set_lantern(is_lit: Bool)
   | wind_veered(Direction)
   | heard_snap(SnapKind, Square)
+  | rival(Mischief)
   | found_changed(Seam, Joint)
   | thwarted(Refusal)  // by something that happened on the way
 
@@ -58,19 +60,26 @@ pub type Game {
   pub readonly now: Turn = 0,
   pub readonly square: Square = urn_square,
   pub readonly survey: Survey,
+  rival: Rival,
   pub readonly flask: Flask = flask_size,
   pub readonly is_lit: Bool = true,
   pub readonly secrets: Secrets = Secrets(),
   pub readonly entries: List<Entry> = [],
 }
 
-pub fn Game.new(take night: Night) -> Game { Game { survey: Survey(night.dusk_ice), night } }
+pub fn Game.new(take night: Night) -> Game {
+  Game { survey: Survey(night.dusk_ice), rival: Rival(night), night }
+}
 
 pub fn Game.is_over(self) -> Bool { @now == sunrise }
 pub fn Game.wind(self) -> Direction { @night.weather.wind_at(@now) }
 
 pub fn Game.square_of(self, person: Person) -> Square {
-  if person == :you { @square } else { @night.round_of(person).square_at(@now) }
+  match person {
+    :you => @square
+    :lucian => @rival.square
+    else => @night.round_of(person).square_at(@now)
+  }
 }
 
 // The colleagues who are in the same square as you.
@@ -187,14 +196,25 @@ fn Game.stay_a_turn(edit self) {
 // The world moves on only here, and does so wherever you are.
 fn Game.pass_turn(edit self) {
   @now += 1
+  @run_weather()
+  @run_rival()
+  @observe()
+}
+
+fn Game.run_weather(edit self) {
   if @night.weather.veers.has(@now) { @note(:wind_veered(@wind())) }
   for snap in @night.weather.snaps.filter(snap => snap.at == @now) {
     if not snap.changes(@survey.actual) { continue }
     @survey.disturb(snap.seam, snap.joint())
     @note(:heard_snap(snap.kind, snap.seam.near))
   }
+}
 
-  @observe()
+fn Game.run_rival(edit self) {
+  lantern = if @is_lit { some(@square) } else { none }
+  mischief = @rival.act(@night, @survey.actual, @now, lantern) else return
+  if mischief is :finished(errand) { @survey.disturb(errand.seam, errand.joint) }
+  @note(:rival(mischief))
 }
 
 fn Game.observe(edit self) {

@@ -1,3 +1,4 @@
+import ./dance { outcome }
 import ./fixtures { plain_night, seam }
 import ./weather { Snap }
 
@@ -136,4 +137,50 @@ test "work is dropped if the weather does it while you walk there" {
   var game = Game(gusty_night())
   game.perform(:work(:saw(seam(:a1, :b1))))
   expect game.now == 4 and game.entries.last()?.event == :thwarted(:pointless(:already_open))
+}
+
+// No one seam can spoil the plain night. With Gerald's ice rotten, he stops dangerously near
+// Tenure.
+fn meddled_night() -> Night {
+  var night = Night { ..plain_night(), sorties: [1] }
+  night.dusk_ice.cups[Int(Square.a3)] = 2
+  night
+}
+
+fn happy_couples(game: Game) -> Int {
+  outcome(game.night.stones, game.survey.actual, game.wind()).couples_shared_with(game.night.hopes)
+}
+
+// Waits until Lucian can be heard at work, and returns the seam that he's working on.
+fn wait_for_meddling(edit game: Game) -> Seam {
+  loop {
+    game.perform(:wait(game.now + 1))
+    if game.entries.last()?.event is some(:rival(:began(errand))) { return errand.seam }
+  }
+}
+
+test "left alone, Lucian spoils a perfect night, and his work can be undone" {
+  var game = Game(meddled_night())
+  spoiled = wait_for_meddling(edit game)
+  game.perform(:wait(45))
+  expect happy_couples(game) < 4 and game.survey.doubted() == [spoiled.near]
+
+  game.perform(:walk(spoiled.near))
+  is_open = game.survey.noted.joint(spoiled) is :open
+  game.perform(:work(if is_open { :freeze(spoiled) } else { :saw(spoiled) }))
+  game.perform(:wait(sunrise))
+  expect happy_couples(game) == 4
+}
+
+test "a lit lantern on either side of the seam puts Lucian off, and a dark one doesn't" {
+  var rehearsal = Game(meddled_night())
+  target = wait_for_meddling(edit rehearsal)
+  is_lit = each(true, false)
+
+  var game = Game(Night { ..meddled_night(), sorties: [20] })
+  game.perform(:walk(each(target.near, target.far)))
+  if not is_lit { game.perform(:set_lantern(false)) }
+  game.perform(:wait(sunrise))
+  expect game.entries.any(entry => entry.event == :rival(:caught)) == is_lit
+  expect (happy_couples(game) == 4) == is_lit
 }

@@ -1,7 +1,7 @@
 // Everything about a night that's settled before it begins.
 import random { Rng }
 import ./cast { Person, Stones, colleagues }
-import ./clock { sunrise }
+import ./clock { Turn, sunrise }
 import ./dance { Pairing, outcome }
 import ./deeds { Deed }
 import ./ice { Ice }
@@ -15,6 +15,7 @@ pub data Night {
   weather: Weather,
   hopes: Pairing,
   rounds: Map<Person, Round>,  // for everyone but you
+  sorties: List<Turn> = [],    // when Lucian sets out to meddle
 }
 
 pub fn Night.round_of(self, colleague: Person) -> Round {
@@ -36,7 +37,10 @@ pub fn Night.draw(edit rng: Rng) -> Night {
   weather = Weather.draw(edit rng, dusk_ice)
   hopes = outcome(stones, reworked(weather.weathered(dusk_ice), edit rng), weather.wind_at(sunrise))
   rounds = Map.of(colleagues, person => (person, Round.draw(edit rng, person, stones.of(person))))
-  Night { stones, dusk_ice, weather, hopes, rounds }
+
+  // Each sortie is over before the next, and the last leaves time to cross the grid and undo it.
+  sorties: List<Turn> = [rng.between(9, 11), rng.between(23, 25), rng.between(37, 38)]
+  Night { stones, dusk_ice, weather, hopes, rounds, sorties }
 }
 
 // The ice after one deed of each kind. People hope for what this would bring about, so that their
