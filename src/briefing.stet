@@ -21,7 +21,7 @@ pub fn write_opening(edit page: Page, seed: Int, own_hope: Person) {
     has bet a case of whisky that nobody gets who they want, and he doesn't like to leave things to
     chance.
     """)
-  page.paragraph("Type HELP for what I can do.")
+  page.paragraph("HELP lists what I can do, and RULES explains how stones sail.")
 }
 
 const help_rows: List<(Text, Text)> = [
@@ -34,12 +34,56 @@ const help_rows: List<(Text, Text)> = [
   ("freeze north", "Close a seam. Takes 10 minutes, and holds after 30."),
   ("pour, pour B2", "Weaken a whole sheet with a cup of punch. There's no undoing it."),
   ("fill", "Refill the flask at the urn (C4)."),
+  ("read mast", "Learn which way the wind will blow at sunrise (C2)."),
   ("wait, wait 30", "Let 10 minutes pass, or more. SLEEP lasts until sunrise."),
   ("look, map", "Look around, or at the survey of the ice."),
   ("people", "Where everyone is, and whose stone is whose."),
-  ("help, quit", "This page, and the way out."),
+  ("notes", "Who hopes for whom, as far as I know."),
+  ("forecast", "The tracks and the couples, if nothing else changes."),
+  ("suppose saw B2-C2", "The same, with some work penciled in. Several can be listed."),
+  ("rules, help, quit", "How stones sail, this page, and the way out."),
 ]
 
 pub fn write_help(edit page: Page) {
   for (example, meaning) in help_rows { page.hang(example.pad_end(22), meaning) }
+}
+
+pub fn write_rules(edit page: Page) {
+  page.say("Summary of findings, 1948 to date:")
+  page.hang(
+    "1. ",
+    "Squares joined by frozen seams are one sheet. All the stones in a sheet travel together.",
+  )
+  page.hang(
+    "2. ",
+    """
+      THE RUN. At sunrise each sheet runs downwind, one square for each square of ice in it, up to
+      four. Sawing makes sheets smaller, and freezing makes them bigger.
+      """,
+  )
+  page.hang(
+    "3. ",
+    """
+      THE SWERVE. Then the wind veers, and each sheet swerves two squares to its right. One cup of
+      punch anywhere in the sheet makes that one square, and two cups make it none.
+      """,
+  )
+  page.hang(
+    "4. ",
+    "Thin ice rides over thin ice, so nothing collides, and there's lake to spare beyond the grid.",
+  )
+  page.hang(
+    "5. ",
+    """
+      THE DANCE. The closest two stones pair off, then the closest two of the rest, and so on. A tie
+      goes to the couple that comes first on the roster (see PEOPLE).
+      """,
+  )
+  page.hang(
+    "6. ",
+    """
+      Gusts, frosts and Lucian change the ice, but never quietly. Lucian gives up if my lantern
+      reaches his seam before he has finished.
+      """,
+  )
 }

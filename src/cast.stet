@@ -11,10 +11,14 @@ pub table Person | title: Str | role: Str                | stone: Str {
   mei            | "Mei"      | "shrimp biologist"       | "Gerald"
   lucian         | "Lucian"   | "modeler and rival"      | "Reviewer Two"
   kwame          | "Kwame"    | "drone pilot"            | "Firmware Update"
-  you            | "you"      | "keeper of the notebook" | "Control Sample"
+  you            | "me"       | "keeper of the notebook" | "Control Sample"
 }
 
 pub const colleagues: List<Person> = Person.all.filter(person => person != :you)
+
+pub fn Person.heading(self) -> Str {
+  if self == :you { "Me" } else { @title }
+}
 
 // Stands for the person's stone on a map.
 pub fn Person.initial(self) -> Text { @name.first_bytes(1).upper_ascii() }

@@ -6,7 +6,18 @@ import ./game { Order }
 import ./lake { Direction, Seam, Square, urn_square }
 
 // Only an order takes any time.
-pub type Command = order(Order) | look | map | people | help | touch_stone | quit
+pub type Command =
+  | order(Order)
+  | look
+  | map
+  | people
+  | notes
+  | forecast
+  | suppose(List<Deed>)
+  | rules
+  | help
+  | touch_stone
+  | quit
 
 pub table Confusion | reply: Str {
   unknown_verb      | "Not a recognized field procedure. HELP lists them."
@@ -14,6 +25,7 @@ pub table Confusion | reply: Str {
   which_seam        | "Which seam? Give a side of this square, as in SAW EAST, or two neighbors, as in SAW B2-C2."
   off_the_grid      | "The survey grid ends there, and so does the ice."
   which_person      | "Who? PEOPLE lists the camp."
+  suppose_what      | "Suppose what? List some work, as in SUPPOSE SAW B2-C2, POUR A1."
   how_long          | "For how long? Give a number of minutes, as in WAIT 30."
 }
 
@@ -31,6 +43,7 @@ const fillers: List<Text> = [
 fn words_of(line: Str) -> List<Text> {
   line.lower_ascii()
     .replace("-", " ")
+    .replace(",", " ")
     .words()
     .filter(word => not fillers.has(word))
     .map(word => Text(word))
@@ -41,7 +54,7 @@ pub fn parse(line: Str, here: Square, now: Turn) -> Command {
   words = words_of(line)
   verb = words.first() else fail Confusion.unknown_verb
   rest = words[1..]
-  if parse_deed(words, here) is some(deed) { return :order(:work(deed)) }
+  if work_of(verb) is some(work) { return :order(:work(parse_deed(work, rest, here))) }
   match verb[..] {
     "go" | "walk" => :order(
       if person_of(rest) is some(person) { :find(person) } else { :walk(parse_place(rest, here)) }
@@ -54,9 +67,18 @@ pub fn parse(line: Str, here: Square, now: Turn) -> Command {
     "wait" | "z" => :order(:wait(parse_wait(rest, now)))
     "sleep" => :order(:wait(sunrise))
     "fill" | "refill" => :order(:fill_flask)
+    "read" => match rest {
+      [] | ["mast" | "barograph"] | ["weather", "mast"] => :order(:read_mast)
+      ["notes" | "notebook"] => :notes
+      else => fail Confusion.unknown_verb
+    }
+    "notes" | "notebook" => :notes
+    "forecast" | "f" => :forecast
+    "suppose" | "if" => :suppose(parse_deeds(rest, here))
     "look" | "l" => :look
     "map" | "m" => :map
     "people" | "who" | "p" => :people
+    "rules" => :rules
     "help" | "?" => :help
     "touch" | "push" | "pull" | "move" | "kick" | "take" | "lift" | "nudge" => :touch_stone
     "quit" | "q" => :quit
@@ -70,15 +92,32 @@ pub fn parse(line: Str, here: Square, now: Turn) -> Command {
   }
 }
 
-// Returns none if the first word isn't a way to work on the ice.
-fn parse_deed(words: [Text], here: Square) -> Deed? {
-  verb = try words.first()
-  rest = words[1..]
-  match verb[..] {
-    "saw" | "cut" => :saw(parse_seam(rest, here))
-    "freeze" | "join" => :freeze(parse_seam(rest, here))
-    "pour" | "weaken" => :pour(if rest.is_empty() { here } else { parse_place(rest, here) })
-    else => none
+type Work = saw | freeze | pour
+
+table work_of(verb: Str) -> Work? {
+  "saw" or "cut"     => :saw
+  "freeze" or "join" => :freeze
+  "pour" or "weaken" => :pour
+  else               => none
+}
+
+fn parse_deed(work: Work, words: [Text], here: Square) -> Deed {
+  match work {
+    :saw => :saw(parse_seam(words, here))
+    :freeze => :freeze(parse_seam(words, here))
+    :pour => :pour(if words.is_empty() { here } else { parse_place(words, here) })
+  }
+}
+
+// Each deed runs from its verb to the next one.
+fn parse_deeds(words: [Text], here: Square) -> List<Deed> {
+  var deeds = List<Deed>(), rest = words
+  loop {
+    work = work_of(rest.first() else fail Confusion.suppose_what) else fail Confusion.suppose_what
+    end = 1 + (rest[1..].find_where(word => work_of(word) is not none) else rest.size - 1)
+    deeds.push(parse_deed(work, rest[1..end], here))
+    rest = rest[end..]
+    if rest.is_empty() { return deeds }
   }
 }
 

@@ -32,3 +32,11 @@ expect read(each("find", "find godot")) fails :which_person
 expect read(each("talk to Gus", "t gus")) == :order(:talk(:gus))
 expect read(each("offer Gus punch", "give a cup of punch to gus")) == :order(:offer_punch(:gus))
 expect read("douse the lantern") == :order(:set_lantern(false))
+
+expect read(each("read", "read the mast")) == :order(:read_mast)
+expect read("read the sign") fails :unknown_verb
+
+expect read("suppose pour, saw north and pour a1")
+  == :suppose([:pour(:c4), :saw(Seam { near: :c3, far: :c4 }), :pour(:a1)])
+
+expect read(each("suppose", "suppose not")) fails :suppose_what

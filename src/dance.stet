@@ -19,6 +19,8 @@ pub fn Finish.gap(self, a: Person, b: Person) -> Int { @of(a).distance_squared(@
 
 pub data Couple { first: Person, second: Person }
 
+pub fn Couple.includes(self, person: Person) -> Bool { person == @first or person == @second }
+
 // Everyone's partner, whether real or hoped for.
 pub type Pairing { partners: [Person; cast_size] }
   // Everyone has one partner, who is someone else and has them as a partner in turn.
@@ -33,6 +35,10 @@ pub fn Pairing.couples(self) -> List<Couple> {
   Person.all
     .filter(person => Int(person) < Int(@partner(person)))
     .map(first => Couple { first, second: @partner(first) })
+}
+
+pub fn Pairing.couples_by_gap(self, finish: Finish) -> List<Couple> {
+  @couples().sorted_by(couple => finish.gap(couple.first, couple.second))
 }
 
 // How many couples are in both pairings.

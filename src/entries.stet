@@ -4,7 +4,7 @@ import ./clock { time_of }
 import ./dance { Pairing }
 import ./game { Entry, Event, Refusal }
 import ./gossip
-import ./page { Page }
+import ./page { Page, listed }
 import ./secrets { Reply }
 
 pub fn write_entry(edit page: Page, entry: Entry, hopes: Pairing) {
@@ -28,6 +28,15 @@ fn event_text(event: Event, hopes: Pairing) -> Text {
       """
     :sheet_still_whole => "The sheet is still in one piece. It's joined by another way around."
     :filled_flask => "Refilled the flask. Signed for it as \"reagent\"."
+    :read_mast(veers, wind) => {
+      outlook = if veers.is_empty() {
+        "hold"
+      } else {
+        "veer at {listed(veers.map(turn => time_of(turn)))}"
+      }
+
+      "Read the barograph. The wind will {outlook}, and at sunrise will be from the {wind.name}. So the stones will run {wind.opposite().name}, and then swerve {wind.opposite().veered().name}."
+    }
     :talked(person, reply) => talk_text(person, reply, hopes)
     :shared_punch(person) => {
       "Administered one cup of punch to {person.title}. Onset was rapid. {confession(person, hopes)}"

@@ -17,7 +17,7 @@ pub fn write_sunrise(edit page: Page, game: Game) {
   page.gap()
   chart.draw_finish(edit page, finish)
   page.paragraph("Breakfast. Tully measures the gaps, and Gus winds the gramophone.")
-  for couple in pairing.couples().sorted_by(couple => finish.gap(couple.first, couple.second)) {
+  for couple in pairing.couples_by_gap(finish) {
     write_dance(edit page, couple, finish, game.night.hopes)
   }
 
@@ -81,10 +81,10 @@ fn turn(squares: Int, direction: Str) -> Text {
 
 fn write_dance(edit page: Page, couple: Couple, finish: Finish, hopes: Pairing) {
   Couple { first, second } = couple
-  heading = "{first.title} and {as_object(second)}".upper_ascii()
+  heading = "{first.title} and {second.title}".upper_ascii()
   page.paragraph("{heading} ({chart.gap_text(finish.gap(first, second))})")
   if hopes.partner(first) == second {
-    page.hang("  ", couples.delight(first, as_object(second)))
+    page.hang("  ", couples.delight(first, second.title))
     page.hang("  ", couples.delight(second, first.title))
   } else {
     page.hang("  ", couples.mismatch(couple))
@@ -92,12 +92,8 @@ fn write_dance(edit page: Page, couple: Couple, finish: Finish, hopes: Pairing) 
   }
 }
 
-fn as_object(person: Person) -> Str {
-  if person == :you { "me" } else { person.title }
-}
-
 fn longing(person: Person, hopes: Pairing) -> Text {
-  hoped_for = as_object(hopes.partner(person))
+  hoped_for = hopes.partner(person).title
   if person == :you {
     "I am not looking at {hoped_for}"
   } else {

@@ -3,8 +3,9 @@ import ./cast { Person, colleagues }
 import ./clock { Turn, sunrise }
 import ./deeds { Deed, Obstacle }
 import ./ice { Joint }
-import ./lake { Direction, Seam, Square, urn_square }
+import ./lake { Direction, Seam, Square, mast_square, urn_square }
 import ./night { Night }
+import ./notebook { Notebook }
 import ./rival { Mischief, Rival }
 import ./secrets { Reply, Secrets }
 import ./survey { Survey }
@@ -20,6 +21,7 @@ pub type Order =
   | wait(until: Turn)
   | work(Deed)
   | fill_flask
+  | read_mast
   | talk(Person)
   | offer_punch(Person)
   | set_lantern(is_lit: Bool)
@@ -43,6 +45,7 @@ pub type Event =
   | worked(Deed)
   | sheet_still_whole  // other seams still join the two sides of a cut
   | filled_flask
+  | read_mast(veers_to_come: List<Turn>, sunrise_wind: Direction)
   | talked(Person, Reply)
   | shared_punch(Person)
   | overheard(Person)
@@ -64,6 +67,7 @@ pub type Game {
   pub readonly flask: Flask = flask_size,
   pub readonly is_lit: Bool = true,
   pub readonly secrets: Secrets = Secrets(),
+  has_read_mast: Bool = false,
   pub readonly entries: List<Entry> = [],
 }
 
@@ -85,6 +89,19 @@ pub fn Game.square_of(self, person: Person) -> Square {
 // The colleagues who are in the same square as you.
 pub fn Game.company(self) -> List<Person> {
   colleagues.filter(person => @square_of(person) == @square)
+}
+
+pub fn Game.notebook(self) -> Notebook {
+  confided = Person.all.filter(person => @secrets.knows(person))
+  Notebook {
+    now: @now,
+    stones: @night.stones,
+    ice: @survey.noted,
+    doubted: @survey.doubted(),
+    wind: @night.weather.wind_at(if @has_read_mast { sunrise } else { @now }),
+    has_read_mast: @has_read_mast,
+    hopes: Map.of(confided, person => (person, @night.hopes.partner(person))),
+  }
 }
 
 pub fn Game.perform(edit self, order: Order) {
@@ -115,6 +132,12 @@ pub fn Game.perform(edit self, order: Order) {
       @note(:filled_flask)
       @stay_a_turn()
     }
+    :read_mast => {
+      @has_read_mast = true
+      weather = @night.weather
+      @note(:read_mast(weather.veers.filter(turn => turn > @now), weather.wind_at(sunrise)))
+      @stay_a_turn()
+    }
     :talk(person) => {
       bystander = @company().first_where(other => other != person)
       @note(:talked(person, @secrets.ask(person, bystander)))
@@ -141,7 +164,7 @@ fn Game.refusal(self, order: Order) -> Refusal? {
     :find(:you) | :talk(:you) | :offer_punch(:you) => :only_myself
     :find(person) if @square_of(person) == @square => :already_there
     :offer_punch(person) if @secrets.knows(person) => :already_confided
-    :work(_) if not @is_lit => :too_dark
+    :work(_) | :read_mast if not @is_lit => :too_dark
     :work(:pour(_)) | :offer_punch(_) if @flask == 0 => :flask_is_empty
     :work(deed) => {
       arrival = min(@now + @square.steps_to(@destination(order)), sunrise)
@@ -161,6 +184,7 @@ fn Game.destination(self, order: Order) -> Square {
     :wait(_) | :set_lantern(_) => @square
     :work(deed) => deed.worksite(@square)
     :fill_flask => urn_square
+    :read_mast => mast_square
   }
 }
 

@@ -84,7 +84,7 @@ pub fn describe_place(edit page: Page, game: Game) {
 pub fn list_people(edit page: Page, game: Game) {
   page.line("{"Who".pad_end(30)}{"Now at".pad_end(8)}Stone")
   for person in Person.all {
-    who = "{if person == :you { "Me" } else { person.title }}, {person.role}"
+    who = "{person.heading()}, {person.role}"
     stone = "{person.stone}, {game.night.stones.of(person).label()}"
     page.line("{who.pad_end(30)}{game.square_of(person).label().pad_end(8)}{stone}")
   }

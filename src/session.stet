@@ -5,6 +5,7 @@ import ./clock { time_of }
 import ./commands { Command }
 import ./entries
 import ./finale
+import ./forecast
 import ./game { Game, Order }
 import ./night { Night }
 import ./page { Page }
@@ -46,6 +47,10 @@ fn Session.obey(edit self, edit page: Page, command: Command) {
     }
     :map => chart.draw_ice(edit page, @game)
     :people => scenery.list_people(edit page, @game)
+    :notes => forecast.write_notes(edit page, @game.notebook())
+    :forecast => forecast.write_forecast(edit page, @game.notebook())
+    :suppose(deeds) => forecast.write_supposition(edit page, @game.notebook(), deeds)
+    :rules => briefing.write_rules(edit page)
     :help => briefing.write_help(edit page)
     :touch_stone =>
       page.say("Touching a stone is forbidden. Somewhere in the dark, Tully's head comes up.")

@@ -22,7 +22,21 @@ test "the map shows the stones, the frozen seams and you" {
 
 test "reading, mistakes and refusals cost nothing" {
   var session = Session(plain_night())
-  line = each("look", "map", "people", "help", "", "frobnicate", "south", "go c4", "push gerald")
+  line = each(
+    "look",
+    "map",
+    "people",
+    "notes",
+    "forecast",
+    "suppose pour a1",
+    "rules",
+    "help",
+    "",
+    "frobnicate",
+    "south",
+    "go c4",
+    "push gerald",
+  )
   _ = session.answer(line)
   expect session.game == Game(plain_night())
 }
@@ -63,4 +77,21 @@ test "a hint describes the one hoped for, and a confession names them" {
   expect reply(["talk to lucian"]).contains("a suitable present for four hundred shrimp")
   expect reply(["offer lucian punch"]).contains("it kept saying Mei")
   expect reply(["talk kwame", "talk kwame"]).contains("it's mostly you.\" Pencil broke.")
+}
+
+test "the forecast goes by the present wind until you read the mast" {
+  expect reply(["forecast"]).contains("2 west, 2 north O (A1), T (B1)")
+  expect reply(["read mast"])
+    .contains("veer at 21:40 and 03:30, and at sunrise will be from the west")
+  expect reply(["read mast", "forecast"]).contains("2 east, 2 south O (A1), T (B1)")
+}
+
+test "the forecast judges only the couples whose hopes you know" {
+  expect reply(["forecast"]).contains("Odile and Tully 10.0 m apart hopes unknown")
+  expect reply(["forecast"]).contains("Kwame and me 10.0 m apart as hoped")
+  expect reply(["offer gus", "notes"]).contains("Gus Juno Juno Gus, presumably Mei no data")
+
+  supposed = reply(["offer gus", "offer mei", "read", "suppose pour a3, pour a3, freeze a3-b3"])
+  expect supposed.contains("Odile and Mei side by side no: wanted M+L and O+T")
+  expect reply(["suppose saw c1-c2"]).starts_with("Can't saw C1-C2.")
 }

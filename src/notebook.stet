@@ -1,0 +1,38 @@
+// Everything that you've been able to observe, and nothing else. Forecasts and hints are worked out
+// from this alone, so they can't give away a secret or a change that you haven't seen.
+import ./cast { Person, Stones }
+import ./clock { Turn }
+import ./dance { Couple }
+import ./ice { Ice }
+import ./lake { Direction, Square }
+
+pub data Notebook {
+  now: Turn,
+  stones: Stones,
+  ice: Ice,
+  doubted: List<Square>,
+  wind: Direction,  // at sunrise, as far as you can tell
+  has_read_mast: Bool,
+  hopes: Map<Person, Person>,  // of those who have confided
+}
+
+// Hopes are returned, so either one's word will do.
+pub fn Notebook.hope_of(self, person: Person) -> Person? {
+  @hopes.get(person) else Person.all.first_where(other => @hopes.get(other) == person)
+}
+
+pub fn Notebook.unaccounted_for(self) -> List<Person> {
+  Person.all.filter(person => @hope_of(person) is none)
+}
+
+// The couples that are known to be hoped for. The last two people can only be hoping for each
+// other.
+pub fn Notebook.hoped_couples(self) -> List<Couple> {
+  var couples = Person.all.filter_map(first => {
+    second = try @hope_of(first)
+    if Int(first) < Int(second) { Couple { first, second } } else { none }
+  })
+
+  if @unaccounted_for() is [first, second] { couples.push(Couple { first, second }) }
+  couples
+}
