@@ -14,6 +14,7 @@ pub type Command =
   | notes
   | forecast
   | suppose(List<Deed>)
+  | hint
   | rules
   | help
   | touch_stone
@@ -78,6 +79,7 @@ pub fn parse(line: Str, here: Square, now: Turn) -> Command {
     "look" | "l" => :look
     "map" | "m" => :map
     "people" | "who" | "p" => :people
+    "hint" | "think" => :hint
     "rules" => :rules
     "help" | "?" => :help
     "touch" | "push" | "pull" | "move" | "kick" | "take" | "lift" | "nudge" => :touch_stone

@@ -36,6 +36,11 @@ pub fn Deed.obstacle(self, ice: Ice, now: Turn) -> Obstacle? {
   }
 }
 
+// The same, if you first had to walk to the worksite.
+pub fn Deed.obstacle_from(self, here: Square, ice: Ice, now: Turn) -> Obstacle? {
+  @obstacle(ice, min(now + here.steps_to(@worksite(here)), sunrise))
+}
+
 pub fn Deed.apply(self, edit ice: Ice, now: Turn) {
   require @obstacle(ice, now) is none
 

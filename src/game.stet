@@ -167,8 +167,7 @@ fn Game.refusal(self, order: Order) -> Refusal? {
     :work(_) | :read_mast if not @is_lit => :too_dark
     :work(:pour(_)) | :offer_punch(_) if @flask == 0 => :flask_is_empty
     :work(deed) => {
-      arrival = min(@now + @square.steps_to(@destination(order)), sunrise)
-      deed.obstacle(@survey.noted, arrival).map(obstacle => Refusal.pointless(obstacle))
+      deed.obstacle_from(@square, @survey.noted, @now).map(obstacle => Refusal.pointless(obstacle))
     }
     :fill_flask if @flask == flask_size => :flask_is_full
     :set_lantern(is_lit) if is_lit == @is_lit => :lantern_is_already(is_lit)

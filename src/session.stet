@@ -1,4 +1,5 @@
 // One sitting at the game: a line comes in, and a page goes out.
+import ./advice
 import ./briefing
 import ./chart
 import ./clock { time_of }
@@ -50,6 +51,7 @@ fn Session.obey(edit self, edit page: Page, command: Command) {
     :notes => forecast.write_notes(edit page, @game.notebook())
     :forecast => forecast.write_forecast(edit page, @game.notebook())
     :suppose(deeds) => forecast.write_supposition(edit page, @game.notebook(), deeds)
+    :hint => advice.write_hint(edit page, advice.advise(@game))
     :rules => briefing.write_rules(edit page)
     :help => briefing.write_help(edit page)
     :touch_stone =>

@@ -29,6 +29,7 @@ test "reading, mistakes and refusals cost nothing" {
     "notes",
     "forecast",
     "suppose pour a1",
+    "hint",
     "rules",
     "help",
     "",

@@ -1,0 +1,87 @@
+// What a careful matchmaker would do next, knowing only what you know.
+import ./cast { Person }
+import ./dance { couple_count }
+import ./game { Game, Order }
+import ./lake { Square }
+import ./page { Page, listed }
+import ./planner { Goal, Plan, best_plan, possible_deeds }
+
+// A search this deep takes a moment. Each level costs about fifteen times the last.
+const deeds_ahead = 3
+
+pub type Advice =
+  | light_lantern
+  | fill_flask
+  | loosen_tongue(Person)
+  | read_mast
+  | inspect(Square)
+  | work(Plan)  // starting with its first deed
+  | keep_watch
+  | out_of_ideas
+
+// This reads only the notebook and what's in plain sight, and never the game's night.
+pub fn advise(game: Game) -> Advice {
+  if not game.is_lit { return :light_lantern }
+
+  notebook = game.notebook()
+  here = game.square
+  couples = notebook.hoped_couples()
+  if couples.size < couple_count {
+    nearest = notebook.unaccounted_for().min_by(person => here.steps_to(game.square_of(person)))
+      else panic("a missing couple has people in it")
+    return if game.flask == 0 { :fill_flask } else { :loosen_tongue(nearest) }
+  }
+
+  if not notebook.has_read_mast { return :read_mast }
+  if notebook.doubted.min_by(square => here.steps_to(square)) is some(square) {
+    return :inspect(square)
+  }
+
+  choices = possible_deeds(notebook.ice)
+    .filter(deed => deed.obstacle_from(here, notebook.ice, notebook.now) is none)
+    .sorted_by(deed => here.steps_to(deed.worksite(here)))
+  goal = Goal { stones: notebook.stones, wind: notebook.wind, couples }
+  plan = best_plan(goal, notebook.ice, choices, deeds_ahead)
+  match plan.deeds.first() {
+    some(:pour(_)) if game.flask == 0 => :fill_flask
+    some(_) => :work(plan)
+    none => if plan.happy_couples == couple_count { :keep_watch } else { :out_of_ideas }
+  }
+}
+
+// The order that follows this advice.
+pub fn Advice.order(self, game: Game) -> Order? {
+  match self {
+    :light_lantern => :set_lantern(true)
+    :fill_flask => :fill_flask
+    :loosen_tongue(person) => :offer_punch(person)
+    :read_mast => :read_mast
+    :inspect(square) => :walk(square)
+    :work(plan) => :work(plan.deeds[0])
+    :keep_watch => :wait(game.now + 1)
+    :out_of_ideas => none
+  }
+}
+
+pub fn write_hint(edit page: Page, advice: Advice) {
+  (thought, command): (Text, Text) = match advice {
+    :light_lantern => ("I think better with the lantern lit.", "light")
+    :fill_flask => ("The next step needs punch.", "fill")
+    :loosen_tongue(person) =>
+      ("I don't know whom {person.title} hopes for.", "offer {person.title} punch")
+    :read_mast => ("Everything depends on the wind at sunrise.", "read mast")
+    :inspect(square) =>
+      ("Something has happened to the ice at {square.label()}.", "go {square.label()}")
+    :work(plan) => (
+      "I make it {plan.happy_couples.with_noun("happy couple", "happy couples")}, if I {listed(plan.deeds.map(deed => deed.label()))}.",
+      plan.deeds[0].label(),
+    )
+    :keep_watch =>
+      ("As things stand, everyone will be happy. I should keep an ear on the ice.", "wait")
+    :out_of_ideas =>
+      ("No three pieces of work that I have time for would improve on this.", "forecast")
+  }
+
+  page.say(thought)
+  page.line("Try: {command}")
+}
