@@ -2,7 +2,7 @@
 import ./cast { Person, Stones }
 import ./chart
 import ./couples
-import ./dance { Couple, Finish, Pairing, couple_count, pair_off }
+import ./dance { Couple, Finish, Pairing, couple_count }
 import ./game { Game }
 import ./lake { Direction }
 import ./page { Page, listed }
@@ -11,7 +11,7 @@ import ./sailing { Breakup }
 pub fn write_sunrise(edit page: Page, game: Game) {
   breakup = Breakup(game.survey.actual, game.wind())
   finish = Finish(breakup, game.night.stones)
-  pairing = pair_off(finish)
+  pairing = game.dance()
 
   write_breakup(edit page, breakup, game.night.stones, game.wind())
   page.gap()

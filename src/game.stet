@@ -1,6 +1,7 @@
 // A night in progress: what you can do, and what happens while you do it.
 import ./cast { Person, colleagues }
 import ./clock { Turn, sunrise }
+import ./dance { Pairing, outcome }
 import ./deeds { Deed, Obstacle }
 import ./ice { Joint }
 import ./lake { Direction, Seam, Square, mast_square, urn_square }
@@ -90,6 +91,9 @@ pub fn Game.square_of(self, person: Person) -> Square {
 pub fn Game.company(self) -> List<Person> {
   colleagues.filter(person => @square_of(person) == @square)
 }
+
+// Who would dance with whom if the sun rose now, as it does once the night is over.
+pub fn Game.dance(self) -> Pairing { outcome(@night.stones, @survey.actual, @wind()) }
 
 pub fn Game.notebook(self) -> Notebook {
   confided = Person.all.filter(person => @secrets.knows(person))

@@ -1,4 +1,3 @@
-import ./dance { outcome }
 import ./fixtures { plain_night, seam }
 import ./weather { Snap }
 
@@ -147,9 +146,7 @@ fn meddled_night() -> Night {
   night
 }
 
-fn happy_couples(game: Game) -> Int {
-  outcome(game.night.stones, game.survey.actual, game.wind()).couples_shared_with(game.night.hopes)
-}
+fn happy_couples(game: Game) -> Int { game.dance().couples_shared_with(game.night.hopes) }
 
 // Waits until Lucian can be heard at work, and returns the seam that he's working on.
 fn wait_for_meddling(edit game: Game) -> Seam {

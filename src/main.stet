@@ -1,8 +1,7 @@
 // Plays one night on standard input and output.
 import cli
 import io
-import random
-import ./night { Night }
+import ./deal { deal }
 import ./page { Page }
 import ./session { Session }
 
@@ -21,8 +20,7 @@ fn print_page(page: Page) {
 fn main() -> u8 {
   options = cli.read<Options>("stone-dance") catch e { return cli.report(e) }
   seed = options.seed else Random.below(1_000_000)
-  var rng = random.new(seed)
-  var session = Session(Night.draw(edit rng))
+  var session = Session(deal(seed))
   print_page(session.opening(seed))
 
   var input = io.stdin()

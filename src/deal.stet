@@ -1,0 +1,62 @@
+// Chooses the night for a seed. Nights are drawn until one is worth playing and has been won in a
+// rehearsal.
+import random
+import ./advice { advise }
+import ./clock { sunrise }
+import ./dance { couple_count }
+import ./game { Game }
+import ./night { Night }
+import ./planner { Goal, best_plan, possible_deeds }
+
+// The rehearsal wastes no time, so it has to win with this many turns left for a player to waste.
+const spare_turns_needed = 12
+
+const draws_per_seed = 10_000
+
+// If none of a seed's draws would do, it gets this seed's night, which a test shows that it has.
+const reserve_seed = 0
+
+pub fn deal(seed: Int) -> Night {
+  claim is_winnable(result)
+
+  first_good_night(seed, draws_per_seed)
+    else first_good_night(reserve_seed, draws_per_seed)
+    else panic("the reserve seed has a good night")
+}
+
+fn first_good_night(seed: Int, draws: Int) -> Night? {
+  claim if result is some(night) { is_winnable(night) }
+
+  var rng = random.new(seed)
+  for _ in 0..draws {
+    night = Night.draw(edit rng)
+    if is_a_puzzle(night) and is_winnable(night) { return night }
+  }
+
+  none
+}
+
+// Left to itself the ice would please one couple at most, and no two deeds would please them all.
+fn is_a_puzzle(night: Night) -> Bool {
+  ice = night.weather.weathered(night.dusk_ice)
+  goal = Goal {
+    stones: night.stones,
+    wind: night.weather.wind_at(sunrise),
+    couples: night.hopes.couples(),
+  }
+
+  goal.happy_couples(ice) <= 1
+    and best_plan(goal, ice, possible_deeds(ice), 2).happy_couples < couple_count
+}
+
+// Plays the night by the real rules, doing just what the hints say.
+fn is_winnable(night: Night) -> Bool {
+  var game = Game(night), spare_turns = 0
+  while not game.is_over() {
+    advice = advise(game)
+    if advice is :keep_watch { spare_turns += 1 }
+    game.perform(advice.order(game) else return false) catch _ { panic("advice is never refused") }
+  }
+
+  game.dance() == night.hopes and spare_turns >= spare_turns_needed
+}
