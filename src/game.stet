@@ -4,7 +4,7 @@ import ./clock { Turn, sunrise }
 import ./dance { Pairing, outcome }
 import ./deeds { Deed, Obstacle }
 import ./ice { Joint }
-import ./lake { Direction, Seam, Square, mast_square, urn_square }
+import ./lake { Direction, Seam, Square, all_seams, mast_square, urn_square }
 import ./night { Night }
 import ./notebook { Notebook }
 import ./rival { Mischief, Rival }
@@ -96,6 +96,14 @@ pub fn Game.company(self) -> List<Person> {
 pub fn Game.dance(self) -> Pairing { outcome(@night.stones, @survey.actual, @wind()) }
 
 pub fn Game.notebook(self) -> Notebook {
+  // Once you've read the mast and looked into every noise, your notes have all that sunrise depends
+  // on.
+  claim result.stones == @night.stones and result.ice.cups == @survey.actual.cups
+  claim if result.has_read_mast { result.wind == @night.weather.wind_at(sunrise) }
+  claim if result.doubted.is_empty() {
+    every seam in all_seams { result.ice.joint(seam) == @survey.actual.joint(seam) }
+  }
+
   confided = Person.all.filter(person => @secrets.knows(person))
   Notebook {
     now: @now,

@@ -1,4 +1,8 @@
+import random
+import ./dance { Finish }
+import ./deeds { freezing_turns }
 import ./fixtures { plain_night, seam }
+import ./sailing { Breakup }
 import ./weather { Snap }
 
 test "a walk takes a turn for each square" {
@@ -180,4 +184,76 @@ test "a lit lantern on either side of the seam puts Lucian off, and a dark one d
   game.perform(:wait(sunrise))
   expect game.entries.any(entry => entry.event == :rival(:caught)) == is_lit
   expect (happy_couples(game) == 4) == is_lit
+}
+
+// Plays any orders at all, on a night with all its weather and meddling.
+fn play_at_random(seed: Int, orders: [Order]) -> Game {
+  var rng = random.new(seed)
+  var game = Game(Night.draw(edit rng))
+  for order in orders {
+    // A generated wait would usually use up most of the night.
+    short = if order is :wait(until) { Order.wait(min(until, game.now + 3)) } else { order }
+    game.perform(short) catch _ {}
+  }
+
+  game
+}
+
+test "with the mast read and no noise left unexplained, the forecast comes true" (
+  seed: Int,
+  orders: List<Order>,
+) {
+  var game = play_at_random(seed, orders)
+  game.perform(:set_lantern(true)) catch _ {}
+  game.perform(:read_mast) catch _ {}
+  game.perform(:wait(50)) catch _ {}
+  while not game.is_over() and game.notebook().doubted.first() is some(square) {
+    game.perform(:walk(square))
+  }
+
+  notebook = game.notebook()
+  if not notebook.doubted.is_empty() or not notebook.has_read_mast { return }
+  game.perform(:wait(sunrise)) catch :night_is_over {}
+  expect Finish(Breakup(notebook.ice, notebook.wind), notebook.stones)
+    == Finish(Breakup(game.survey.actual, game.wind()), game.night.stones)
+}
+
+test "every change to the ice is your own work, or is announced with its square" (
+  seed: Int,
+  orders: List<Order>,
+) {
+  game = play_at_random(seed, orders)
+  for changed in all_seams {
+    if game.survey.actual.joint(changed) == game.night.dusk_ice.joint(changed) { continue }
+    expect game.entries.any(entry => match entry.event {
+      :worked(:saw(seam) | :freeze(seam)) => seam == changed
+      :heard_snap(_, square) => changed.touches(square)
+      :rival(:finished(errand)) => errand.seam == changed
+      else => false
+    })
+  }
+}
+
+test "nothing that you do alters the wind, or anyone's round but Lucian's" (
+  seed: Int,
+  orders: List<Order>,
+) {
+  busy = play_at_random(seed, orders)
+  var idle = Game(busy.night)
+  idle.perform(:wait(busy.now))
+  expect idle.wind() == busy.wind()
+  for person in colleagues {
+    if person != :lucian { expect idle.square_of(person) == busy.square_of(person) }
+  }
+}
+
+test "Lucian makes three sorties, and the last leaves time to cross the grid and freeze a seam" (
+  seed: Int,
+) {
+  var game = play_at_random(seed, [])
+  game.perform(:set_lantern(false))
+  game.perform(:wait(sunrise))
+  finished = game.entries.filter(entry => entry.event is :rival(:finished(_)))
+  expect finished.size == 3
+  expect finished[2].at + Square.a1.steps_to(:e4) + freezing_turns <= sunrise
 }

@@ -2,7 +2,7 @@
 import ./clock { Turn }
 import ./deeds { Deed }
 import ./ice { Ice, Joint }
-import ./lake { Direction, Seam, Square, square_count }
+import ./lake { Seam, Square, all_seams, square_count }
 
 // A square is in doubt from when you hear a noise there until you go and look.
 pub type Survey {
@@ -11,7 +11,7 @@ pub type Survey {
   doubts: [Bool; square_count] = [false; square_count],
 }
   // The notebook is right about all the ice, except for seams of the squares that are in doubt.
-  claim every seam: Seam {
+  claim every seam in all_seams {
     @doubts[Int(seam.near)] or @noted.joint(seam) == @actual.joint(seam)
   }
   claim @noted.cups == @actual.cups
@@ -38,10 +38,19 @@ pub fn Survey.disturb(edit self, seam: Seam, joint: Joint) {
 pub fn Survey.inspect(edit self, square: Square) -> List<Seam> {
   claim @actual == old @actual and not @is_in_doubt(square)
 
-  corrected = Direction.all
-    .filter_map(side => square.seam(side))
-    .filter(seam => @noted.joint(seam) != @actual.joint(seam))
-  for seam in corrected { @noted.set_joint(seam, @actual.joint(seam)) }
+  corrected =
+    all_seams.filter(seam => seam.touches(square) and @noted.joint(seam) != @actual.joint(seam))
+  for done, seam in corrected {
+    invariant every other in all_seams {
+      @noted.joint(other) == @actual.joint(other)
+        or @noted.joint(other) == (old @noted).joint(other)
+    }
+
+    invariant every earlier in corrected[..done] { @noted.joint(earlier) == @actual.joint(earlier) }
+
+    @noted.set_joint(seam, @actual.joint(seam))
+  }
+
   @doubts[Int(square)] = false
   corrected
 }
