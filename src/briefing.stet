@@ -36,7 +36,7 @@ const help_rows: List<(Text, Text)> = [
   ("fill", "Refill the flask at the urn (C4)."),
   ("read mast", "Learn which way the wind will blow at sunrise (C2)."),
   ("wait, wait 30", "Let 10 minutes pass, or more. SLEEP lasts until sunrise."),
-  ("look, map", "Look around, or at the survey of the ice."),
+  ("look, map", "Look around (or at someone), or at the survey of the ice."),
   ("people", "Where everyone is, and whose stone is whose."),
   ("notes", "Who hopes for whom, as far as I know."),
   ("forecast", "The tracks and the couples, if nothing else changes."),
@@ -47,6 +47,10 @@ const help_rows: List<(Text, Text)> = [
 
 pub fn write_help(edit page: Page) {
   for (example, meaning) in help_rows { page.hang(example.pad_end(22), meaning) }
+  page.paragraph("""
+    If a job is somewhere else, I walk there first. Looking, reading my notes and thinking take no
+    time at all.
+    """)
 }
 
 pub fn write_rules(edit page: Page) {

@@ -9,6 +9,9 @@ import ./lake { Direction, Seam, Square, urn_square }
 pub type Command =
   | order(Order)
   | look
+  | examine_stone(owner: Person)
+  | examine_person(Person)
+  | inventory
   | map
   | people
   | notes
@@ -57,7 +60,8 @@ pub fn parse(line: Str, here: Square, now: Turn) -> Command {
   rest = words[1..]
   if work_of(verb) is some(work) { return :order(:work(parse_deed(work, rest, here))) }
   match verb[..] {
-    "go" | "walk" => :order(
+    "move" if stone_owner(rest) is not none or rest == ["stone"] => :touch_stone
+    "go" | "walk" | "move" => :order(
       if person_of(rest) is some(person) { :find(person) } else { :walk(parse_place(rest, here)) }
     )
     "find" | "follow" => :order(:find(parse_person(rest)))
@@ -66,7 +70,7 @@ pub fn parse(line: Str, here: Square, now: Turn) -> Command {
     "light" => :order(:set_lantern(true))
     "douse" | "extinguish" => :order(:set_lantern(false))
     "wait" | "z" => :order(:wait(parse_wait(rest, now)))
-    "sleep" => :order(:wait(sunrise))
+    "sleep" => :order(:wait(if rest.is_empty() { sunrise } else { parse_wait(rest, now) }))
     "fill" | "refill" => :order(:fill_flask)
     "read" => match rest {
       [] | ["mast" | "barograph"] | ["weather", "mast"] => :order(:read_mast)
@@ -76,13 +80,17 @@ pub fn parse(line: Str, here: Square, now: Turn) -> Command {
     "notes" | "notebook" => :notes
     "forecast" | "f" => :forecast
     "suppose" | "if" => :suppose(parse_deeds(rest, here))
-    "look" | "l" => :look
+    "look" | "l" | "examine" | "x" => {
+      if stone_owner(rest) is some(owner) { return :examine_stone(owner) }
+      if person_of(rest) is some(person) { :examine_person(person) } else { :look }
+    }
+    "inventory" | "i" => :inventory
     "map" | "m" => :map
     "people" | "who" | "p" => :people
     "hint" | "think" => :hint
     "rules" => :rules
     "help" | "?" => :help
-    "touch" | "push" | "pull" | "move" | "kick" | "take" | "lift" | "nudge" => :touch_stone
+    "touch" | "push" | "pull" | "kick" | "take" | "lift" | "nudge" => :touch_stone
     "quit" | "q" => :quit
     else => {
       if direction_of(verb) is none and Square.from_name(verb) is none {
@@ -142,6 +150,10 @@ fn parse_seam(words: [Text], here: Square) -> Seam {
 fn person_of(words: [Text]) -> Person? {
   [word] = words else return none
   if word == "me" or word == "myself" { :you } else { Person.from_name(word) }
+}
+
+fn stone_owner(words: [Text]) -> Person? {
+  Person.all.first_where(owner => is_called(owner.stone, words))
 }
 
 fn parse_person(words: [Text]) -> Person { person_of(words) else fail Confusion.which_person }

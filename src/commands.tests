@@ -6,10 +6,13 @@ expect read("go to the time-lapse camera") == :order(:walk(:d1))
 expect read("south") fails :off_the_grid
 expect read(each("go", "go f1", "go north east")) fails :which_place
 expect read(each("the", "xyzzy", "é")) fails :unknown_verb
-expect read("kick Gerald") == :touch_stone
+expect read(each("kick Gerald", "move gerald", "move the stone")) == :touch_stone
+expect read("move north") == :order(:walk(:c3))
+expect read(each("x chance of rain", "look at rain")) == :examine_stone(:juno)
+expect read("examine me") == :examine_person(:you)
 
 expect read("wait") == :order(:wait(7))
-expect read("wait for 25 minutes") == :order(:wait(9))
+expect read(each("wait for 25 minutes", "sleep 30")) == :order(:wait(9))
 expect read(each("sleep", "wait 9223372036854775807")) == :order(:wait(sunrise))
 expect read(each("wait 0", "wait soon", "wait 2 hours")) fails :how_long
 

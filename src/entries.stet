@@ -65,7 +65,7 @@ fn event_text(event: Event, hopes: Pairing) -> Text {
       "The noise at {errand.seam.near.label()} has stopped. A smug cough."
     :found_changed(seam, :open) => "{seam.label()} is open water now. Survey corrected."
     :found_changed(seam, :closed(_)) => "{seam.label()} has closed. Survey corrected."
-    :thwarted(refusal) => "Arrived, and thought again. {refusal_text(refusal)}"
+    :thwarted(refusal) => "Thought again. {refusal_text(refusal)}"
   }
 }
 

@@ -133,7 +133,7 @@ pub fn Game.perform(edit self, order: Order) {
   }
 
   match order {
-    :walk(_) | :find(_) => @note(:walked(@square))
+    :walk(_) | :find(_) => {}
     :wait(until) => {
       @note(:waited)
       while @now < until { @stay_a_turn() }
@@ -211,10 +211,13 @@ fn Game.work(edit self, deed: Deed) {
 }
 
 fn Game.walk_for(edit self, order: Order) {
+  set_out = @now
   while not @is_over() and @destination(order) != @square {
     @square = @square.step_toward(@destination(order))
     @pass_turn()
   }
+
+  if @now > set_out { @note(:walked(@square)) }
 }
 
 // When you stand still, you notice who comes and goes.

@@ -29,7 +29,18 @@ table scenery(square: Square) -> Str {
   :e4 => "It was only going to be parked here for a minute."
 }
 
-pub table stone_portrait(owner: Person) -> Str {
+table portrait(person: Person) -> Str {
+  :odile  => "Has buried three theories and two husbands, and misses the theories."
+  :tully  => "Patrols three million acres, and worries about each of them."
+  :gus    => "Built like a chest freezer. Has never been able to say anything that he could bake instead."
+  :juno   => "Right 70% of the time, and 70% sure of it."
+  :mei    => "Studies animals that live for three weeks, and takes every one of them hard."
+  :lucian => "Has simulated the lake so well that he regards this one as a rough draft."
+  :kwame  => "Arrived with four drones. Cheerful."
+  :you    => "An impartial observer, with a saw."
+}
+
+table stone_portrait(owner: Person) -> Str {
   :odile  => "It weighs ninety kilos, has not moved in years, and can't be got rid of."
   :tully  => "It has been cautioned twice for leaving the marked trail."
   :gus    => "It is round and pale, and someone has put a windbreak up for it."
@@ -52,7 +63,7 @@ table pastimes(person: Person) -> [Str; 3] {
   :you    => ["am here."; 3]
 }
 
-pub fn stone_title(owner: Person) -> Text {
+fn stone_title(owner: Person) -> Text {
   if owner == :you { "{owner.stone} (mine)" } else { "{owner.stone} ({owner.title}'s)" }
 }
 
@@ -80,6 +91,24 @@ pub fn describe_place(edit page: Page, game: Game) {
   }
 }
 
+pub fn describe_stone(edit page: Page, game: Game, owner: Person) {
+  page.say(
+    "{stone_title(owner)}, in {game.night.stones.of(owner).label()}. {stone_portrait(owner)}"
+  )
+}
+
+pub fn describe_person(edit page: Page, game: Game, person: Person) {
+  page.say(
+    "{person.heading()}, {person.role}, now at {game.square_of(person).label()}. {portrait(person)}"
+  )
+}
+
+pub fn list_equipment(edit page: Page, game: Game) {
+  page.say(
+    "Lantern, one. Ice saw, one. Punch, {game.flask.with_noun("cup", "cups")}. Notebook, this. Ulterior motives, none."
+  )
+}
+
 // The lake is so flat that everyone's lantern can be seen from anywhere.
 pub fn list_people(edit page: Page, game: Game) {
   page.line("{"Who".pad_end(30)}{"Now at".pad_end(8)}Stone")
@@ -90,7 +119,7 @@ pub fn list_people(edit page: Page, game: Game) {
   }
 }
 
-pub fn joint_state(joint: Joint, now: Turn) -> Text {
+fn joint_state(joint: Joint, now: Turn) -> Text {
   match joint {
     :open => "open"
     :closed(firm_at) => if firm_at <= now { "frozen" } else { "slush until {time_of(firm_at)}" }

@@ -46,6 +46,9 @@ fn Session.obey(edit self, edit page: Page, command: Command) {
       scenery.describe_place(edit page, @game)
       @write_status(edit page)
     }
+    :examine_stone(owner) => scenery.describe_stone(edit page, @game, owner)
+    :examine_person(person) => scenery.describe_person(edit page, @game, person)
+    :inventory => scenery.list_equipment(edit page, @game)
     :map => chart.draw_ice(edit page, @game)
     :people => scenery.list_people(edit page, @game)
     :notes => forecast.write_notes(edit page, @game.notebook())

@@ -1,4 +1,5 @@
 import ./fixtures { plain_night }
+import ./page { page_width }
 
 // Plays the lines on the plain night, and returns the last reply with its wrapping undone.
 fn reply(lines: [Str]) -> Text {
@@ -30,6 +31,9 @@ test "reading, mistakes and refusals cost nothing" {
     "forecast",
     "suppose pour a1",
     "hint",
+    "x gus",
+    "x gerald",
+    "inventory",
     "rules",
     "help",
     "",
@@ -95,4 +99,20 @@ test "the forecast judges only the couples whose hopes you know" {
   supposed = reply(["offer gus", "offer mei", "read", "suppose pour a3, pour a3, freeze a3-b3"])
   expect supposed.contains("Odile and Mei side by side no: wanted M+L and O+T")
   expect reply(["suppose saw c1-c2"]).starts_with("Can't saw C1-C2.")
+}
+
+test "a job that's somewhere else begins with the walk there" {
+  expect reply(["pour a4"]).starts_with("20:20 Proceeded to A4. 20:20 Spilled one cup")
+}
+
+const vocabulary: List<Text> = "saw freeze pour suppose go talk offer wait douse light fill read hint look n e a1 b1 b2 mei me lucian gerald 20 -".words()
+  .map(word => Text(word))
+
+test "no line breaks the game, or runs off the page" (lines: List<List<u8>>, noise: Text) {
+  var session = Session(plain_night())
+  _ = session.answer(noise)
+  for picks in lines {
+    line = picks.first_items(4).map(pick => vocabulary[Int(pick) % vocabulary.size]).join(" ")
+    expect session.answer(line).lines.all(row => row.size <= page_width)
+  }
 }

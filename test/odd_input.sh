@@ -1,0 +1,16 @@
+#!/bin/sh
+# The built game survives input that isn't text, a huge line, and input that ends early.
+set -eu
+
+{
+  printf '\377\376\000\n'
+  head -c 5000000 /dev/zero | tr '\0' 'x'
+  printf '\nsuppose'
+  yes ' saw a1-b1, freeze a1-b1,' | head -n 100000 | tr -d '\n'
+  printf '\r\nSLEEP\r\n'
+} | "$PROGRAM" --seed 5 > out
+test "$(grep -c 'Not a recognized field procedure' out)" = 2
+grep -q '^Happy couples: [012] of 4\.$' out
+
+"$PROGRAM" < /dev/null > out
+grep -q 'Night no\. [0-9]' out
