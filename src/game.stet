@@ -12,6 +12,9 @@ import ./secrets { Reply, Secrets }
 import ./survey { Survey }
 import ./weather { SnapKind }
 
+// In a wait of more turns than this, passers-by would crowd the real news out of the notebook.
+const longest_attentive_wait = 3
+
 pub const flask_size = 3
 pub type Flask = Int where 0 <= it <= flask_size  // in cups
 
@@ -136,7 +139,10 @@ pub fn Game.perform(edit self, order: Order) {
     :walk(_) | :find(_) => {}
     :wait(until) => {
       @note(:waited)
-      while @now < until { @stay_a_turn() }
+      is_dozing = until - @now > longest_attentive_wait
+      while @now < until {
+        if is_dozing { @pass_turn() } else { @stay_a_turn() }
+      }
     }
     :work(deed) => @work(deed)
     :fill_flask => {

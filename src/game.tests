@@ -73,7 +73,7 @@ test "the flask holds three cups, and is filled at the urn" {
 
 test "colleagues make their rounds whether or not you watch" {
   var watching = Game(plain_night()), away = Game(plain_night())
-  watching.perform(:wait(10))
+  for turn in 1..=10 { watching.perform(:wait(turn)) }
   away.perform(:walk(:a1))
   away.perform(:wait(10))
   expect watching.square_of(:gus) == :e2 and away.square_of(:gus) == :e2
@@ -256,4 +256,10 @@ test "Lucian makes three sorties, and the last leaves time to cross the grid and
   finished = game.entries.filter(entry => entry.event is :rival(:finished(_)))
   expect finished.size == 3
   expect finished[2].at + Square.a1.steps_to(:e4) + freezing_turns <= sunrise
+}
+
+test "a long wait leaves out who passed by, but not the weather" {
+  var game = Game(plain_night())
+  game.perform(:wait(12))
+  expect game.entries.map(entry => entry.event) == [:waited, :wind_veered(:south)]
 }
