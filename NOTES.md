@@ -19,3 +19,28 @@
 5. People and weather carry on while I'm elsewhere.
 6. Nobody moves a stone before sunrise.
 7. Reading my notes, a typing mistake or a refused action never costs me time.
+
+## Other rules that a player would notice
+- A night runs from 20:00 to 06:00, in turns of ten minutes. A wait is rounded up to a whole turn.
+- An order includes the walk to where it's done. If the ice changes on the way and the work has become
+  pointless, the work is dropped, but the walk has still taken its time.
+- Work that couldn't be finished by sunrise is refused. Frozen-together floes need 30 minutes to hold.
+- Whether work is pointless is judged by the notebook, so look at a seam that has changed before you
+  undo the change.
+- The flask holds three cups, for the ice or for people, and the urn never runs out. A square takes at
+  most two cups, and punch can't be undone.
+- People hint at the first talk, and confide at a later one if nobody else is there. Lucian never
+  confides by talk. Anyone confides for a cup of punch, or is overheard when alone with their own stone
+  if the lantern is out. With it out you can't work, read the mast or see the seams.
+- One person's word settles both halves of a couple in the notes, and the forecast infers the last
+  couple.
+- The wind veers clockwise two or three times, the last by 04:20. One gust opens a seam, and one frost
+  closes one.
+- Lucian sets out three times, to saw or freeze whichever seam does the most harm. He never uses punch,
+  is done by 04:10, and gives up if a lit lantern is on either side of his seam.
+- No night is dealt in which the ice, with only the weather's changes, would please two couples, or
+  could be made to please all four by two pieces of work.
+- A hint looks three pieces of work ahead, and doesn't check that there's time for all three.
+- A wait of more than 30 minutes doesn't list who passed by.
+- A seed is any 64-bit signed integer. There's no saving or undoing. The end of input ends the game
+  quietly, with exit code 0.
