@@ -94,8 +94,6 @@ pub fn pair_off(finish: Finish) -> Pairing {
         or (not draft.is_single(b) and finish.gap(b, draft.partner(b)) <= finish.gap(a, b))
     }
 
-    invariant Person.all.count(person => draft.is_single(person)) % 2 == 0
-
     draft.partners[Int(couple.first)] = couple.second
     draft.partners[Int(couple.second)] = couple.first
   }

@@ -48,6 +48,7 @@ pub fn Ice.sheets(self, now: Turn) -> Sheets {
   for at in 0..square_count { labels[at] = u8(at) }
 
   for done, seam in all_seams {
+    // A merge relabels a whole sheet, so it never parts two squares that were joined earlier.
     invariant every earlier in all_seams[..done] {
       if @is_firm(earlier, now) { labels[Int(earlier.near)] == labels[Int(earlier.far)] }
     }
