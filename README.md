@@ -41,9 +41,9 @@ no game time. `hint` suggests the next step, and `sleep` skips to sunrise.
 
 The night can be won. Before you see it, the game plays it through by its own hints, which use only
 what a player can observe, and keeps it only if all four couples end up happy with two hours to spare.
-It's proved that no night skips this check. A seed whose 10,000 draws all failed would get the night
-of seed 0, which is tested. The guarantee is from dusk: you can still run out of time, or pour punch
-that you regret.
+It's proved that the dealer returns no night that hasn't passed this check. A seed whose 10,000 draws
+all failed would get the night of seed 0, which is tested. The guarantee is from dusk: you can still
+run out of time, or pour punch that you regret.
 
 ## What's only tested
 

@@ -1,5 +1,4 @@
 // Who dances with whom, given where the stones finish.
-import arrays
 import ./cast { Person, Stones, cast_size }
 import ./ice { Ice }
 import ./lake { Direction }
@@ -9,7 +8,9 @@ import ./sailing { Breakup, Point }
 pub data Finish { points: [Point; cast_size] }
 
 pub fn Finish.new(breakup: Breakup, stones: Stones) -> Finish {
-  Finish { points: arrays.map(stones.squares, start => breakup.track(start).finish(start)) }
+  var points = [Point { x: 0, y: 0 }; cast_size]
+  for owner, start in stones.squares { points[owner] = breakup.track(start).finish(start) }
+  Finish { points }
 }
 
 pub fn Finish.of(self, person: Person) -> Point { @points[Int(person)] }

@@ -1,9 +1,10 @@
-import arrays
 import ./sailing { Offset }
 
 // Stones along one line, in the order of the roster.
 fn in_a_row(xs: [Offset; cast_size]) -> Finish {
-  Finish { points: arrays.map(xs, x => Point { x, y: 0 }) }
+  var points = [Point { x: 0, y: 0 }; cast_size]
+  for owner, x in xs { points[owner].x = x }
+  Finish { points }
 }
 
 fn initials(pairing: Pairing) -> Text {
