@@ -39,9 +39,35 @@ pub fn Sheets.squares_with(self, square: Square) -> List<Square> {
   Square.all.filter(other => @joins(square, other))
 }
 
+// Any choice of squares, whether or not they touch.
+pub data Region { squares: [Bool; square_count] }
+
+pub fn Region.has(self, square: Square) -> Bool { @squares[Int(square)] }
+
+// No firm seam joins the region to the rest of the grid.
+pub spec fn Ice.is_adrift(self, region: Region, now: Turn) -> Bool {
+  every seam in all_seams {
+    if @is_firm(seam, now) { region.has(seam.near) == region.has(seam.far) }
+  }
+}
+
+// You could walk these squares in order, and cross nothing but firm seams.
+pub spec fn Ice.is_firm_path(self, path: [Square], now: Turn) -> Bool {
+  every at in 1..path.size {
+    any seam in all_seams {
+      @is_firm(seam, now) and seam.touches(path[at - 1]) and seam.touches(path[at])
+    }
+  }
+}
+
 pub fn Ice.sheets(self, now: Turn) -> Sheets {
   claim every seam in all_seams {
     if @is_firm(seam, now) { result.joins(seam.near, seam.far) }
+  }
+
+  // Separate floes are never one sheet.
+  claim every region: Region, a: Square, b: Square {
+    if @is_adrift(region, now) and region.has(a) and not region.has(b) { not result.joins(a, b) }
   }
 
   var labels: [u8; square_count] = [0; square_count]
@@ -53,6 +79,14 @@ pub fn Ice.sheets(self, now: Turn) -> Sheets {
       if @is_firm(earlier, now) { labels[Int(earlier.near)] == labels[Int(earlier.far)] }
     }
 
+    // Each label is the number of a square on the same floe.
+    invariant every at in 0..square_count { labels[at] < square_count }
+    invariant every region: Region {
+      if @is_adrift(region, now) {
+        every at in 0..square_count { region.squares[labels[at]] == region.squares[at] }
+      }
+    }
+
     if not @is_firm(seam, now) { continue }
     kept = labels[Int(seam.near)]
     dropped = labels[Int(seam.far)]
@@ -62,4 +96,11 @@ pub fn Ice.sheets(self, now: Turn) -> Sheets {
   }
 
   Sheets { labels }
+}
+
+// All the squares on a firm path are in one sheet, however long it is.
+pub proof fn firm_path_is_one_sheet(ice: Ice, path: [Square], now: Turn) {
+  require ice.is_firm_path(path, now)
+
+  claim every at in 0..path.size { ice.sheets(now).joins(path[0], path[at]) }
 }

@@ -107,3 +107,9 @@ pub fn Square.seam(self, side: Direction) -> Seam? {
 pub const all_seams: List<Seam> = Square.all.flat_map(square => {
   [Direction.east, Direction.south].filter_map(side => square.seam(side))
 })
+
+// No seam is left off the list, and no two share a slot.
+pub proof fn every_seam_is_listed(seam: Seam) {
+  claim all_seams.has(seam)
+  claim every other: Seam { (other.slot() == seam.slot()) == (other == seam) }
+}
