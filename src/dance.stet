@@ -8,6 +8,11 @@ import ./sailing { Breakup, Point }
 pub data Finish { points: [Point; cast_size] }
 
 pub fn Finish.new(breakup: Breakup, stones: Stones) -> Finish {
+  // Each stone finishes at the end of its own track.
+  claim every owner: Person {
+    result.of(owner) == breakup.track(stones.of(owner)).finish(stones.of(owner))
+  }
+
   var points = [Point { x: 0, y: 0 }; cast_size]
   for owner, start in stones.squares { points[owner] = breakup.track(start).finish(start) }
   Finish { points }
@@ -17,6 +22,11 @@ pub fn Finish.of(self, person: Person) -> Point { @points[Int(person)] }
 
 // The square of the distance between two people's stones.
 pub fn Finish.gap(self, a: Person, b: Person) -> Int { @of(a).distance_squared(@of(b)) }
+
+pub proof fn gap_is_distance_squared(finish: Finish, a: Person, b: Person) {
+  claim finish.gap(a, b)
+    == (finish.of(a).x - finish.of(b).x).power(2) + (finish.of(a).y - finish.of(b).y).power(2)
+}
 
 pub data Couple { first: Person, second: Person }
 

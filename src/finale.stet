@@ -9,11 +9,10 @@ import ./page { Page, listed }
 import ./sailing { Breakup }
 
 pub fn write_sunrise(edit page: Page, game: Game) {
-  breakup = Breakup(game.survey.actual, game.wind())
-  finish = Finish(breakup, game.night.stones)
+  finish = game.finish()
   pairing = game.dance()
 
-  write_breakup(edit page, breakup, game.night.stones, game.wind())
+  write_breakup(edit page, game.breakup(), game.night.stones, game.wind())
   page.gap()
   chart.draw_finish(edit page, finish)
   page.paragraph("Breakfast. Tully measures the gaps, and Gus winds the gramophone.")

@@ -1,13 +1,14 @@
 // A night in progress: what you can do, and what happens while you do it.
 import ./cast { Person, colleagues }
 import ./clock { Turn, sunrise }
-import ./dance { Pairing, outcome }
+import ./dance { Finish, Pairing, pair_off }
 import ./deeds { Deed, Obstacle }
 import ./ice { Joint }
 import ./lake { Direction, Seam, Square, all_seams, mast_square, urn_square }
 import ./night { Night }
 import ./notebook { Notebook }
 import ./rival { Mischief, Rival }
+import ./sailing { Breakup }
 import ./secrets { Reply, Secrets }
 import ./survey { Survey }
 import ./weather { SnapKind }
@@ -95,8 +96,39 @@ pub fn Game.company(self) -> List<Person> {
   colleagues.filter(person => @square_of(person) == @square)
 }
 
-// Who would dance with whom if the sun rose now, as it does once the night is over.
-pub fn Game.dance(self) -> Pairing { outcome(@night.stones, @survey.actual, @wind()) }
+// What would become of the ice if the sun rose now, as it does once the night is over.
+pub fn Game.breakup(self) -> Breakup {
+  // Sunrise goes by the ice as it is, whatever the notebook says.
+  claim result == Breakup(@survey.actual, @night.weather.wind_at(@now))
+
+  Breakup(@survey.actual, @wind())
+}
+
+pub fn Game.finish(self) -> Finish { Finish(@breakup(), @night.stones) }
+
+pub fn Game.dance(self) -> Pairing {
+  // No two people finished closer to each other than both did to their partners.
+  claim every a: Person, b: Person {
+    a == b
+      or @finish().gap(a, result.partner(a)) <= @finish().gap(a, b)
+      or @finish().gap(b, result.partner(b)) <= @finish().gap(a, b)
+  }
+
+  pair_off(@finish())
+}
+
+// Two stones that firm ice joins, by however long a path, finish just as they lay to each other.
+pub proof fn sheets_keep_their_shape(game: Game, path: [Square], a: Person, b: Person) {
+  require game.survey.actual.is_firm_path(path, sunrise)
+  require path.first() == game.night.stones.of(a) and path.last() == game.night.stones.of(b)
+
+  spec stones = game.night.stones
+  claim game.finish().of(a).x - game.finish().of(b).x
+    == stones.of(a).column() - stones.of(b).column()
+  claim game.finish().of(a).y - game.finish().of(b).y == stones.of(a).row() - stones.of(b).row()
+
+  ice.firm_path_is_one_sheet(game.survey.actual, path, sunrise)
+}
 
 pub fn Game.notebook(self) -> Notebook {
   // Once you've read the mast and looked into every noise, your notes have all that sunrise depends

@@ -1,8 +1,6 @@
 import random
-import ./dance { Finish }
 import ./deeds { freezing_turns }
 import ./fixtures { plain_night, seam }
-import ./sailing { Breakup }
 import ./weather { Snap }
 
 test "a walk takes a turn for each square" {

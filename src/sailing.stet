@@ -5,7 +5,7 @@
 import ./cast { Person, Stones }
 import ./clock { sunrise }
 import ./ice { Ice, Sheets }
-import ./lake { Direction, Square, all_seams }
+import ./lake { Direction, Square, all_seams, square_count }
 
 pub const longest_run = 4
 pub const longest_swerve = 2
@@ -13,8 +13,6 @@ pub const longest_swerve = 2
 // A place on the lake, in squares east and south of A1. It may be beyond the grid.
 pub data Point { x: Offset, y: Offset }
 pub type Offset = Int where -longest_run <= it <= 4 + longest_run
-
-pub fn point_of(square: Square) -> Point { Point { x: square.column(), y: square.row() } }
 
 pub fn Point.distance_squared(self, other: Point) -> Int {
   (@x - other.x) * (@x - other.x) + (@y - other.y) * (@y - other.y)
@@ -33,9 +31,24 @@ pub fn Track.finish(self, start: Square) -> Point {
   }
 }
 
+// The punch that a sheet has in the grid's first `squares` squares.
+spec fn cups_in_sheet(ice: Ice, sheets: Sheets, label: u8, squares: Int) -> Int {
+  range_list(0, squares)
+    .sum(at => if sheets.labels.get(at) == label { ice.cups.get(at) else 0 } else { 0 })
+}
+
 fn sheet_track(ice: Ice, sheets: Sheets, label: u8, wind: Direction) -> Track {
+  // A sheet runs downwind by its size, and swerves by what its own punch leaves it.
+  claim result.heading.east_step == -wind.east_step
+    and result.heading.south_step == -wind.south_step
+  claim result.run == min(4, sheets.labels.count(other => other == label))
+  claim result.swerve == max(0, 2 - cups_in_sheet(ice, sheets, label, square_count))
+
   var size = 0, cups = 0
   for at, other in sheets.labels {
+    invariant size == sheets.labels[..at].count(earlier => earlier == label)
+    invariant cups == cups_in_sheet(ice, sheets, label, at)
+
     if other == label {
       size += 1
       cups += ice.cups[at]
@@ -51,6 +64,7 @@ fn sheet_track(ice: Ice, sheets: Sheets, label: u8, wind: Direction) -> Track {
 
 // What becomes of this ice at sunrise. As in a weather report, `wind` is where it blows from.
 pub type Breakup { ice: Ice, sheets: Sheets, wind: Direction }
+  claim @sheets == @ice.sheets(sunrise)
 
 pub fn Breakup.new(ice: Ice, wind: Direction) -> Breakup {
   Breakup { ice, sheets: ice.sheets(sunrise), wind }
