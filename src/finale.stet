@@ -9,6 +9,16 @@ import ./page { Page, listed }
 import ./sailing { Breakup }
 
 pub fn write_sunrise(edit page: Page, game: Game) {
+  // The tracks, the chart and the gaps are those of the ice as it is, and not of the notebook.
+  claim before write_breakup(_, told, stones, wind) {
+    told == game.breakup() and stones == game.night.stones and wind == game.wind()
+  }
+
+  claim before chart.draw_finish(_, drawn) { drawn == game.finish() }
+  claim before write_dance(_, couple, measured, _) {
+    measured == game.finish() and game.dance().partner(couple.first) == couple.second
+  }
+
   finish = game.finish()
   pairing = game.dance()
 

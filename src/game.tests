@@ -1,6 +1,6 @@
-import random
 import ./deeds { freezing_turns }
 import ./fixtures { plain_night, seam }
+import ./player { drawn_night }
 import ./weather { Snap }
 
 test "a walk takes a turn for each square" {
@@ -186,8 +186,7 @@ test "a lit lantern on either side of the seam puts Lucian off, and a dark one d
 
 // Plays any orders at all, on a night with all its weather and meddling.
 fn play_at_random(seed: Int, orders: [Order]) -> Game {
-  var rng = random.new(seed)
-  var game = Game(Night.draw(edit rng))
+  var game = Game(drawn_night(seed))
   for order in orders {
     // A generated wait would usually use up most of the night.
     short = if order is :wait(until) { Order.wait(min(until, game.now + 3)) } else { order }

@@ -12,7 +12,7 @@ import ./night { Night }
 import ./page { Page }
 import ./scenery
 
-pub type Session { game: Game, has_quit: Bool = false }
+pub type Session { pub readonly game: Game, has_quit: Bool = false }
 
 pub fn Session.new(take night: Night) -> Session { Session { game: Game(night) } }
 

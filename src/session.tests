@@ -1,11 +1,12 @@
 import ./fixtures { plain_night }
 import ./page { page_width }
+import ./player { unwrapped }
 
 // Plays the lines on the plain night, and returns the last reply with its wrapping undone.
 fn reply(lines: [Str]) -> Text {
   var session = Session(plain_night()), page = Page()
   for line in lines { page = session.answer(line) }
-  page.lines.join(" ").words().list().join(" ")
+  unwrapped(page)
 }
 
 test "a walk is entered in the notebook, and ends with a look around" {

@@ -1,0 +1,145 @@
+// These compare the printed sunrise with a plain model, written from the game's RULES page.
+import ./clock { sunrise }
+import ./fixtures { plain_night, seam }
+import ./game { Order }
+import ./ice { Ice }
+import ./lake { Square, all_seams }
+import ./player { drawn_night, typed, unwrapped }
+import ./session { Session }
+import ./weather { Snap }
+
+data ModelStone { owner: Person, sheet: Set<Square>, run: Int, swerve: Int, x: Int, y: Int }
+
+// Where the stones run in a wind from this quarter, and then where they swerve.
+table model_courses(wind: Direction) -> (Direction, Direction) {
+  :north => (:south, :west)
+  :east  => (:west, :north)
+  :south => (:north, :east)
+  :west  => (:east, :south)
+}
+
+fn model_sheet(ice: Ice, start: Square) -> Set<Square> {
+  var sheet = Set.of([start]), size = 0
+  while sheet.size > size {
+    size = sheet.size
+    for border in all_seams {
+      if ice.joint(border) is :closed(_) and (sheet.has(border.near) or sheet.has(border.far)) {
+        sheet.extend([border.near, border.far])
+      }
+    }
+  }
+
+  sheet
+}
+
+fn model_stones(stones: Stones, ice: Ice, wind: Direction) -> List<ModelStone> {
+  (ahead, aside) = model_courses(wind)
+  Person.all.map(owner => {
+    start = stones.of(owner)
+    sheet = model_sheet(ice, start)
+    run = min(sheet.size, 4)
+    swerve = max(2 - sheet.keys().sum(square => Int(ice.cups_in(square))), 0)
+    x = start.column() + run * ahead.east_step + swerve * aside.east_step
+    y = start.row() + run * ahead.south_step + swerve * aside.south_step
+    ModelStone { owner, sheet, run, swerve, x, y }
+  })
+}
+
+// Each couple after the square of its gap, closest first.
+fn model_couples(stones: [ModelStone]) -> List<(Int, Person, Person)> {
+  var gaps = List<(Int, Int, Int)>()
+  for a, one in stones {
+    for b, other in stones {
+      if a < b {
+        gaps.push(((one.x - other.x).pow(2) + (one.y - other.y).pow(2), a, b))
+      }
+    }
+  }
+
+  var couples = List<(Int, Person, Person)>(), taken = Set<Int>()
+  for (gap, a, b) in gaps.sorted() {
+    if taken.has(a) or taken.has(b) { continue }
+    taken.extend([a, b])
+    couples.push((gap, stones[a].owner, stones[b].owner))
+  }
+
+  couples
+}
+
+// Where the chart puts each initial, in squares east and south of A1.
+fn charted(page: Page) -> Map<Text, (Int, Int)> {
+  top = page.lines.find_where(line => line.ends_with("A   B   C   D   E")) else panic("no chart")
+  rows = page.lines[top + 1..].split_where(line => line.is_empty())[0]
+  west = 1 - (page.lines[top].find('A') else panic("no column A")) / 4
+  north = -(rows.find_where(row => row.starts_with("1")) else panic("no row 1"))
+  var places = Map<Text, (Int, Int)>()
+  for down, row in rows {
+    for across, cell in row[4..].words().list() {
+      for initial in cell.trim_chars(".").chars {
+        places["{initial}"] = (west + across, north + down)
+      }
+    }
+  }
+
+  places
+}
+
+fn expect_true_sunrise(page: Page, game: Game) {
+  wind = game.night.weather.wind_at(sunrise)
+  (ahead, aside) = model_courses(wind)
+  stones = model_stones(game.night.stones, game.survey.actual, wind)
+  expect charted(page) == Map.of(stones, stone => (stone.owner.initial(), (stone.x, stone.y)))
+
+  whole = unwrapped(page).lower_ascii()
+  text = whole.cut_text("06:00 sunrise. ").1 else panic("no sunrise")
+  expect text.starts_with("wind from the {wind.name}.")
+  for stone in stones {
+    crew = stones.filter(other => other.sheet == stone.sheet)
+    names = listed(crew.map(other => other.owner.stone.lower_ascii()))
+
+    // A sheet's run is the first number after its stones' names.
+    departure = text.cut_text(names).1 else panic("{names} never set off")
+    run = departure[(departure.bytes.find_where(byte => byte.is_digit()) else 0)..]
+    expect run.starts_with("{stone.run.with_noun("square", "squares")} {ahead.name}")
+
+    swerve = "{stone.swerve.with_noun("square", "squares")} {aside.name}"
+    expect text.contains("- {names}: {if stone.swerve == 0 { "no swerve" } else { swerve }}")
+  }
+
+  couples = model_couples(stones)
+  headings = couples.map(((gap, first, second)) => {
+    meters = (F64(gap).sqrt() * 10.0).to_fixed(1)
+    apart = if gap == 0 { "side by side" } else { "{meters} m apart" }
+    "{first.title.upper_ascii()} AND {second.title.upper_ascii()} ({apart})"
+  })
+
+  expect page.lines.filter(line => line.ends_with("apart)") or line.ends_with("side)")) == headings
+  happy = couples.count(((_, first, second)) => game.night.hopes.partner(first) == second)
+  expect text.ends_with("happy couples: {happy} of 4.")
+}
+
+test "sunrise follows a crack that you never went to see" {
+  var night = plain_night()
+  night.weather.snaps.push(Snap { at: 2, seam: seam(:a1, :b1), kind: :gust })
+  var session = Session(night)
+  page = session.answer("sleep")
+  expect session.game.survey.noted == night.dusk_ice
+  expect unwrapped(page).contains("Tenure observed to proceed 1 square east.")
+  expect_true_sunrise(page, session.game)
+}
+
+test "the printed tracks, chart and couples follow from the ice as it is" (
+  seed: Int,
+  orders: List<Order>,
+) {
+  var session = Session(drawn_night(seed))
+  for line in orders.map(order => typed(order)) + ["sleep"] {
+    page = session.answer(line)
+    if session.is_over() {
+      expect_true_sunrise(page, session.game)
+      return
+    }
+  }
+
+  panic("sleep ends the night")
+}

@@ -1,0 +1,31 @@
+// A player for tests, who types whole lines and reads the replies.
+import random
+import ./clock { minutes_per_turn }
+import ./game { Order }
+import ./night { Night }
+import ./page { Page }
+
+// Any night that could be drawn, with all its weather and meddling.
+pub fn drawn_night(seed: Int) -> Night {
+  var rng = random.new(seed)
+  Night.draw(edit rng)
+}
+
+// The line that gives this order. A generated wait would usually use up most of the night, so waits
+// are cut to an hour at most.
+pub fn typed(order: Order) -> Text {
+  match order {
+    :walk(square) => "go {square.name}"
+    :find(person) => "find {person.title}"
+    :wait(until) => "wait {(until % 6 + 1) * minutes_per_turn}"
+    :work(deed) => deed.label()
+    :fill_flask => "fill"
+    :read_mast => "read mast"
+    :talk(person) => "talk to {person.title}"
+    :offer_punch(person) => "offer {person.title} punch"
+    :set_lantern(is_lit) => if is_lit { "light" } else { "douse" }
+  }
+}
+
+// The page as one line, with its wrapping undone.
+pub fn unwrapped(page: Page) -> Text { page.lines.join(" ").words().list().join(" ") }
