@@ -12,6 +12,12 @@ pub fn write_entry(edit page: Page, entry: Entry, hopes: Pairing) {
 }
 
 fn event_text(event: Event, hopes: Pairing) -> Text {
+  // A noise is put down to the square that it leaves in doubt.
+  claim if event is :heard_snap(_, square) { result.contains(square.label()) }
+  claim if event is :rival(:began(errand) | :finished(errand)) {
+    result.contains(errand.seam.near.label())
+  }
+
   match event {
     :walked(square) => "Proceeded to {square.label()}."
     :waited => "Waited."

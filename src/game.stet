@@ -1,4 +1,6 @@
 // A night in progress: what you can do, and what happens while you do it.
+part news
+
 import ./cast { Person, colleagues }
 import ./clock { Turn, sunrise }
 import ./dance { Finish, Pairing, pair_off }
@@ -158,6 +160,8 @@ pub fn Game.perform(edit self, order: Order) {
   // No order moves a stone, or changes anything else that was settled at dusk.
   claim identical(@night, old @night)
 
+  claim @has_told_changes_since(old self)
+
   if @refusal(order) is some(refusal) { fail refusal }
   @walk_for(order)
   if @is_over() { return }
@@ -173,6 +177,8 @@ pub fn Game.perform(edit self, order: Order) {
       @note(:waited)
       is_dozing = until - @now > longest_attentive_wait
       while @now < until {
+        invariant @has_told_changes_since(old self)
+
         if is_dozing { @pass_turn() } else { @stay_a_turn() }
       }
     }
@@ -238,6 +244,8 @@ fn Game.destination(self, order: Order) -> Square {
 }
 
 fn Game.work(edit self, deed: Deed) {
+  claim @has_told_changes_since(old self)
+
   @survey.work(deed, @now)
   if deed is :pour(_) { @flask -= 1 }
   @note(:worked(deed))
@@ -245,12 +253,20 @@ fn Game.work(edit self, deed: Deed) {
     @note(:sheet_still_whole)
   }
 
-  for _ in 0..deed.turns() { @stay_a_turn() }
+  for _ in 0..deed.turns() {
+    invariant @has_told_changes_since(old self)
+
+    @stay_a_turn()
+  }
 }
 
 fn Game.walk_for(edit self, order: Order) {
+  claim @has_told_changes_since(old self)
+
   set_out = @now
   while not @is_over() and @destination(order) != @square {
+    invariant @has_told_changes_since(old self)
+
     @square = @square.step_toward(@destination(order))
     @pass_turn()
   }
@@ -260,10 +276,14 @@ fn Game.walk_for(edit self, order: Order) {
 
 // When you stand still, you notice who comes and goes.
 fn Game.stay_a_turn(edit self) {
+  claim @has_told_changes_since(old self)
+
   before = @company()
   @pass_turn()
   after = @company()
   for person in colleagues {
+    invariant @has_told_changes_since(old self)
+
     if after.has(person) and not before.has(person) { @note(:came_by(person)) }
     if before.has(person) and not after.has(person) { @note(:moved_on(person, @square_of(person))) }
   }
@@ -271,6 +291,8 @@ fn Game.stay_a_turn(edit self) {
 
 // The world moves on only here, and does so wherever you are.
 fn Game.pass_turn(edit self) {
+  claim @has_told_changes_since(old self)
+
   @now += 1
   @run_weather()
   @run_rival()
@@ -278,8 +300,12 @@ fn Game.pass_turn(edit self) {
 }
 
 fn Game.run_weather(edit self) {
+  claim @has_told_changes_since(old self)
+
   if @night.weather.veers.has(@now) { @note(:wind_veered(@wind())) }
   for snap in @night.weather.snaps.filter(snap => snap.at == @now) {
+    invariant @has_told_changes_since(old self)
+
     if not snap.changes(@survey.actual) { continue }
     @survey.disturb(snap.seam, snap.joint())
     @note(:heard_snap(snap.kind, snap.seam.near))
@@ -287,6 +313,8 @@ fn Game.run_weather(edit self) {
 }
 
 fn Game.run_rival(edit self) {
+  claim @has_told_changes_since(old self)
+
   lantern = if @is_lit { some(@square) } else { none }
   mischief = @rival.act(@night, @survey.actual, @now, lantern) else return
   if mischief is :finished(errand) { @survey.disturb(errand.seam, errand.joint) }
@@ -294,8 +322,14 @@ fn Game.run_rival(edit self) {
 }
 
 fn Game.observe(edit self) {
+  claim @has_told_changes_since(old self)
+
   if @is_lit {
-    for seam in @survey.inspect(@square) { @note(:found_changed(seam, @survey.noted.joint(seam))) }
+    for seam in @survey.inspect(@square) {
+      invariant @has_told_changes_since(old self)
+
+      @note(:found_changed(seam, @survey.noted.joint(seam)))
+    }
   } else {
     @eavesdrop()
   }

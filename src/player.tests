@@ -27,5 +27,19 @@ pub fn typed(order: Order) -> Text {
   }
 }
 
+// The page's timed entries, each with its wrapping undone, as in "20:10 Proceeded to D4."
+pub fn entries_on(page: Page) -> List<Text> {
+  var found = List<Text>()
+  for line in page.lines {
+    if line.is_empty() { break }
+    if line.get(2) == ':' { found.push(line.replace("  ", " ")) }
+    if line.starts_with("       ") and edit found.last() is some(entry) {
+      entry.add(" {line.trim()}")
+    }
+  }
+
+  found
+}
+
 // The page as one line, with its wrapping undone.
 pub fn unwrapped(page: Page) -> Text { page.lines.join(" ").words().list().join(" ") }

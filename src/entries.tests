@@ -1,0 +1,113 @@
+// These check the words that a player reads, and not the events behind them.
+import ./fixtures { plain_night }
+import ./game { Order }
+import ./ice { Ice }
+import ./lake { Direction, Seam, Square, all_seams }
+import ./player { drawn_night, entries_on, typed, unwrapped }
+import ./session { Session }
+import ./weather { Snap, SnapKind }
+
+test "a gust or a frost is heard from a square where you can see what it did" {
+  seam = each(all_seams)
+  kind = each(SnapKind.all)
+  var night = plain_night()
+  night.dusk_ice.set_joint(seam, if kind == :gust { :closed(0) } else { :open })
+  night.weather.snaps.push(Snap { at: 1, seam, kind })
+  (noise, finding) = if kind == :gust {
+    ("A gust, and a long crack like a rifle shot,", "is open water now")
+  } else {
+    ("Sharply colder. Creaking and knitting noises", "has closed")
+  }
+
+  var session = Session(night)
+  _ = session.answer("douse")
+  expect entries_on(session.answer("wait"))
+    == ["20:00 Waited.", "20:10 {noise} from {seam.near.label()}."]
+
+  _ = session.answer("go {seam.near.label()}")
+  expect unwrapped(session.answer("light")).contains("{seam.label()} {finding}. Survey corrected.")
+}
+
+test "Lucian's work is heard to start and to stop at the square that it leaves in doubt" (
+  seed: Int,
+) {
+  var night = drawn_night(seed)
+  night.weather.snaps.clear()
+  var session = Session(night)
+  _ = session.answer("douse")
+
+  // His first sortie is over, and no other has begun.
+  heard = unwrapped(session.answer("wait 220"))
+
+  [seam] = all_seams.filter(
+    seam => session.game.survey.actual.joint(seam) != night.dusk_ice.joint(seam)
+  ) else panic("a sortie changes one seam")
+  noise = if night.dusk_ice.joint(seam) is :open { "slopping of slush" } else { "sawing" }
+  expect session.game.survey.doubted() == [seam.near]
+  expect heard.contains("{noise} from {seam.near.label()}.")
+  expect heard.contains("The noise at {seam.near.label()} has stopped.")
+}
+
+// What a player could know of the ice, from the survey at dusk and the printed entries alone.
+data Reader { closed: Set<Seam>, cups: List<Square> = [], noises: Set<Square> = Set() }
+
+fn closed_seams(ice: Ice) -> Set<Seam> {
+  Set.of(all_seams.filter(seam => ice.joint(seam) is :closed(_)))
+}
+
+fn Reader.read(edit self, entry: Str) {
+  for seam in all_seams {
+    if not entry.contains(seam.label()) { continue }
+    if entry.contains("Sawed") or entry.contains("is open water") { _ = @closed.swap_remove(seam) }
+    if entry.contains("Coaxed") or entry.contains("has closed") { @closed.add(seam) }
+  }
+
+  for square in Square.all {
+    if not entry.contains(square.label()) { continue }
+    if entry.contains("Spilled") { @cups.push(square) }
+    if ["A gust", "Sharply colder", "has stopped"].any(noise => entry.contains(noise)) {
+      @noises.add(square)
+    }
+  }
+}
+
+// What the map shows.
+fn mapped(map: Page) -> Reader {
+  var shown = Reader { closed: Set() }
+  for square in Square.all {
+    (row, left) = (1 + 2 * square.row(), 4 + 10 * square.column())
+    cell = map.lines[row][left..left + 7]
+    shown.cups.grow_by(cell.count("*"), square)
+    if cell.contains("?") { shown.noises.add(square) }
+    for (side, mark) in [
+      (Direction.east, map.lines[row].get(left + 7)),
+      (Direction.south, map.lines[row + 1].get(left + 2)),
+    ] {
+      if square.seam(side) is some(seam) and (mark else ' ') != ' ' { shown.closed.add(seam) }
+    }
+  }
+
+  shown
+}
+
+test "the entries tell of every change to the ice, and the map shows just what they told" (
+  seed: Int,
+  orders: List<Order>,
+) {
+  night = drawn_night(seed)
+  var session = Session(night), reader = Reader { closed: closed_seams(night.dusk_ice) }
+  for line in orders.map(order => typed(order)) + List.filled(5, "wait 120") {
+    for entry in entries_on(session.answer(line)) { reader.read(entry) }
+    if session.game.is_lit { _ = reader.noises.swap_remove(session.game.square) }
+
+    map = mapped(session.answer("map"))
+    expect map.closed == reader.closed and map.cups == reader.cups.sorted_by(square => Int(square))
+    expect reader.noises.has_all(map.noises)
+
+    ice = session.game.survey.actual
+    expect Square.all.all(square => ice.cups_in(square) == reader.cups.count(cup => cup == square))
+    for seam in all_seams {
+      expect map.noises.has(seam.near) or map.closed.has(seam) == (ice.joint(seam) is :closed(_))
+    }
+  }
+}
