@@ -1,8 +1,10 @@
 // What a careful matchmaker would do next, knowing only what you know.
 import ./cast { Person }
+import ./clock { Turn }
 import ./dance { couple_count }
-import ./game { Game, Order }
+import ./game { Order }
 import ./lake { Square }
+import ./notebook { Notebook }
 import ./page { Page, listed }
 import ./planner { Goal, Plan, best_plan, possible_deeds }
 
@@ -19,17 +21,15 @@ pub type Advice =
   | keep_watch
   | out_of_ideas
 
-// This reads only the notebook and what's in plain sight, and never the game's night.
-pub fn advise(game: Game) -> Advice {
-  if not game.is_lit { return :light_lantern }
+pub fn advise(notebook: Notebook) -> Advice {
+  if not notebook.is_lit { return :light_lantern }
 
-  notebook = game.notebook()
-  here = game.square
+  here = notebook.here()
   couples = notebook.hoped_couples()
   if couples.size < couple_count {
-    nearest = notebook.unaccounted_for().min_by(person => here.steps_to(game.square_of(person)))
+    nearest = notebook.unaccounted_for().min_by(person => here.steps_to(notebook.square_of(person)))
       else panic("a missing couple has people in it")
-    return if game.flask == 0 { :fill_flask } else { :loosen_tongue(nearest) }
+    return if notebook.flask == 0 { :fill_flask } else { :loosen_tongue(nearest) }
   }
 
   if not notebook.has_read_mast { return :read_mast }
@@ -43,14 +43,14 @@ pub fn advise(game: Game) -> Advice {
   goal = Goal { stones: notebook.stones, wind: notebook.wind, couples }
   plan = best_plan(goal, notebook.ice, choices, deeds_ahead)
   match plan.deeds.first() {
-    some(:pour(_)) if game.flask == 0 => :fill_flask
+    some(:pour(_)) if notebook.flask == 0 => :fill_flask
     some(_) => :work(plan)
     none => if plan.happy_couples == couple_count { :keep_watch } else { :out_of_ideas }
   }
 }
 
 // The order that follows this advice.
-pub fn Advice.order(self, game: Game) -> Order? {
+pub fn Advice.order(self, now: Turn) -> Order? {
   match self {
     :light_lantern => :set_lantern(true)
     :fill_flask => :fill_flask
@@ -58,7 +58,7 @@ pub fn Advice.order(self, game: Game) -> Order? {
     :read_mast => :read_mast
     :inspect(square) => :walk(square)
     :work(plan) => :work(plan.deeds[0])
-    :keep_watch => :wait(game.now + 1)
+    :keep_watch => :wait(now + 1)
     :out_of_ideas => none
   }
 }

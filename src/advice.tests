@@ -1,8 +1,9 @@
 import ./fixtures { plain_night }
+import ./game { Game }
 
 fn follow(edit game: Game) -> Advice {
-  advice = advise(game)
-  game.perform(advice.order(game) else panic("there's advice to follow"))
+  advice = advise(game.notebook())
+  game.perform(advice.order(game.now) else panic("there's advice to follow"))
   advice
 }
 
@@ -29,8 +30,8 @@ test "advice mends a spoiled night while there's time" {
   while follow(edit game) != :read_mast {}
   var dawdler = copy game
   expect follow(edit game) is :work(Plan { happy_couples: 4, .. })
-  expect advise(game) == :keep_watch
+  expect advise(game.notebook()) == :keep_watch
 
   dawdler.perform(:wait(59))
-  expect advise(dawdler) == :out_of_ideas
+  expect advise(dawdler.notebook()) == :out_of_ideas
 }

@@ -1,10 +1,10 @@
 // The maps in the notebook.
 import ./cast { Person }
 import ./dance { Finish }
-import ./game { Game }
 import ./ice { Ice }
 import ./clock { Turn }
 import ./lake { Direction, Square, columns, rows }
+import ./notebook { Notebook }
 import ./page { Page }
 import ./sailing { Point }
 
@@ -14,17 +14,17 @@ const finish_width = 4
 const column_letters: List<Text> = ["A", "B", "C", "D", "E"]
 const meters_per_square = 10.0
 
-pub fn draw_ice(edit page: Page, game: Game) {
-  ice = game.survey.noted
+pub fn draw_ice(edit page: Page, notebook: Notebook) {
+  ice = notebook.ice
   letters = column_letters.map(letter => letter.pad_end(cell_width + gap_width))
   page.line("      {letters.join("")}")
   for row in Square.all.chunks(columns) {
     var cells = "{row[0].row() + 1}   ", below = "    "
     for square in row {
-      cells.add("[{marks(game, square).pad_end(cell_width - 2)}]")
-      cells.add(seam_mark(ice, square, :east, game.now).repeat(gap_width))
+      cells.add("[{marks(notebook, square).pad_end(cell_width - 2)}]")
+      cells.add(seam_mark(ice, square, :east, notebook.now).repeat(gap_width))
       below.add(
-        "  {seam_mark(ice, square, :south, game.now).repeat(2)}".pad_end(cell_width + gap_width)
+        "  {seam_mark(ice, square, :south, notebook.now).repeat(2)}".pad_end(cell_width + gap_width)
       )
     }
 
@@ -34,16 +34,16 @@ pub fn draw_ice(edit page: Page, game: Game) {
 
   page.line("North is up.  === and || frozen seam   ~~~ and :: slush")
   page.line("A letter is a stone, by its owner's initial.  @ me   * a cup of punch")
-  if not game.survey.doubted().is_empty() {
+  if not notebook.doubted.is_empty() {
     page.line("? I heard something there, and should go and look")
   }
 }
 
-fn marks(game: Game, square: Square) -> Text {
-  stone = game.night.stones.owner_at(square)?.initial() else " "
-  you = if game.square == square { "@" } else { " " }
-  doubt = if game.survey.is_in_doubt(square) { "?" } else { "" }
-  "{you}{stone}{"*".repeat(game.survey.noted.cups_in(square))}{doubt}"
+fn marks(notebook: Notebook, square: Square) -> Text {
+  stone = notebook.stones.owner_at(square)?.initial() else " "
+  you = if notebook.here() == square { "@" } else { " " }
+  doubt = if notebook.doubted.has(square) { "?" } else { "" }
+  "{you}{stone}{"*".repeat(notebook.ice.cups_in(square))}{doubt}"
 }
 
 fn seam_mark(ice: Ice, square: Square, side: Direction, now: Turn) -> Str {

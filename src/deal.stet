@@ -53,9 +53,11 @@ fn is_a_puzzle(night: Night) -> Bool {
 fn is_winnable(night: Night) -> Bool {
   var game = Game(night), spare_turns = 0
   while not game.is_over() {
-    advice = advise(game)
+    advice = advise(game.notebook())
     if advice is :keep_watch { spare_turns += 1 }
-    game.perform(advice.order(game) else return false) catch _ { panic("advice is never refused") }
+    game.perform(advice.order(game.now) else return false) catch _ {
+      panic("advice is never refused")
+    }
   }
 
   game.dance() == night.hopes and spare_turns >= spare_turns_needed

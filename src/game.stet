@@ -1,7 +1,7 @@
 // A night in progress: what you can do, and what happens while you do it.
 part news
 
-import ./cast { Person, colleagues }
+import ./cast { Person, cast_size, colleagues }
 import ./clock { Turn, sunrise }
 import ./dance { Finish, Pairing, pair_off }
 import ./deeds { Deed, Obstacle }
@@ -94,9 +94,7 @@ pub fn Game.square_of(self, person: Person) -> Square {
 }
 
 // The colleagues who are in the same square as you.
-pub fn Game.company(self) -> List<Person> {
-  colleagues.filter(person => @square_of(person) == @square)
-}
+fn Game.company(self) -> List<Person> { colleagues.filter(person => @square_of(person) == @square) }
 
 // What would become of the ice if the sun rose now, as it does once the night is over.
 pub fn Game.breakup(self) -> Breakup {
@@ -142,8 +140,15 @@ pub fn Game.notebook(self) -> Notebook {
   }
 
   confided = Person.all.filter(person => @secrets.knows(person))
+  var whereabouts = [@square; cast_size]
+  for person in colleagues { whereabouts[Int(person)] = @square_of(person) }
+
   Notebook {
     now: @now,
+    whereabouts,
+    flask: @flask,
+    is_lit: @is_lit,
+    present_wind: @wind(),
     stones: @night.stones,
     ice: @survey.noted,
     doubted: @survey.doubted(),

@@ -1,6 +1,7 @@
-// Everything that you've been able to observe, and nothing else. Forecasts and hints are worked out
-// from this alone, so they can't give away a secret or a change that you haven't seen.
-import ./cast { Person, Stones }
+// Everything that you've been able to observe, and nothing else. Maps, scenery, forecasts and hints
+// are worked out from this alone, so they can't give away a secret or a change that you haven't
+// seen.
+import ./cast { Person, Stones, cast_size, colleagues }
 import ./clock { Turn }
 import ./dance { Couple }
 import ./ice { Ice }
@@ -8,12 +9,23 @@ import ./lake { Direction, Square }
 
 pub data Notebook {
   now: Turn,
+  whereabouts: [Square; cast_size],  // The lake is so flat that every lantern can be seen.
+  flask: Int,
+  is_lit: Bool,
+  present_wind: Direction,
   stones: Stones,
   ice: Ice,
   doubted: List<Square>,
   wind: Direction,  // at sunrise, as far as you can tell
   has_read_mast: Bool,
   hopes: Map<Person, Person>,  // of those who have confided
+}
+
+pub fn Notebook.square_of(self, person: Person) -> Square { @whereabouts[Int(person)] }
+pub fn Notebook.here(self) -> Square { @square_of(:you) }
+
+pub fn Notebook.company(self) -> List<Person> {
+  colleagues.filter(person => @square_of(person) == @here())
 }
 
 // Hopes are returned, so either one's word will do.

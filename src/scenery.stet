@@ -1,9 +1,9 @@
 // What the lantern shows.
 import ./cast { Person }
-import ./game { Game }
 import ./ice { Joint }
 import ./clock { Turn, time_of }
 import ./lake { Direction, Square }
+import ./notebook { Notebook }
 import ./page { Page }
 
 table scenery(square: Square) -> Str {
@@ -67,55 +67,52 @@ fn stone_title(owner: Person) -> Text {
   if owner == :you { "{owner.stone} (mine)" } else { "{owner.stone} ({owner.title}'s)" }
 }
 
-pub fn describe_place(edit page: Page, game: Game) {
-  here = game.square
-  if not game.is_lit {
+pub fn describe_place(edit page: Page, notebook: Notebook) {
+  here = notebook.here()
+  if not notebook.is_lit {
     page.paragraph("{here.label()}, {here.title}. Too dark to make out the ice.")
-    for person in game.company() { page.say("{person.title} is here, and has not noticed me.") }
+    for person in notebook.company() { page.say("{person.title} is here, and has not noticed me.") }
     return
   }
 
   page.paragraph("{here.label()}, {here.title}. {scenery(here)}")
-  if game.night.stones.owner_at(here) is some(owner) {
+  if notebook.stones.owner_at(here) is some(owner) {
     page.say("Stone present: {stone_title(owner)}. {stone_portrait(owner)}")
   }
 
   seams = Direction.all.filter_map(side => {
     seam = try here.seam(side)
-    some("{side.name} {joint_state(game.survey.noted.joint(seam), game.now)}")
+    some("{side.name} {joint_state(notebook.ice.joint(seam), notebook.now)}")
   })
 
   page.say("Seams: {seams.join(", ")}.")
-  for person in game.company() {
-    page.say("{person.title} {pastimes(person)[game.now / 4 % 3]}")
+  for person in notebook.company() {
+    page.say("{person.title} {pastimes(person)[notebook.now / 4 % 3]}")
   }
 }
 
-pub fn describe_stone(edit page: Page, game: Game, owner: Person) {
+pub fn describe_stone(edit page: Page, notebook: Notebook, owner: Person) {
+  page.say("{stone_title(owner)}, in {notebook.stones.of(owner).label()}. {stone_portrait(owner)}")
+}
+
+pub fn describe_person(edit page: Page, notebook: Notebook, person: Person) {
   page.say(
-    "{stone_title(owner)}, in {game.night.stones.of(owner).label()}. {stone_portrait(owner)}"
+    "{person.heading()}, {person.role}, now at {notebook.square_of(person).label()}. {portrait(person)}"
   )
 }
 
-pub fn describe_person(edit page: Page, game: Game, person: Person) {
+pub fn list_equipment(edit page: Page, notebook: Notebook) {
   page.say(
-    "{person.heading()}, {person.role}, now at {game.square_of(person).label()}. {portrait(person)}"
+    "Lantern, one. Ice saw, one. Punch, {notebook.flask.with_noun("cup", "cups")}. Notebook, this. Ulterior motives, none."
   )
 }
 
-pub fn list_equipment(edit page: Page, game: Game) {
-  page.say(
-    "Lantern, one. Ice saw, one. Punch, {game.flask.with_noun("cup", "cups")}. Notebook, this. Ulterior motives, none."
-  )
-}
-
-// The lake is so flat that everyone's lantern can be seen from anywhere.
-pub fn list_people(edit page: Page, game: Game) {
+pub fn list_people(edit page: Page, notebook: Notebook) {
   page.line("{"Who".pad_end(30)}{"Now at".pad_end(8)}Stone")
   for person in Person.all {
     who = "{person.heading()}, {person.role}"
-    stone = "{person.stone}, {game.night.stones.of(person).label()}"
-    page.line("{who.pad_end(30)}{game.square_of(person).label().pad_end(8)}{stone}")
+    stone = "{person.stone}, {notebook.stones.of(person).label()}"
+    page.line("{who.pad_end(30)}{notebook.square_of(person).label().pad_end(8)}{stone}")
   }
 }
 

@@ -9,6 +9,7 @@ import ./finale
 import ./forecast
 import ./game { Game, Order }
 import ./night { Night }
+import ./notebook { Notebook }
 import ./page { Page }
 import ./scenery
 
@@ -21,8 +22,8 @@ pub fn Session.is_over(self) -> Bool { @has_quit or @game.is_over() }
 pub fn Session.opening(self, seed: Int) -> Page {
   var page = Page()
   briefing.write_opening(edit page, seed, @game.night.hopes.partner(:you))
-  scenery.describe_place(edit page, @game)
-  @write_status(edit page)
+  scenery.describe_place(edit page, @game.notebook())
+  write_status(edit page, @game.notebook())
   page
 }
 
@@ -40,21 +41,22 @@ pub fn Session.answer(edit self, line: Str) -> Page {
 }
 
 fn Session.obey(edit self, edit page: Page, command: Command) {
+  notebook = @game.notebook()
   match command {
     :order(order) => @play(edit page, order)
     :look => {
-      scenery.describe_place(edit page, @game)
-      @write_status(edit page)
+      scenery.describe_place(edit page, notebook)
+      write_status(edit page, notebook)
     }
-    :examine_stone(owner) => scenery.describe_stone(edit page, @game, owner)
-    :examine_person(person) => scenery.describe_person(edit page, @game, person)
-    :inventory => scenery.list_equipment(edit page, @game)
-    :map => chart.draw_ice(edit page, @game)
-    :people => scenery.list_people(edit page, @game)
-    :notes => forecast.write_notes(edit page, @game.notebook())
-    :forecast => forecast.write_forecast(edit page, @game.notebook())
-    :suppose(deeds) => forecast.write_supposition(edit page, @game.notebook(), deeds)
-    :hint => advice.write_hint(edit page, advice.advise(@game))
+    :examine_stone(owner) => scenery.describe_stone(edit page, notebook, owner)
+    :examine_person(person) => scenery.describe_person(edit page, notebook, person)
+    :inventory => scenery.list_equipment(edit page, notebook)
+    :map => chart.draw_ice(edit page, notebook)
+    :people => scenery.list_people(edit page, notebook)
+    :notes => forecast.write_notes(edit page, notebook)
+    :forecast => forecast.write_forecast(edit page, notebook)
+    :suppose(deeds) => forecast.write_supposition(edit page, notebook, deeds)
+    :hint => advice.write_hint(edit page, advice.advise(notebook))
     :rules => briefing.write_rules(edit page)
     :help => briefing.write_help(edit page)
     :touch_stone =>
@@ -83,18 +85,19 @@ fn Session.play(edit self, edit page: Page, order: Order) {
     return
   }
 
-  if @game.square != square_before { scenery.describe_place(edit page, @game) }
-  @write_status(edit page)
+  notebook = @game.notebook()
+  if @game.square != square_before { scenery.describe_place(edit page, notebook) }
+  write_status(edit page, notebook)
 }
 
-fn Session.write_status(self, edit page: Page) {
+fn write_status(edit page: Page, notebook: Notebook) {
   page.gap()
   facts = [
-    time_of(@game.now),
-    @game.square.label(),
-    "wind from the {@game.wind().name}",
-    "{@game.flask.with_noun("cup", "cups")} of punch",
-    if @game.is_lit { "lantern lit" } else { "lantern out" },
+    time_of(notebook.now),
+    notebook.here().label(),
+    "wind from the {notebook.present_wind.name}",
+    "{notebook.flask.with_noun("cup", "cups")} of punch",
+    if notebook.is_lit { "lantern lit" } else { "lantern out" },
   ]
   page.line("[{facts.join(" | ")}]")
 }
