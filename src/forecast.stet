@@ -11,7 +11,7 @@ import ./sailing { Breakup }
 pub fn write_notes(edit page: Page, notebook: Notebook) {
   page.line("Who hopes for whom (confidential):")
   for person in Person.all {
-    hope: Text = match (notebook.hopes.get(person), notebook.hope_of(person)) {
+    hope: Text = match (notebook.confided_by(person), notebook.hope_of(person)) {
       (some(hoped_for), _) => hoped_for.title
       (none, some(admirer)) => "{admirer.title}, presumably"
       (none, none) => "no data"

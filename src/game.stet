@@ -1,5 +1,5 @@
 // A night in progress: what you can do, and what happens while you do it.
-part news
+part news, observed
 
 import ./cast { Person, cast_size, colleagues }
 import ./clock { Turn, sunrise }
@@ -130,6 +130,31 @@ pub proof fn sheets_keep_their_shape(game: Game, path: [Square], a: Person, b: P
   ice.firm_path_is_one_sheet(game.survey.actual, path, sunrise)
 }
 
+fn Game.whereabouts(self) -> [Square; cast_size] {
+  claim every at, person in Person.all { result[at] == @square_of(person) }
+
+  var squares = [@square; cast_size]
+  for at, person in Person.all { squares[at] = @square_of(person) }
+  squares
+}
+
+fn Game.confided_hopes(self) -> [Person?; cast_size] {
+  claim every at, person in Person.all {
+    if @secrets.knows(person) {
+      result[at] == @night.hopes.partner(person)
+    } else {
+      result[at] is none
+    }
+  }
+
+  var hopes: [Person?; cast_size] = [none; cast_size]
+  for at, person in Person.all {
+    if @secrets.knows(person) { hopes[at] = @night.hopes.partner(person) }
+  }
+
+  hopes
+}
+
 pub fn Game.notebook(self) -> Notebook {
   // Once you've read the mast and looked into every noise, your notes have all that sunrise depends
   // on.
@@ -139,13 +164,9 @@ pub fn Game.notebook(self) -> Notebook {
     every seam in all_seams { result.ice.joint(seam) == @survey.actual.joint(seam) }
   }
 
-  confided = Person.all.filter(person => @secrets.knows(person))
-  var whereabouts = [@square; cast_size]
-  for person in colleagues { whereabouts[Int(person)] = @square_of(person) }
-
   Notebook {
     now: @now,
-    whereabouts,
+    whereabouts: @whereabouts(),
     flask: @flask,
     is_lit: @is_lit,
     present_wind: @wind(),
@@ -154,12 +175,18 @@ pub fn Game.notebook(self) -> Notebook {
     doubted: @survey.doubted(),
     wind: @night.weather.wind_at(if @has_read_mast { sunrise } else { @now }),
     has_read_mast: @has_read_mast,
-    hopes: Map.of(confided, person => (person, @night.hopes.partner(person))),
+    hopes: @confided_hopes(),
   }
 }
 
 pub fn Game.perform(edit self, order: Order) {
-  // A refused order changes nothing, not even the time.
+  // An order fails just when it's refused, and then changes nothing, not even the time.
+  claim if (old self).refusal(order) is some(reason) {
+    fails given and given == reason
+  } else {
+    succeeds
+  }
+
   claim if fails { identical(self, old self) }
 
   // No order moves a stone, or changes anything else that was settled at dusk.
@@ -218,7 +245,7 @@ pub fn Game.perform(edit self, order: Order) {
   }
 }
 
-fn Game.refusal(self, order: Order) -> Refusal? {
+pub fn Game.refusal(self, order: Order) -> Refusal? {
   if @is_over() { return :night_is_over }
   match order {
     :walk(square) if square == @square => :already_there

@@ -18,7 +18,7 @@ pub data Notebook {
   doubted: List<Square>,
   wind: Direction,  // at sunrise, as far as you can tell
   has_read_mast: Bool,
-  hopes: Map<Person, Person>,  // of those who have confided
+  hopes: [Person?; cast_size],  // of those who have confided
 }
 
 pub fn Notebook.square_of(self, person: Person) -> Square { @whereabouts[Int(person)] }
@@ -28,9 +28,11 @@ pub fn Notebook.company(self) -> List<Person> {
   colleagues.filter(person => @square_of(person) == @here())
 }
 
+pub fn Notebook.confided_by(self, person: Person) -> Person? { @hopes[Int(person)] }
+
 // Hopes are returned, so either one's word will do.
 pub fn Notebook.hope_of(self, person: Person) -> Person? {
-  @hopes.get(person) else Person.all.first_where(other => @hopes.get(other) == person)
+  @confided_by(person) else Person.all.first_where(other => @confided_by(other) == person)
 }
 
 pub fn Notebook.unaccounted_for(self) -> List<Person> {

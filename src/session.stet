@@ -3,11 +3,11 @@ import ./advice
 import ./briefing
 import ./chart
 import ./clock { time_of }
-import ./commands { Command }
+import ./commands
 import ./entries
 import ./finale
 import ./forecast
-import ./game { Game, Order }
+import ./game { Game, Order, Refusal }
 import ./night { Night }
 import ./notebook { Notebook }
 import ./page { Page }
@@ -28,22 +28,41 @@ pub fn Session.opening(self, seed: Int) -> Page {
 }
 
 pub fn Session.answer(edit self, line: Str) -> Page {
-  var page = Page()
-  if line.is_blank() { return page }
-
-  command = commands.parse(line, @game.square, @game.now) catch confusion {
-    page.say(confusion.reply)
-    return page
+  // Reading, a typing mistake and a refused action leave the game as it was, and the time with it.
+  claim if idle_reply(old @game, line) is some(page) {
+    result == page and identical(@game, old @game)
   }
 
-  @obey(edit page, command)
-  page
+  // No line moves a stone, or changes anything else that was settled at dusk.
+  claim identical(@game.night, old @game.night)
+
+  match respond(line, @game.notebook()) {
+    :reply(page) => page
+    :order(order) => @play(order)
+    :quit(page) => {
+      @has_quit = true
+      page
+    }
+  }
 }
 
-fn Session.obey(edit self, edit page: Page, command: Command) {
-  notebook = @game.notebook()
+type Response = reply(Page) | order(Order) | quit(Page)
+
+// This has only the notebook, so it can neither change the game nor give any of it away.
+fn respond(line: Str, notebook: Notebook) -> Response {
+  claim if result is :order(order) {
+    commands.parse(line, notebook.here(), notebook.now) == :order(order)
+  }
+
+  var page = Page()
+  if line.is_blank() { return :reply(page) }
+
+  command = commands.parse(line, notebook.here(), notebook.now) catch confusion {
+    return :reply(saying(confusion.reply))
+  }
+
   match command {
-    :order(order) => @play(edit page, order)
+    :order(order) => return :order(order)
     :look => {
       scenery.describe_place(edit page, notebook)
       write_status(edit page, notebook)
@@ -61,33 +80,45 @@ fn Session.obey(edit self, edit page: Page, command: Command) {
     :help => briefing.write_help(edit page)
     :touch_stone =>
       page.say("Touching a stone is forbidden. Somewhere in the dark, Tully's head comes up.")
-    :quit => {
-      @has_quit = true
-      page.say("Observations discontinued. The stones will have to manage.")
-    }
+    :quit => return :quit(saying("Observations discontinued. The stones will have to manage."))
   }
+
+  :reply(page)
 }
 
-fn Session.play(edit self, edit page: Page, order: Order) {
-  entries_before = @game.entries.size
-  square_before = @game.square
-  @game.perform(order) catch refusal {
-    page.say(entries.refusal_text(refusal))
-    return
+fn Session.play(edit self, order: Order) -> Page {
+  claim if (old @game).refusal(order) is some(refusal) {
+    result == refusal_page(refusal) and identical(@game, old @game)
   }
 
+  claim identical(@game.night, old @game.night)
+
+  entries_before = @game.entries.size
+  square_before = @game.square
+  @game.perform(order) catch refusal { return refusal_page(refusal) }
+
+  var page = Page()
   for entry in @game.entries[entries_before..] {
     entries.write_entry(edit page, entry, @game.night.hopes)
   }
 
   if @game.is_over() {
     finale.write_sunrise(edit page, @game)
-    return
+    return page
   }
 
   notebook = @game.notebook()
   if @game.square != square_before { scenery.describe_place(edit page, notebook) }
   write_status(edit page, notebook)
+  page
+}
+
+fn refusal_page(refusal: Refusal) -> Page { saying(entries.refusal_text(refusal)) }
+
+fn saying(text: Str) -> Page {
+  var page = Page()
+  page.say(text)
+  page
 }
 
 fn write_status(edit page: Page, notebook: Notebook) {
@@ -100,4 +131,24 @@ fn write_status(edit page: Page, notebook: Notebook) {
     if notebook.is_lit { "lantern lit" } else { "lantern out" },
   ]
   page.line("[{facts.join(" | ")}]")
+}
+
+// The reply to any line but an order that's carried out.
+fn idle_reply(game: Game, line: Str) -> Page? {
+  match respond(line, game.notebook()) {
+    :reply(page) | :quit(page) => page
+    :order(order) => refusal_page(try game.refusal(order))
+  }
+}
+
+// That reply is the same in two games that look alike, whatever each of them hides.
+pub proof fn replies_give_nothing_away(a: Game, b: Game, line: Str) {
+  require a.looks_like(b)
+
+  claim if idle_reply(a, line) returns one and idle_reply(b, line) returns other { one == other }
+
+  game.notebook_has_only_what_was_observed(a, b)
+  if a.notebook() returns notebook and respond(line, notebook) returns :order(order) {
+    game.refusals_go_by_what_was_observed(a, b, order)
+  }
 }

@@ -1,0 +1,38 @@
+// What you've observed of a game, and that nothing else shows. Only claims use this.
+part of game
+
+// The two games may differ in ice that you haven't seen, in hopes that nobody has confided, in the
+// weather to come (but for the sunrise wind, once you've read the mast), and in Lucian's plans.
+pub spec fn Game.looks_like(self, other: Game) -> Bool {
+  @now == other.now
+    and @flask == other.flask
+    and @is_lit == other.is_lit
+    and @wind() == other.wind()
+    and @night.stones == other.night.stones
+    and @square == other.square
+    and every person: Person { @square_of(person) == other.square_of(person) }
+    and @survey.noted == other.survey.noted
+    and @survey.doubted() == other.survey.doubted()
+    and @secrets == other.secrets
+    and every person: Person {
+      if @secrets.knows(person) {
+        @night.hopes.partner(person) == other.night.hopes.partner(person)
+      }
+    }
+    and @has_read_mast == other.has_read_mast
+    and if @has_read_mast {
+      @night.weather.wind_at(sunrise) == other.night.weather.wind_at(sunrise)
+    }
+}
+
+pub proof fn notebook_has_only_what_was_observed(a: Game, b: Game) {
+  require a.looks_like(b)
+
+  claim if a.notebook() returns one and b.notebook() returns other { one == other }
+}
+
+pub proof fn refusals_go_by_what_was_observed(a: Game, b: Game, order: Order) {
+  require a.looks_like(b)
+
+  claim if a.refusal(order) returns one and b.refusal(order) returns other { one == other }
+}
