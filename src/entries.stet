@@ -113,3 +113,11 @@ pub fn refusal_text(refusal: Refusal) -> Text {
     :lantern_is_already(false) => "The lantern is out already."
   }
 }
+
+// An entry's words depend on nobody's hope, unless that person is hinting at it or confessing it.
+pub proof fn entries_keep_other_hopes_secret(event: Event, a: Pairing, b: Pairing) {
+  require if event.confessor() is some(person) { a.partner(person) == b.partner(person) }
+  require if event is :talked(person, :hints) { a.partner(person) == b.partner(person) }
+
+  claim event_text(event, a) == event_text(event, b)
+}

@@ -192,7 +192,7 @@ pub fn Game.perform(edit self, order: Order) {
   // No order moves a stone, or changes anything else that was settled at dusk.
   claim identical(@night, old @night)
 
-  claim @has_told_changes_since(old self)
+  claim @is_accounted_for_since(old self)
 
   if @refusal(order) is some(refusal) { fail refusal }
   @walk_for(order)
@@ -209,7 +209,7 @@ pub fn Game.perform(edit self, order: Order) {
       @note(:waited)
       is_dozing = until - @now > longest_attentive_wait
       while @now < until {
-        invariant @has_told_changes_since(old self)
+        invariant @is_accounted_for_since(old self)
 
         if is_dozing { @pass_turn() } else { @stay_a_turn() }
       }
@@ -276,7 +276,7 @@ fn Game.destination(self, order: Order) -> Square {
 }
 
 fn Game.work(edit self, deed: Deed) {
-  claim @has_told_changes_since(old self)
+  claim @is_accounted_for_since(old self)
 
   @survey.work(deed, @now)
   if deed is :pour(_) { @flask -= 1 }
@@ -286,18 +286,18 @@ fn Game.work(edit self, deed: Deed) {
   }
 
   for _ in 0..deed.turns() {
-    invariant @has_told_changes_since(old self)
+    invariant @is_accounted_for_since(old self)
 
     @stay_a_turn()
   }
 }
 
 fn Game.walk_for(edit self, order: Order) {
-  claim @has_told_changes_since(old self)
+  claim @is_accounted_for_since(old self)
 
   set_out = @now
   while not @is_over() and @destination(order) != @square {
-    invariant @has_told_changes_since(old self)
+    invariant @is_accounted_for_since(old self)
 
     @square = @square.step_toward(@destination(order))
     @pass_turn()
@@ -308,13 +308,13 @@ fn Game.walk_for(edit self, order: Order) {
 
 // When you stand still, you notice who comes and goes.
 fn Game.stay_a_turn(edit self) {
-  claim @has_told_changes_since(old self)
+  claim @is_accounted_for_since(old self)
 
   before = @company()
   @pass_turn()
   after = @company()
   for person in colleagues {
-    invariant @has_told_changes_since(old self)
+    invariant @is_accounted_for_since(old self)
 
     if after.has(person) and not before.has(person) { @note(:came_by(person)) }
     if before.has(person) and not after.has(person) { @note(:moved_on(person, @square_of(person))) }
@@ -323,7 +323,7 @@ fn Game.stay_a_turn(edit self) {
 
 // The world moves on only here, and does so wherever you are.
 fn Game.pass_turn(edit self) {
-  claim @has_told_changes_since(old self)
+  claim @is_accounted_for_since(old self)
 
   @now += 1
   @run_weather()
@@ -332,11 +332,11 @@ fn Game.pass_turn(edit self) {
 }
 
 fn Game.run_weather(edit self) {
-  claim @has_told_changes_since(old self)
+  claim @is_accounted_for_since(old self)
 
   if @night.weather.veers.has(@now) { @note(:wind_veered(@wind())) }
   for snap in @night.weather.snaps.filter(snap => snap.at == @now) {
-    invariant @has_told_changes_since(old self)
+    invariant @is_accounted_for_since(old self)
 
     if not snap.changes(@survey.actual) { continue }
     @survey.disturb(snap.seam, snap.joint())
@@ -345,7 +345,7 @@ fn Game.run_weather(edit self) {
 }
 
 fn Game.run_rival(edit self) {
-  claim @has_told_changes_since(old self)
+  claim @is_accounted_for_since(old self)
 
   lantern = if @is_lit { some(@square) } else { none }
   mischief = @rival.act(@night, @survey.actual, @now, lantern) else return
@@ -354,11 +354,23 @@ fn Game.run_rival(edit self) {
 }
 
 fn Game.observe(edit self) {
-  claim @has_told_changes_since(old self)
+  claim @is_accounted_for_since(old self)
+
+  // You see the seams around your own square if the lantern is lit, and no others.
+  claim every seam: Seam {
+    @survey.noted.joint(seam)
+      == if @is_lit and seam.touches(@square) {
+        @survey.actual.joint(seam)
+      } else {
+        (old @survey).noted.joint(seam)
+      }
+  }
 
   if @is_lit {
-    for seam in @survey.inspect(@square) {
-      invariant @has_told_changes_since(old self)
+    corrected = @survey.inspect(@square)
+    for done, seam in corrected {
+      invariant (old @entries).is_prefix_of(@entries) and @entries.size == old @entries.size + done
+      invariant every at in 0..done { @entries[old @entries.size + at].event.shows(corrected[at]) }
 
       @note(:found_changed(seam, @survey.noted.joint(seam)))
     }

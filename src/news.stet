@@ -1,13 +1,18 @@
 // What the notebook's entries have to tell you, as the night goes on. Only claims use this.
 part of game
 
-// The ice never changes without your seeing it or hearing where, and no entry is ever taken back.
-spec fn Game.has_told_changes_since(self, before: Game) -> Bool {
+spec fn Game.is_accounted_for_since(self, before: Game) -> Bool {
   before.entries.is_prefix_of(@entries)
-    and every seam: Seam {
-      @survey.actual.joint(seam) == before.survey.actual.joint(seam)
-        or any at in before.entries.size..@entries.size { @entries[at].event.locates(seam) }
-    }
+    and @has_told_changes_since(before)
+    and @has_learned_only_by_entries_since(before)
+}
+
+// The ice never changes without your seeing it or hearing where.
+spec fn Game.has_told_changes_since(self, before: Game) -> Bool {
+  every seam: Seam {
+    @survey.actual.joint(seam) == before.survey.actual.joint(seam)
+      or any at in before.entries.size..@entries.size { @entries[at].event.locates(seam) }
+  }
     and every square: Square {
       @survey.actual.cups_in(square) == before.survey.actual.cups_in(square)
         or any at in before.entries.size..@entries.size {
@@ -24,5 +29,34 @@ spec fn Event.locates(self, seam: Seam) -> Bool {
     :heard_snap(_, square) => square == seam.near
     :rival(:finished(errand)) => errand.seam == seam
     else => false
+  }
+}
+
+// Nothing gets into your notes without an entry that says how you came by it.
+spec fn Game.has_learned_only_by_entries_since(self, before: Game) -> Bool {
+  every seam: Seam {
+    @survey.noted.joint(seam) == before.survey.noted.joint(seam)
+      or any at in before.entries.size..@entries.size { @entries[at].event.shows(seam) }
+  }
+    and every person: Person {
+      @secrets.knows(person) == before.secrets.knows(person)
+        or any at in before.entries.size..@entries.size { @entries[at].event.confessor() == person }
+    }
+    and (@has_read_mast == before.has_read_mast
+      or any at in before.entries.size..@entries.size { @entries[at].event is :read_mast(_, _) })
+}
+
+spec fn Event.shows(self, seam: Seam) -> Bool {
+  match self {
+    :worked(:saw(seen) | :freeze(seen)) | :found_changed(seen, _) => seen == seam
+    else => false
+  }
+}
+
+// Who gave up their secret in this event.
+pub spec fn Event.confessor(self) -> Person? {
+  match self {
+    :talked(person, :confides) | :shared_punch(person) | :overheard(person) => person
+    else => none
   }
 }

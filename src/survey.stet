@@ -37,13 +37,20 @@ pub fn Survey.disturb(edit self, seam: Seam, joint: Joint) {
 // Looks at the seams around a square, and returns those that the notebook had wrong.
 pub fn Survey.inspect(edit self, square: Square) -> List<Seam> {
   claim @actual == old @actual and not @is_in_doubt(square)
+  claim every seam: Seam {
+    @noted.joint(seam)
+      == if seam.touches(square) { @actual.joint(seam) } else { (old @noted).joint(seam) }
+  }
+
+  claim every seam: Seam {
+    @noted.joint(seam) == (old @noted).joint(seam) or result.has(seam)
+  }
 
   corrected =
     all_seams.filter(seam => seam.touches(square) and @noted.joint(seam) != @actual.joint(seam))
   for done, seam in corrected {
-    invariant every other in all_seams {
-      @noted.joint(other) == @actual.joint(other)
-        or @noted.joint(other) == (old @noted).joint(other)
+    invariant every other: Seam {
+      @noted.joint(other) == (old @noted).joint(other) or corrected.has(other)
     }
 
     invariant every earlier in corrected[..done] { @noted.joint(earlier) == @actual.joint(earlier) }
