@@ -1,0 +1,116 @@
+// Each of these plays the same lines in two nights that differ only in something that you haven't
+// observed, and expects every reply to be the same.
+import ./dance { Finish, Pairing, pair_off }
+import ./fixtures { plain_night, seam }
+import ./game { Order }
+import ./night { Night }
+import ./player { drawn_night, typed }
+import ./sailing { Point }
+import ./session { Session }
+import ./weather { Snap }
+
+const readings: List<Text> = [
+  "look", "map", "notes", "forecast", "suppose pour a1", "hint", "people", "x mei", "x gerald", "i",
+]
+
+type Twins { one: Session, other: Session }
+
+fn Twins.new(one: Night, other: Night) -> Twins {
+  twins = Twins { one: Session(one), other: Session(other) }
+  expect twins.one.opening(0) == twins.other.opening(0)
+  twins
+}
+
+fn Twins.agree(edit self, line: Str) -> Bool { @one.answer(line) == @other.answer(line) }
+
+// This stops short of the last two turns, when the weather may differ and sunrise tells all.
+fn Twins.expect_alike(edit self, lines: [Text]) {
+  for line in lines {
+    var rehearsal = copy @one
+    _ = rehearsal.answer(line)
+    if rehearsal.game.now >= 59 { return }
+
+    expect @agree(line)
+    for reading in readings { expect @agree(reading) }
+  }
+}
+
+// Lucian knows everything, and where he goes is there for anyone to see, so he stays on his round.
+fn quiet_night(seed: Int) -> Night { Night { ..drawn_night(seed), sorties: [] } }
+
+// Both cracks are heard from A1, and can be seen only from there, B1 or A2.
+fn cracked_twins(take night: Night) -> Twins {
+  (east, south) = (seam(:a1, :b1), seam(:a1, :a2))
+  for cracked in [east, south] { night.dusk_ice.set_joint(cracked, :closed(0)) }
+
+  var other = copy night
+  night.weather.snaps = [Snap { at: 1, seam: east, kind: :gust }]
+  other.weather.snaps = [Snap { at: 1, seam: south, kind: :gust }]
+  Twins(night, other)
+}
+
+test "no reply says which seam cracked, until you take a lantern to it" {
+  var twins = cracked_twins(plain_night())
+  twins.expect_alike(["wait", "offer gus", "offer mei", "read mast", "douse", "go a1", "saw east"])
+  expect twins.one.game.square == :a1 and not twins.agree("light")
+}
+
+// The order keeps you in rows 3 and 4, if that's where you are.
+fn stays_south(order: Order) -> Bool {
+  match order {
+    :walk(square) | :work(:pour(square)) => square.row() >= 2
+    :work(:saw(worked) | :freeze(worked)) => worked.near.row() >= 2
+    :wait(_) | :fill_flask | :set_lantern(_) => true
+    :find(_) | :talk(_) | :offer_punch(_) | :read_mast => false
+  }
+}
+
+test "no reply depends on a crack that you never go near" (seed: Int, orders: List<Order>) {
+  var twins = cracked_twins(quiet_night(seed))
+  twins.expect_alike(["wait"] + orders.filter(stays_south).map(typed))
+}
+
+// The people with the same number hope for each other.
+fn hopes_by_number(numbers: [Int; cast_size]) -> Pairing {
+  var points = [Point { x: 0, y: 0 }; cast_size]
+  for owner, number in numbers { points[owner].x = number }
+  pair_off(Finish { points })
+}
+
+test "no reply depends on the hopes of people that you neither ask nor overhear" (
+  seed: Int,
+  orders: List<Order>,
+) {
+  // Odile, Tully, Gus and Juno pair off differently.
+  var twins = Twins(
+    Night { ..quiet_night(seed), hopes: hopes_by_number([0, 0, 1, 1, 2, 2, 3, 3]) },
+    Night { ..quiet_night(seed), hopes: hopes_by_number([0, 1, 0, 1, 2, 2, 3, 3]) },
+  )
+
+  discreet = orders.filter(order => match order {
+    :talk(person) | :offer_punch(person) => person is :mei | :lucian | :kwame
+    :set_lantern(_) => false
+    else => true
+  })
+
+  twins.expect_alike(discreet.map(typed))
+}
+
+test "no reply depends on the weather to come, if you never read the mast" (
+  seed: Int,
+  orders: List<Order>,
+) {
+  var stormy = quiet_night(seed)
+  stormy.weather.veers.push(59)
+  stormy.weather.snaps.push(Snap { at: 59, seam: seam(:c4, :d4), kind: :gust })
+
+  var twins = Twins(quiet_night(seed), stormy)
+  twins.expect_alike(orders.filter(order => order != :read_mast).map(typed))
+}
+
+test "asking does tell the twins apart" {
+  var other = Night { ..plain_night(), hopes: hopes_by_number([0, 1, 0, 1, 2, 2, 3, 3]) }
+  other.weather.veers.push(59)
+  var twins = Twins(plain_night(), other)
+  expect not twins.agree(each("talk to gus", "offer gus punch", "read mast"))
+}
