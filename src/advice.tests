@@ -1,5 +1,11 @@
+import ./cast { colleagues }
+import ./commands
+import ./deeds { Deed }
 import ./fixtures { plain_night }
 import ./game { Game }
+import ./lake { all_seams }
+import ./player { drawn_night, typed }
+import ./session { Session }
 
 fn follow(edit game: Game) -> Advice {
   advice = advise(game.notebook())
@@ -34,4 +40,33 @@ test "advice mends a spoiled night while there's time" {
 
   dawdler.perform(:wait(59))
   expect advise(dawdler.notebook()) == :out_of_ideas
+}
+
+// The rehearsal follows the advice, but a player follows its words.
+test "each hint's words give the order that the rehearsal would" {
+  deeds = all_seams.flat_map(seam => [Deed.saw(seam), Deed.freeze(seam)])
+    + Square.all.map(square => Deed.pour(square))
+  advice = each(
+    [Advice.light_lantern, :fill_flask, :read_mast, :keep_watch][..]
+      + colleagues.map(person => Advice.loosen_tongue(person))
+      + Square.all.map(square => Advice.inspect(square))
+      + deeds.map(deed => Advice.work(Plan { deeds: [deed, :pour(:e4)], happy_couples: 4 }))
+  )
+
+  var page = Page()
+  write_hint(edit page, advice)
+  line = page.lines.last()?.strip_prefix("Try: ") else panic("a hint ends with a line to type")
+  expect commands.parse(line, :c4, 6) is :order(order) and advice.order(6) == order
+}
+
+test "whatever you've done, following a hint is never refused" (seed: Int, orders: List<Order>) {
+  var session = Session(drawn_night(seed))
+  for order in orders { _ = session.answer(typed(order)) }
+
+  var game = copy session.game
+  for _ in 0..8 {
+    if game.is_over() { return }
+    order = advise(game.notebook()).order(game.now) else return
+    expect game.perform(order) succeeds
+  }
 }

@@ -2,9 +2,10 @@
 // rehearsal.
 import random
 import ./advice { advise }
+import ./cast { Person }
 import ./clock { sunrise }
 import ./dance { couple_count }
-import ./game { Game }
+import ./game { Game, Order }
 import ./night { Night }
 import ./planner { Goal, best_plan, possible_deeds }
 
@@ -16,8 +17,35 @@ const draws_per_seed = 10_000
 // If none of a seed's draws would do, it gets this seed's night, which a test shows that it has.
 const reserve_seed = 0
 
+spec data Script { orders: List<Order> }
+
+// Some orders, none of them refused, lead from dusk to a sunrise at which everyone gets the partner
+// they hoped for. Twelve of them are waits, which is the two hours to spare.
+spec fn can_be_won(night: Night) -> Bool {
+  any script: Script { wins(night, script) }
+}
+
+spec fn wins(night: Night, script: Script) -> Bool {
+  played(night, script.orders) is some(game)
+    and game.now == sunrise
+    and every person: Person { game.dance().partner(person) == night.hopes.partner(person) }
+    and script.orders.count(order => order is :wait(_)) >= 12
+}
+
+// The game after these orders, unless one of them is refused.
+spec fn played(night: Night, orders: [Order]) -> Game? {
+  last = orders.last() else return Game(night)
+  after(try played(night, orders[..orders.size - 1]), last)
+}
+
+// Returns none if the order is refused.
+fn after(take game: Game, order: Order) -> Game? {
+  game.perform(order) catch _ { return none }
+  game
+}
+
 pub fn deal(seed: Int) -> Night {
-  claim is_winnable(result)
+  claim is_winnable(result) and can_be_won(result)
 
   first_good_night(seed, draws_per_seed)
     else first_good_night(reserve_seed, draws_per_seed)
@@ -25,7 +53,7 @@ pub fn deal(seed: Int) -> Night {
 }
 
 fn first_good_night(seed: Int, draws: Int) -> Night? {
-  claim if result is some(night) { is_winnable(night) }
+  claim if result is some(night) { is_winnable(night) and can_be_won(night) }
 
   var rng = random.new(seed)
   for _ in 0..draws {
@@ -51,14 +79,22 @@ fn is_a_puzzle(night: Night) -> Bool {
 
 // Plays the night by the real rules, doing just what the hints say.
 fn is_winnable(night: Night) -> Bool {
+  claim if result { can_be_won(night) }
+
   var game = Game(night), spare_turns = 0
+  spec var script = Script { orders: [] }
   while not game.is_over() {
+    invariant identical(played(night, script.orders), some(game))
+    invariant script.orders.count(order => order is :wait(_)) >= spare_turns
+
     advice = advise(game.notebook())
     if advice is :keep_watch { spare_turns += 1 }
-    game.perform(advice.order(game.now) else return false) catch _ {
-      panic("advice is never refused")
-    }
+    order = advice.order(game.now) else return false
+    game = after(game, order) else panic("advice is never refused")
+    spec script = Script { orders: script.orders + [order] }
   }
 
-  game.dance() == night.hopes and spare_turns >= spare_turns_needed
+  is_won = game.dance() == night.hopes and spare_turns >= spare_turns_needed
+  prove if is_won { wins(night, script) }
+  is_won
 }
