@@ -1,4 +1,5 @@
-// These compare the printed sunrise with a plain model, written from the game's RULES page.
+// These compare the printed sunrise, and its forecast, with a plain model, written from the game's
+// RULES page.
 import ./clock { sunrise }
 import ./fixtures { plain_night, seam }
 import ./game { Order }
@@ -66,6 +67,10 @@ fn model_couples(stones: [ModelStone]) -> List<(Int, Person, Person)> {
   couples
 }
 
+fn model_gap(squared: Int) -> Text {
+  if squared == 0 { "side by side" } else { "{(F64(squared).sqrt() * 10.0).to_fixed(1)} m apart" }
+}
+
 // Where the chart puts each initial, in squares east and south of A1.
 fn charted(page: Page) -> Map<Text, (Int, Int)> {
   top = page.lines.find_where(line => line.ends_with("A   B   C   D   E")) else panic("no chart")
@@ -108,9 +113,7 @@ fn expect_true_sunrise(page: Page, game: Game) {
 
   couples = model_couples(stones)
   headings = couples.map(((gap, first, second)) => {
-    meters = (F64(gap).sqrt() * 10.0).to_fixed(1)
-    apart = if gap == 0 { "side by side" } else { "{meters} m apart" }
-    "{first.title.upper_ascii()} AND {second.title.upper_ascii()} ({apart})"
+    "{first.title.upper_ascii()} AND {second.title.upper_ascii()} ({model_gap(gap)})"
   })
 
   expect page.lines.filter(line => line.ends_with("apart)") or line.ends_with("side)")) == headings
@@ -142,4 +145,40 @@ test "the printed tracks, chart and couples follow from the ice as it is" (
   }
 
   panic("sleep ends the night")
+}
+
+test "a forecast with nothing in doubt prints the tracks and couples that sunrise brings" (
+  seed: Int,
+  cups: [Square; 2],
+) {
+  var session = Session(drawn_night(seed))
+  for square in cups { _ = session.answer("pour {square.name}") }
+  _ = session.answer("read mast")
+  _ = session.answer("douse")
+  _ = session.answer("wait {(49 - session.game.now) * 10}")  // Lucian is done by 04:10.
+  _ = session.answer("light")
+  while session.game.notebook().doubted.min_by(square => session.game.square.steps_to(square))
+      is some(square) {
+    _ = session.answer("go {square.name}")
+    if session.is_over() { return }
+  }
+
+  forecast = session.answer("forecast")
+  expect charted(forecast) == charted(session.answer("sleep"))
+
+  wind = session.game.wind()
+  (ahead, aside) = model_courses(wind)
+  starts = session.game.night.stones
+  stones = model_stones(starts, session.game.survey.actual, wind)
+  for stone in stones {
+    crew = stones
+      .filter(other => other.sheet == stone.sheet)
+      .map(other => "{other.owner.initial()} ({starts.of(other.owner).label()})")
+    swerve = if stone.swerve == 0 { "no swerve" } else { "{stone.swerve} {aside.name}" }
+    expect unwrapped(forecast).contains("{stone.run} {ahead.name}, {swerve} {crew.join(", ")} ")
+  }
+
+  for (gap, first, second) in model_couples(stones) {
+    expect unwrapped(forecast).contains("{first.title} and {second.title} {model_gap(gap)}")
+  }
 }

@@ -6,7 +6,6 @@ import ./deeds { Deed }
 import ./entries
 import ./notebook { Notebook }
 import ./page { Page, listed }
-import ./sailing { Breakup }
 
 pub fn write_notes(edit page: Page, notebook: Notebook) {
   page.line("Who hopes for whom (confidential):")
@@ -40,7 +39,9 @@ pub fn write_supposition(edit page: Page, take notebook: Notebook, deeds: [Deed]
 }
 
 pub fn write_forecast(edit page: Page, notebook: Notebook) {
-  breakup = Breakup(notebook.ice, notebook.wind)
+  claim before chart.draw_finish(_, drawn) { drawn == Finish(notebook.breakup(), notebook.stones) }
+
+  breakup = notebook.breakup()
   finish = Finish(breakup, notebook.stones)
 
   page.line("Tracks, sheet by sheet:")

@@ -160,9 +160,7 @@ pub fn Game.notebook(self) -> Notebook {
   // on.
   claim result.stones == @night.stones and result.ice.cups == @survey.actual.cups
   claim if result.has_read_mast { result.wind == @night.weather.wind_at(sunrise) }
-  claim if result.doubted.is_empty() {
-    every seam in all_seams { result.ice.joint(seam) == @survey.actual.joint(seam) }
-  }
+  claim if result.doubted.is_empty() { result.ice == @survey.actual }
 
   Notebook {
     now: @now,

@@ -6,6 +6,7 @@ import ./clock { Turn }
 import ./dance { Couple }
 import ./ice { Ice }
 import ./lake { Direction, Square }
+import ./sailing { Breakup }
 
 pub data Notebook {
   now: Turn,
@@ -29,6 +30,9 @@ pub fn Notebook.company(self) -> List<Person> {
 }
 
 pub fn Notebook.confided_by(self, person: Person) -> Person? { @hopes[Int(person)] }
+
+// What would become of the ice at sunrise, if your notes are right.
+pub fn Notebook.breakup(self) -> Breakup { Breakup(@ice, @wind) }
 
 // Hopes are returned, so either one's word will do.
 pub fn Notebook.hope_of(self, person: Person) -> Person? {

@@ -36,3 +36,14 @@ pub proof fn refusals_go_by_what_was_observed(a: Game, b: Game, order: Order) {
 
   claim if a.refusal(order) returns one and b.refusal(order) returns other { one == other }
 }
+
+// Nothing is left to luck. With the mast read and no noise unexplained, the stones finish where
+// your notes put them, unless the ice changes again.
+pub proof fn forecast_comes_true(earlier: Game, dawn: Game) {
+  require dawn.is_over() and identical(dawn.night, earlier.night)
+  require dawn.survey.actual == earlier.survey.actual
+
+  claim if earlier.notebook() returns notes and notes.has_read_mast and notes.doubted.is_empty() {
+    Finish(notes.breakup(), notes.stones) == dawn.finish()
+  }
+}

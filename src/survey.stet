@@ -2,7 +2,7 @@
 import ./clock { Turn }
 import ./deeds { Deed }
 import ./ice { Ice, Joint }
-import ./lake { Seam, Square, all_seams, square_count }
+import ./lake { Seam, Square, all_seams, seam_slots, square_count }
 
 // A square is in doubt from when you hear a noise there until you go and look.
 pub type Survey {
@@ -15,6 +15,10 @@ pub type Survey {
     @doubts[Int(seam.near)] or @noted.joint(seam) == @actual.joint(seam)
   }
   claim @noted.cups == @actual.cups
+  // The slots at the grid's edge, which belong to no seam, never differ.
+  claim every slot in 0..seam_slots {
+    @noted.joints[slot] == @actual.joints[slot] or any seam in all_seams { seam.slot() == slot }
+  }
 
 // You surveyed the whole grid at dusk.
 pub fn Survey.new(ice: Ice) -> Survey { Survey { actual: ice, noted: ice } }
@@ -51,6 +55,10 @@ pub fn Survey.inspect(edit self, square: Square) -> List<Seam> {
   for done, seam in corrected {
     invariant every other: Seam {
       @noted.joint(other) == (old @noted).joint(other) or corrected.has(other)
+    }
+
+    invariant every slot in 0..seam_slots {
+      @noted.joints[slot] == @actual.joints[slot] or any other in all_seams { other.slot() == slot }
     }
 
     invariant every earlier in corrected[..done] { @noted.joint(earlier) == @actual.joint(earlier) }

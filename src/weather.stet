@@ -18,6 +18,10 @@ pub fn Snap.changes(self, ice: Ice) -> Bool { (ice.joint(@seam) is :open) == (@k
 pub data Weather { dusk_wind: Direction, veers: List<Turn>, snaps: List<Snap> = [] }
 
 pub fn Weather.draw(edit rng: Rng, dusk_ice: Ice) -> Weather {
+  // The last veer is by 04:20, and the last gust or frost by 02:00, so there's time to see to them.
+  claim every turn in result.veers { 0 < turn <= 50 }
+  claim every snap in result.snaps { 0 < snap.at <= 36 }
+
   var veers: List<Turn> = [rng.between(8, 18), rng.between(40, 50)]
   if rng.chance(0.5) { veers.insert(1, rng.between(24, 34)) }
 
