@@ -93,6 +93,16 @@ pub fn Game.square_of(self, person: Person) -> Square {
   }
 }
 
+// The wind, and everyone's round but Lucian's, go by the clock alone, whatever you've done.
+pub proof fn night_carries_on(a: Game, b: Game, person: Person) {
+  require identical(a.night, b.night) and a.now == b.now
+
+  claim a.wind() == b.wind()
+  claim if person is not :you | :lucian and a.square_of(person) returns square {
+    b.square_of(person) == square
+  }
+}
+
 // The colleagues who are in the same square as you.
 fn Game.company(self) -> List<Person> { colleagues.filter(person => @square_of(person) == @square) }
 
@@ -321,6 +331,7 @@ fn Game.stay_a_turn(edit self) {
 
 // The world moves on only here, and does so wherever you are.
 fn Game.pass_turn(edit self) {
+  claim @now == old @now + 1
   claim @is_accounted_for_since(old self)
 
   @now += 1

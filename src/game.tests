@@ -1,5 +1,6 @@
 import ./deeds { freezing_turns }
 import ./fixtures { plain_night, seam }
+import ./ice { Joint }
 import ./player { drawn_night }
 import ./weather { Snap }
 
@@ -242,6 +243,62 @@ test "nothing that you do alters the wind, or anyone's round but Lucian's" (
   for person in colleagues {
     if person != :lucian { expect idle.square_of(person) == busy.square_of(person) }
   }
+}
+
+test "whatever you do, every veer, gust, frost and sortie comes at its time" (
+  seed: Int,
+  orders: List<Order>,
+) {
+  var game = play_at_random(seed, orders)
+  game.perform(:wait(sunrise)) catch :night_is_over {}
+  night = game.night
+  expect times_of(game, event => event is :wind_veered(_)) == night.weather.veers
+  expect times_of(game, event => event == :rival(:set_out)) == night.sorties
+
+  // Each sortie ends one way or the other, by 04:10.
+  endings = times_of(game, event => event is :rival(:caught | :finished(_)))
+  expect endings.size == 3 and endings[2] <= 49
+
+  // In each turn the weather comes first, and then the work that's entered at that time.
+  var ice = copy night.dusk_ice, noises = List<Entry>()
+  for turn in 0..=sunrise {
+    for snap in night.weather.snaps.filter(snap => snap.at == turn) {
+      joint: Joint = if snap.kind == :gust { :open } else { :closed(turn) }
+      if (joint is :open) == (ice.joint(snap.seam) is :open) { continue }
+      ice.set_joint(snap.seam, joint)
+      noises.push(Entry { at: turn, event: :heard_snap(snap.kind, snap.seam.near) })
+    }
+
+    for entry in game.entries.filter(entry => entry.at == turn) {
+      match entry.event {
+        :rival(:finished(errand)) => ice.set_joint(errand.seam, errand.joint)
+        :worked(:saw(cut)) => ice.set_joint(cut, :open)
+        :worked(:freeze(packed)) => ice.set_joint(packed, :closed(turn + 3))
+        :worked(:pour(square)) => ice.cups[Int(square)] += 1
+        else => {}
+      }
+    }
+  }
+
+  expect game.survey.actual == ice
+  expect game.entries.filter(entry => entry.event is :heard_snap(_, _)) == noises
+}
+
+fn times_of(game: Game, is_wanted: fn(Event) -> Bool) -> List<Turn> {
+  game.entries.filter(entry => is_wanted(entry.event)).map(entry => entry.at)
+}
+
+test "an order is dropped after its walk only because of something learned on the way" (
+  seed: Int,
+  orders: List<Order>,
+  last: Order,
+) {
+  var game = play_at_random(seed, orders)
+  entries_before = game.entries.size
+  game.perform(last) catch _ {}
+  events = game.entries[entries_before..].map(entry => entry.event)
+  expect events.any(event => event is :found_changed(_, _) | :overheard(_))
+    or not events.any(event => event is :thwarted(_))
 }
 
 test "Lucian makes three sorties, and the last leaves time to cross the grid and freeze a seam" (
