@@ -43,3 +43,15 @@ expect read("suppose pour, saw north and pour a1")
   == :suppose([:pour(:c4), :saw(Seam { near: :c3, far: :c4 }), :pour(:a1)])
 
 expect read(each("suppose", "suppose not")) fails :suppose_what
+
+// Only an order takes time, so none of these may ever become one.
+expect read(each("notes", "notebook", "read notes", "read the notebook")) == :notes
+expect read(each("look", "l", "examine", "x")) == :look
+expect read(each("forecast", "f")) == :forecast
+expect read(each("inventory", "i")) == :inventory
+expect read(each("map", "m")) == :map
+expect read(each("people", "who", "p")) == :people
+expect read(each("hint", "think")) == :hint
+expect read(each("help", "?")) == :help
+expect read("if pour") == :suppose([:pour(:c4)])
+expect read(each("touch", "push", "pull", "kick", "take", "lift", "nudge")) == :touch_stone

@@ -48,6 +48,15 @@ test "Lucian's work is heard to start and to stop at the square that it leaves i
   expect heard.contains("The noise at {seam.near.label()} has stopped.")
 }
 
+test "every entry is printed, however long you sleep" (seed: Int, orders: List<Order>) {
+  var session = Session(drawn_night(seed)), times = List<Text>()
+  for line in orders.map(order => typed(order)) + ["sleep"] {
+    for entry in entries_on(session.answer(line)) { times.push(entry[..5]) }
+  }
+
+  expect times == session.game.entries.map(entry => time_of(entry.at))
+}
+
 // What a player could know of the ice, from the survey at dusk and the printed entries alone.
 data Reader { closed: Set<Seam>, cups: List<Square> = [], noises: Set<Square> = Set() }
 

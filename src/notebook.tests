@@ -38,9 +38,10 @@ fn Twins.expect_alike(edit self, lines: [Text]) {
 // Lucian knows everything, and where he goes is there for anyone to see, so he stays on his round.
 fn quiet_night(seed: Int) -> Night { Night { ..drawn_night(seed), sorties: [] } }
 
-// Both cracks are heard from A1, and can be seen only from there, B1 or A2.
-fn cracked_twins(take night: Night) -> Twins {
-  (east, south) = (seam(:a1, :b1), seam(:a1, :a2))
+// A gust cracks this square's east seam in one night, and its south seam in the other.
+fn cracked_twins(take night: Night, square: Square) -> Twins {
+  (some(east), some(south)) =
+    (square.seam(:east), square.seam(:south)) else panic("it has both seams")
   for cracked in [east, south] { night.dusk_ice.set_joint(cracked, :closed(0)) }
 
   var other = copy night
@@ -50,9 +51,18 @@ fn cracked_twins(take night: Night) -> Twins {
 }
 
 test "no reply says which seam cracked, until you take a lantern to it" {
-  var twins = cracked_twins(plain_night())
+  var twins = cracked_twins(plain_night(), :a1)
   twins.expect_alike(["wait", "offer gus", "offer mei", "read mast", "douse", "go a1", "saw east"])
   expect twins.one.game.square == :a1 and not twins.agree("light")
+}
+
+test "sawing a ring doesn't tell you whether it has cracked somewhere else" {
+  var night = plain_night()
+  for side in [seam(:c3, :c4), seam(:c3, :d3)] { night.dusk_ice.set_joint(side, :closed(0)) }
+  var twins = cracked_twins(night, :d3)
+  twins.expect_alike(["wait", "saw east"])
+  expect twins.one.game.survey.actual.sheets(60).joins(:c4, :d4)
+    and not twins.other.game.survey.actual.sheets(60).joins(:c4, :d4)
 }
 
 // The order keeps you in rows 3 and 4, if that's where you are.
@@ -66,7 +76,7 @@ fn stays_south(order: Order) -> Bool {
 }
 
 test "no reply depends on a crack that you never go near" (seed: Int, orders: List<Order>) {
-  var twins = cracked_twins(quiet_night(seed))
+  var twins = cracked_twins(quiet_night(seed), :a1)
   twins.expect_alike(["wait"] + orders.filter(stays_south).map(typed))
 }
 

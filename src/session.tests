@@ -1,6 +1,7 @@
-import ./fixtures { plain_night }
+import ./fixtures { plain_night, seam }
 import ./page { page_width }
 import ./player { unwrapped }
+import ./weather { Snap }
 
 // Plays the lines on the plain night, and returns the last reply with its wrapping undone.
 fn reply(lines: [Str]) -> Text {
@@ -116,4 +117,36 @@ test "no line breaks the game, or runs off the page" (lines: List<List<u8>>, noi
     line = picks.first_items(4).map(pick => vocabulary[Int(pick) % vocabulary.size]).join(" ")
     expect session.answer(line).lines.all(row => row.size <= page_width)
   }
+}
+
+test "the wind is given as it is, and the mast tells only of what's still to come" {
+  later = reply(["read mast", "wait 90"])
+  expect later.contains("21:40 Wind veered. Now from the south.")
+  expect later.ends_with("[22:00 | C2 | wind from the south | 3 cups of punch | lantern lit]")
+  expect reply(["wait 100", "read mast"]).contains(
+    "The wind will veer at 03:30, and at sunrise will be from the west. So the stones will run east, and then swerve south."
+  )
+  expect reply(["wait 450", "read mast"]).contains("The wind will hold, and at sunrise")
+}
+
+test "in the dark you can neither see the seams nor read the mast" {
+  expect reply(["douse", "look"]).starts_with("C4, the Landing. Too dark to make out the ice. Gus")
+  expect not reply(["douse", "east"]).contains("Seams")
+  expect reply(["douse", "read mast"]) == "Not in the dark. I should LIGHT the lantern."
+}
+
+test "a look tells slush from firm ice" {
+  expect reply(["freeze west", "wait", "look"]).contains("west slush until 20:30.")
+  expect reply(["freeze west", "wait 20", "look"]).contains("west frozen.")
+}
+
+test "the notes and the forecast warn of a noise until you've looked into it" {
+  var night = plain_night()
+  night.weather.snaps.push(Snap { at: 1, seam: seam(:a1, :b1), kind: :gust })
+  var session = Session(night)
+  reading = each("notes", "forecast", "suppose pour")
+  _ = session.answer("wait")
+  expect unwrapped(session.answer(reading)).ends_with("I haven't looked into the noise at A1.")
+  _ = session.answer("go a1")
+  expect not unwrapped(session.answer(reading)).contains("noise")
 }
