@@ -1,4 +1,8 @@
+import ./dance { outcome }
+import ./deeds { Deed }
 import ./fixtures { plain_night }
+import ./lake { Square, all_seams }
+import ./player { drawn_night }
 
 test "the reserve seed has a night of its own" {
   expect first_good_night(reserve_seed, draws_per_seed) is not none
@@ -25,4 +29,34 @@ test "sleeping through a night never pleases everyone" {
   var game = Game(deal(each(0..10)))
   game.perform(:wait(sunrise))
   expect game.dance() != game.night.hopes
+}
+
+test "a dealt night pleases one couple at most if left alone, and two pieces of work aren't enough" {
+  night = deal(each(0..10))
+  var weathered = Game(Night { ..night, sorties: [] })
+  weathered.perform(:wait(sunrise))
+  expect weathered.dance().couples_shared_with(night.hopes) <= 1
+
+  deeds = all_seams.flat_map(seam => [Deed.saw(seam), Deed.freeze(seam)])
+    + Square.all.map(square => Deed.pour(square))
+  for at, first in deeds {
+    for second in deeds[at..] {
+      var ice = copy weathered.survey.actual
+      for deed in [first, second] {
+        if deed.obstacle(ice, 0) is none { deed.apply(edit ice, 0) }
+      }
+
+      expect outcome(night.stones, ice, weathered.wind()) != night.hopes
+    }
+  }
+}
+
+test "a night that pleases two couples if left alone is no puzzle" {
+  for seed in 0..200 {
+    var game = Game(Night { ..drawn_night(seed), sorties: [] })
+    game.perform(:wait(sunrise))
+    if game.dance().couples_shared_with(game.night.hopes) == 2 {
+      expect not is_a_puzzle(game.night)
+    }
+  }
 }

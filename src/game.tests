@@ -116,6 +116,37 @@ test "in the dark you overhear people at their own stones, but can't work" {
   expect game.perform(:work(:pour(:a4))) fails :too_dark
 }
 
+test "nobody confides in their stone, or in you, while someone else is there" {
+  // Gus is with Juno, at her stone, from turn 9 to turn 14.
+  var game = Game(plain_night())
+  game.perform(:walk(:e2))
+  game.perform(:wait(10))
+  for _ in 0..2 { game.perform(:talk(:gus)) }
+  game.perform(:set_lantern(false))
+  game.perform(:wait(14))
+  expect not game.secrets.knows(:gus) and not game.secrets.knows(:juno)
+  game.perform(:wait(15))
+  expect game.secrets.knows(:juno)
+}
+
+test "a secret is overheard only in the dark, from someone alone with their own stone" (
+  seed: Int,
+  owner: Person,
+) {
+  var game = Game(drawn_night(seed))
+  game.perform(:walk(game.night.stones.of(owner))) catch :already_there {}
+  game.perform(:set_lantern(false))
+  var known = Set.of([Person.you])
+  while not game.is_over() {
+    game.perform(:wait(game.now + 1))
+    if colleagues.filter(person => game.square_of(person) == game.square) == [owner] {
+      known.add(owner)
+    }
+
+    expect Set.of(Person.all.filter(person => game.secrets.knows(person))) == known
+  }
+}
+
 fn gusty_night() -> Night {
   var night = plain_night()
   night.weather.snaps.push(Snap { at: 2, seam: seam(:a1, :b1), kind: :gust })
@@ -316,4 +347,12 @@ test "a long wait leaves out who passed by, but not the weather" {
   var game = Game(plain_night())
   game.perform(:wait(12))
   expect game.entries.map(entry => entry.event) == [:waited, :wind_veered(:south)]
+}
+
+test "half an hour is the longest wait that lists who passed by" {
+  var game = Game(plain_night())
+  game.perform(:wait(4))
+  turns = each(3, 4)
+  game.perform(:wait(4 + turns))
+  expect game.entries.any(entry => entry.event is :moved_on(:gus, _)) == (turns == 3)
 }

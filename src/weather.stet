@@ -56,3 +56,10 @@ test "the wind veers clockwise at each of its times" {
   expect [0, 9, 10, 39, 40, 60].map(turn => weather.wind_at(turn).name).join(" ")
     == "south south west west north north"
 }
+
+test "the wind veers twice on some nights, and three times on the others" {
+  var ice = Ice {}, rng = random.new(0), counts = Set<Int>()
+  ice.set_joint(Seam { near: :a1, far: :b1 }, :closed(0))
+  for _ in 0..100 { counts.add(Weather.draw(edit rng, ice).veers.size) }
+  expect counts == Set.of([2, 3])
+}
