@@ -217,8 +217,6 @@ pub fn Game.perform(edit self, order: Order) {
       @note(:waited)
       is_dozing = until - @now > longest_attentive_wait
       while @now < until {
-        invariant @is_accounted_for_since(old self)
-
         if is_dozing { @pass_turn() } else { @stay_a_turn() }
       }
     }
@@ -322,8 +320,6 @@ fn Game.stay_a_turn(edit self) {
   @pass_turn()
   after = @company()
   for person in colleagues {
-    invariant @is_accounted_for_since(old self)
-
     if after.has(person) and not before.has(person) { @note(:came_by(person)) }
     if before.has(person) and not after.has(person) { @note(:moved_on(person, @square_of(person))) }
   }

@@ -79,8 +79,9 @@ pub fn Ice.sheets(self, now: Turn) -> Sheets {
       if @is_firm(earlier, now) { labels[Int(earlier.near)] == labels[Int(earlier.far)] }
     }
 
-    // Each label is the number of a square on the same floe.
     invariant every at in 0..square_count { labels[at] < square_count }
+
+    // Each label is the number of a square on the same floe, so two floes can't share one.
     invariant every region: Region {
       if @is_adrift(region, now) {
         every at in 0..square_count { region.squares[labels[at]] == region.squares[at] }

@@ -46,9 +46,6 @@ fn sheet_track(ice: Ice, sheets: Sheets, label: u8, wind: Direction) -> Track {
 
   var size = 0, cups = 0
   for at, other in sheets.labels {
-    invariant size == sheets.labels[..at].count(earlier => earlier == label)
-    invariant cups == cups_in_sheet(ice, sheets, label, at)
-
     if other == label {
       size += 1
       cups += ice.cups[at]

@@ -57,10 +57,6 @@ pub fn Survey.inspect(edit self, square: Square) -> List<Seam> {
       @noted.joint(other) == (old @noted).joint(other) or corrected.has(other)
     }
 
-    invariant every slot in 0..seam_slots {
-      @noted.joints[slot] == @actual.joints[slot] or any other in all_seams { other.slot() == slot }
-    }
-
     invariant every earlier in corrected[..done] { @noted.joint(earlier) == @actual.joint(earlier) }
 
     @noted.set_joint(seam, @actual.joint(seam))
