@@ -52,7 +52,9 @@ test "a dealt night pleases one couple at most if left alone, and two pieces of 
 }
 
 test "a night that pleases two couples if left alone is no puzzle" {
-  for seed in 0..200 {
+  // Two pieces of work would solve nearly all of these anyway, but not those of the last three
+  // seeds.
+  for seed in List.filled_by(200, at => at) + [1134, 2198, 2949] {
     var game = Game(Night { ..drawn_night(seed), sorties: [] })
     game.perform(:wait(sunrise))
     if game.dance().couples_shared_with(game.night.hopes) == 2 {
