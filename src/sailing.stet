@@ -84,3 +84,9 @@ pub proof fn sheets_travel_together(ice: Ice, wind: Direction) {
     }
   }
 }
+
+// A stone's track is that of its own sheet, in this ice and this wind.
+pub proof fn stones_go_with_their_own_sheet(ice: Ice, wind: Direction, start: Square) {
+  spec sheets = ice.sheets(sunrise)
+  claim Breakup(ice, wind).track(start) == sheet_track(ice, sheets, sheets.label(start), wind)
+}
