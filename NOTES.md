@@ -19,6 +19,8 @@
 5. People and weather carry on while I'm elsewhere.
 6. Nobody moves a stone before sunrise.
 7. Reading my notes, a typing mistake or a refused action never costs me time.
+8. No reply gives away ice that I haven't seen, a hope that nobody has let slip, or a mast that I
+   haven't read.
 
 ## Other rules that a player would notice
 - A night runs from 20:00 to 06:00, in turns of ten minutes. A wait is rounded up to a whole turn.
@@ -37,7 +39,8 @@
 - The wind veers clockwise two or three times, the last by 04:20. One gust opens a seam, and one frost
   closes one.
 - Lucian sets out three times, to saw or freeze whichever seam does the most harm. He never uses punch,
-  is done by 04:10, and gives up if a lit lantern is on either side of his seam.
+  is done by 04:10, and gives up if a lit lantern is on either side of his seam. He knows the true ice,
+  everyone's hopes and the sunrise wind, so where he goes can be a clue.
 - No night is dealt in which the ice, with only the weather's changes, would please two couples, or
   could be made to please all four by two pieces of work.
 - A hint looks three pieces of work ahead, and doesn't check that there's time for all three.

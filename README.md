@@ -29,26 +29,50 @@ no game time. `hint` suggests the next step, and `sleep` skips to sunrise.
 
 ## What's proved
 
-- Stones on either side of a firm seam leave the same track, and so all those in one sheet do.
-- Everyone gets exactly one partner, and no two people finish closer to each other than both do to
-  their partners.
-- The notebook's record of the ice is right, except at squares that it marks as in doubt. Once you've
-  read the mast and no doubt is left, it has the true stones, seams, punch and sunrise wind.
-- No order moves a stone, or changes the hopes, the rounds or the weather that were settled at dusk.
-- An order that's refused on the spot changes nothing, not even the time.
+The proofs are about calls that return. That the game never crashes is only tested.
+
+- **Sheets.** Squares that firm seams join, by however long a path, are one sheet, and separate floes
+  never are. Stones in one sheet finish just as they lay to each other, in the finish that decides the
+  dance. A sheet's run and swerve follow from its size and its punch, as above.
+- **The dance.** Everyone gets exactly one partner, and no two people finish closer to each other than
+  both do to their partners.
+- **Sunrise.** Its tracks, chart and gaps are written from the ice as it is, whatever the notebook
+  says. Turning them into words is only tested.
+- **Hearing where.** Wherever the ice is different after an order, that order has an entry for it. That's
+  either your own work, or a noise whose words name a square beside the seam. That each entry is then
+  printed is only tested.
+- **The notebook.** Its ice is right, except at squares that it marks as in doubt. Once you've read the
+  mast and no doubt is left, the stones finish where it puts them, unless the ice changes again. The
+  last veer is by 04:20, and the last gust or frost by 02:00.
+- **Only what you've observed.** Reading, a hint, a typing mistake or an order that's refused on the spot
+  gets the same reply, whatever the unseen ice, the unconfided hopes and the weather to come may be. A
+  seam, a hope or the mast's reading gets into your notes only with an entry that tells how. A look by
+  lantern corrects only the seams of your own square, and an entry's words depend on no hope but the
+  speaker's. The rest of the reply to an order that's carried out is only tested.
+- **Time.** Only a line that's read as an order, and isn't refused on the spot, changes the game or takes
+  any time. Which lines are read as orders is only tested.
+- **The night.** No line moves a stone, or changes the hopes, the rounds or the weather that were settled
+  at dusk. The wind, and where each colleague but Lucian is, depend only on the time.
 
 ## What's checked each time the game starts
 
-The night can be won. Before you see it, the game plays it through by its own hints, which use only
-what a player can observe, and keeps it only if all four couples end up happy with two hours to spare.
-It's proved that the dealer returns no night that hasn't passed this check. A seed whose 10,000 draws
-all failed would get the night of seed 0, which is tested. The guarantee is from dusk: you can still
-run out of time, or pour punch that you regret.
+The night can be won. Before you see it, the game plays it through by its own hints, and keeps it only
+if that wins. It's proved that this check is enough: for any night that's dealt there are orders, none of
+them refused, that lead from dusk to a sunrise at which everyone gets the partner they hoped for, and
+at least twelve of them are waits. It isn't proved that the dealer always finds a night. A seed whose 10,000
+draws all failed would get the night of seed 0, which is tested. The guarantee is from dusk: you can
+still run out of time, or pour punch that you regret.
 
 ## What's only tested
 
-- That separate floes are never taken for one sheet, how far each sheet goes, and how ties are broken.
-- That each change to the ice is announced, and that a forecast with nothing left in doubt comes true.
-- That people and weather carry on whatever you do, and how secrets, the flask and the rival work.
-- That reading and typing mistakes take no time, and everything about parsing and printing.
-- That typing the hints into the built program wins, on 203 seeds.
+- That the printed sunrise and forecast agree with a plain model of the rules, which covers the way that
+  a stone swerves and how ties are broken.
+- That a player who reads only the printed entries knows just what the map shows, and of every change.
+- That whole games read the same in two nights that differ only in an unseen crack, unconfided hopes or
+  the weather to come. Lucian stays on his round in these, since he acts on what you don't know.
+- That each veer, gust, frost and sortie comes at its time whatever you do, and that Lucian is done by
+  04:10.
+- How secrets, the flask and the rival work, which nights count as puzzles, and the rest of parsing and
+  printing.
+- That a hint is never refused, that its words give the order that the dealer rehearsed, and that typing
+  the hints into the built program wins, on 203 seeds.
