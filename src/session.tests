@@ -48,6 +48,26 @@ test "reading, mistakes and refusals cost nothing" {
   expect session.game == Game(plain_night())
 }
 
+test "a line that's cut short, or that asks for something else, isn't carried out" {
+  var session = Session(plain_night())
+  for line in ["pour", "go e2"] { _ = session.answer(line) }
+  before = copy session
+  _ = session.answer(
+    each(
+      "pour a",
+      "sleep for",
+      "wait -600",
+      "quit sawing",
+      "fill b2-c2",
+      "fill in the seam",
+      "read the ice",
+      "punch a1",
+      "douse the ice with punch",
+    )
+  )
+  expect session == before
+}
+
 test "the map shows slush and punch" {
   var session = Session(plain_night())
   for line in ["pour", "freeze west"] { _ = session.answer(line) }
