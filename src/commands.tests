@@ -55,3 +55,72 @@ expect read(each("hint", "think")) == :hint
 expect read(each("help", "?")) == :help
 expect read("if pour") == :suppose([:pour(:c4)])
 expect read(each("touch", "push", "pull", "kick", "take", "lift", "nudge")) == :touch_stone
+
+const small_words: List<Text> = ["the", "a", "to", "on", "in", "for", "with", "and"]
+
+const other_words: List<Text> = """
+  go move find talk offer light douse wait sleep fill read saw freeze pour quit
+  north b2 c2 mast urn mei 30 -30 ice seam punch cup flask lantern here out xyzzy
+  """.words()
+  .map(word => Text(word))
+
+// The words that someone might use who wanted this, or none if it's free and can't be regretted.
+fn words_meaning(command: Command) -> Text? {
+  match command {
+    :order(:walk(square)) => "go move {words_for_square(square)}"
+    :order(:find(person)) => "go move find {person.name}"
+    :order(:wait(_)) => "wait sleep here 30"
+    :order(:work(:saw(seam))) => "saw {words_for_seam(seam)}"
+    :order(:work(:freeze(seam))) => "freeze {words_for_seam(seam)}"
+    :order(:work(:pour(square))) => "pour cup punch ice here {words_for_square(square)}"
+    :order(:fill_flask) => "fill flask cup punch urn"
+    :order(:read_mast) => "read mast"
+    :order(:talk(person)) => "talk {person.name}"
+    :order(:offer_punch(person)) => "offer cup punch {person.name}"
+    :order(:set_lantern(true)) => "light lantern here on"
+    :order(:set_lantern(false)) => "douse lantern here"
+    :quit => "quit"
+    else => none
+  }
+}
+
+fn words_for_square(square: Square) -> Text {
+  match square {
+    :c2 => "c2 mast"
+    :c3 => "c3 north"
+    :c4 => "c4 punch urn"
+    else => square.name
+  }
+}
+
+fn words_for_seam(seam: Seam) -> Text { "ice seam here north {seam.near.name} {seam.far.name}" }
+
+// A small word may lead up to another, but a line that ends in one has been cut short.
+fn expect_no_word_ignored(words: [Text]) {
+  line = words.join(" ")
+  command = read(line) catch _ { return }
+  meant = words_meaning(command) else return
+  for at, word in words {
+    is_leading_up = small_words.has(word) and at < words.size - 1
+    if not is_leading_up and not meant.words().has(word) {
+      panic("\"{line}\" is carried out, with no regard for \"{word}\"")
+    }
+  }
+}
+
+test "no line of up to three words is carried out with one of them ignored" {
+  vocabulary = small_words + other_words
+  for first in vocabulary {
+    expect_no_word_ignored([first])
+    for second in vocabulary {
+      expect_no_word_ignored([first, second])
+      for third in vocabulary { expect_no_word_ignored([first, second, third]) }
+    }
+  }
+}
+
+test "nor is a longer line" (picks: List<u8>) {
+  vocabulary = small_words + other_words
+  rest = picks.first_items(5).map(pick => vocabulary[Int(pick) % vocabulary.size])
+  for verb in other_words { expect_no_word_ignored([verb][..] + rest) }
+}
