@@ -24,6 +24,8 @@
 
 ## Other rules that a player would notice
 - A night runs from 20:00 to 06:00, in turns of ten minutes. A wait is rounded up to a whole turn.
+- A line with a word that doesn't fit its order, or that stops at a word such as "a" or "for", is a
+  typing mistake.
 - An order includes the walk to where it's done. If the ice changes on the way and the work has become
   pointless, the work is dropped, but the walk has still taken its time.
 - Work that couldn't be finished by sunrise is refused. Frozen-together floes need 30 minutes to hold.

@@ -25,6 +25,7 @@ pub type Command =
 
 pub table Confusion | reply: Str {
   unknown_verb      | "Not a recognized field procedure. HELP lists them."
+  stray_words       | "I followed the verb, but not the rest. HELP has examples."
   which_place       | "Where? Give a direction, a square such as B2, or a landmark such as MAST."
   which_seam        | "Which seam? Give a side of this square, as in SAW EAST, or two neighbors, as in SAW B2-C2."
   off_the_grid      | "The survey grid ends there, and so does the ice."
@@ -34,30 +35,42 @@ pub table Confusion | reply: Str {
 }
 
 const fillers: List<Text> = [
-  "the", "to", "at", "a", "of", "for", "with", "on", "in", "into", "some",
-  "and",
-  "between",
-  "ice",
-  "seam",
-  "punch",
-  "cup",
-  "here",
+  "the", "to", "at", "a", "of", "for", "with", "on", "in", "into", "some", "and", "between",
 ]
 
+// A filler leads up to another word. One that comes last is kept, since the line may be cut short.
 fn words_of(line: Str) -> List<Text> {
-  line.lower_ascii()
-    .replace("-", " ")
-    .replace(",", " ")
-    .words()
-    .filter(word => not fillers.has(word))
-    .map(word => Text(word))
+  var words = List<Text>()
+  for word in line.lower_ascii().replace(",", " ").words() {
+    is_number = word.to_int() is not none  // Its hyphen is a minus sign.
+    for part in (if is_number { Text(word) } else { word.replace("-", " ") }).words() {
+      if words.last() is some(last) and fillers.has(last) { _ = words.pop() }
+      words.push(part)
+    }
+  }
+
+  words
+}
+
+// The words that go without saying after this verb. After another, they'd ask for something else.
+table implied_by(verb: Str) -> Str {
+  "saw" or "cut" or "freeze" or "join" => "ice seam here"
+  "pour" or "weaken"                   => "some cup punch ice here"
+  "suppose" or "if"                    => "some cup punch ice seam here"
+  "offer" or "give"                    => "some cup punch"
+  "fill" or "refill"                   => "my flask it up hot cup punch from urn"
+  "light"                              => "my lantern lamp it up on here"
+  "douse" or "extinguish"              => "my lantern lamp light it here"
+  "wait" or "z" or "sleep"             => "here"
+  "quit" or "q"                        => "game"
+  else                                 => ""
 }
 
 // Directions and lengths of time are taken from `here` and `now`.
 pub fn parse(line: Str, here: Square, now: Turn) -> Command {
   words = words_of(line)
   verb = words.first() else fail Confusion.unknown_verb
-  rest = words[1..]
+  rest = words[1..].filter(word => not implied_by(verb).words().has(word))
   if work_of(verb) is some(work) { return :order(:work(parse_deed(work, rest, here))) }
   match verb[..] {
     "move" if stone_owner(rest) is not none or rest == ["stone"] => :touch_stone
@@ -67,11 +80,11 @@ pub fn parse(line: Str, here: Square, now: Turn) -> Command {
     "find" | "follow" => :order(:find(parse_person(rest)))
     "talk" | "ask" | "t" => :order(:talk(parse_person(rest)))
     "offer" | "give" => :order(:offer_punch(parse_person(rest)))
-    "light" => :order(:set_lantern(true))
-    "douse" | "extinguish" => :order(:set_lantern(false))
+    "light" => alone(:order(:set_lantern(true)), rest)
+    "douse" | "extinguish" => alone(:order(:set_lantern(false)), rest)
     "wait" | "z" => :order(:wait(parse_wait(rest, now)))
     "sleep" => :order(:wait(if rest.is_empty() { sunrise } else { parse_wait(rest, now) }))
-    "fill" | "refill" => :order(:fill_flask)
+    "fill" | "refill" => alone(:order(:fill_flask), rest)
     "read" => match rest {
       [] | ["mast" | "barograph"] | ["weather", "mast"] => :order(:read_mast)
       ["notes" | "notebook"] => :notes
@@ -91,7 +104,7 @@ pub fn parse(line: Str, here: Square, now: Turn) -> Command {
     "rules" => :rules
     "help" | "?" => :help
     "touch" | "push" | "pull" | "kick" | "take" | "lift" | "nudge" => :touch_stone
-    "quit" | "q" => :quit
+    "quit" | "q" => alone(:quit, rest)
     else => {
       if direction_of(verb) is none and Square.from_name(verb) is none {
         fail Confusion.unknown_verb
@@ -100,6 +113,12 @@ pub fn parse(line: Str, here: Square, now: Turn) -> Command {
       :order(:walk(parse_place(words, here)))
     }
   }
+}
+
+// For a verb that takes nothing after it.
+fn alone(take command: Command, rest: [Text]) -> Command {
+  if not rest.is_empty() { fail Confusion.stray_words }
+  command
 }
 
 type Work = saw | freeze | pour
@@ -169,9 +188,9 @@ fn parse_place(words: [Text], here: Square) -> Square {
     }
 
     if Square.from_name(word) is some(square) { return square }
-    if word == "urn" { return urn_square }
   }
 
+  if words is ["urn"] | ["punch", "urn"] { return urn_square }
   Square.all.first_where(square => is_called(square.title, words)) else fail Confusion.which_place
 }
 

@@ -3,15 +3,17 @@ fn read(line: Str) -> Command { parse(line, :c4, 6) }
 
 expect read(each("n", "NORTH", "go north", "c3", "Walk to the Crossroads")) == :order(:walk(:c3))
 expect read("go to the time-lapse camera") == :order(:walk(:d1))
+expect read(each("go urn", "go to the punch urn")) == :order(:walk(:c4))
 expect read("south") fails :off_the_grid
 expect read(each("go", "go f1", "go north east")) fails :which_place
 expect read(each("the", "xyzzy", "é")) fails :unknown_verb
 expect read(each("kick Gerald", "move gerald", "move the stone")) == :touch_stone
 expect read("move north") == :order(:walk(:c3))
 expect read(each("x chance of rain", "look at rain")) == :examine_stone(:juno)
+expect read(each("x exhibit", "x Exhibit A")) == :examine_stone(:tully)
 expect read("examine me") == :examine_person(:you)
 
-expect read("wait") == :order(:wait(7))
+expect read(each("wait", "wait here")) == :order(:wait(7))
 expect read(each("wait for 25 minutes", "sleep 30")) == :order(:wait(9))
 expect read(each("sleep", "wait 9223372036854775807")) == :order(:wait(sunrise))
 expect read(each("wait 0", "wait soon", "wait 2 hours")) fails :how_long
@@ -28,13 +30,19 @@ expect read(each("saw north", "cut c3", "saw C3-C4", "saw c3 s", "saw the seam b
 expect read("freeze b2 west") == :order(:work(:freeze(Seam { near: :a2, far: :b2 })))
 expect read(each("saw", "saw a1 c3", "saw a1 a1", "freeze e1 a2", "saw n s")) fails :which_seam
 expect read("saw south") fails :off_the_grid
-expect read(each("pour", "pour punch on the ice", "pour c4")) == :order(:work(:pour(:c4)))
+
+expect read(each("pour", "pour punch on the ice", "pour c4", "pour a cup here", "pour some"))
+  == :order(:work(:pour(:c4)))
 
 expect read(each("find Mei", "go to mei")) == :order(:find(:mei))
 expect read(each("find", "find godot")) fails :which_person
 expect read(each("talk to Gus", "t gus")) == :order(:talk(:gus))
 expect read(each("offer Gus punch", "give a cup of punch to gus")) == :order(:offer_punch(:gus))
-expect read("douse the lantern") == :order(:set_lantern(false))
+expect read(each("douse the lantern", "extinguish my light")) == :order(:set_lantern(false))
+expect read(each("light my lamp", "light it up", "light on")) == :order(:set_lantern(true))
+expect read(each("fill up", "refill the flask with punch at the urn")) == :order(:fill_flask)
+expect read(each("q", "quit the game")) == :quit
+expect read(each("fill b2-c2", "light out", "douse the ice", "quit sawing")) fails :stray_words
 
 expect read(each("read", "read the mast")) == :order(:read_mast)
 expect read("read the sign") fails :unknown_verb
@@ -78,7 +86,7 @@ fn words_meaning(command: Command) -> Text? {
     :order(:talk(person)) => "talk {person.name}"
     :order(:offer_punch(person)) => "offer cup punch {person.name}"
     :order(:set_lantern(true)) => "light lantern here on"
-    :order(:set_lantern(false)) => "douse lantern here"
+    :order(:set_lantern(false)) => "douse lantern light here"
     :quit => "quit"
     else => none
   }
