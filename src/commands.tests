@@ -108,12 +108,9 @@ fn expect_no_word_ignored(words: [Text]) {
   line = words.join(" ")
   command = read(line) catch _ { return }
   meant = words_meaning(command) else return
-  for at, word in words {
-    is_leading_up = small_words.has(word) and at < words.size - 1
-    if not is_leading_up and not meant.words().has(word) {
-      panic("\"{line}\" is carried out, with no regard for \"{word}\"")
-    }
-  }
+  ignored = words.filter(word => not meant.words().has(word) and not small_words.has(word))
+  is_cut_short = words.last() is some(last) and not meant.words().has(last)
+  expect (line, ignored, is_cut_short) == (line, [], false)
 }
 
 test "no line of up to three words is carried out with one of them ignored" {
