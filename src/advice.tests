@@ -1,9 +1,11 @@
 import ./cast { colleagues }
+import ./clock { Turn, sunrise }
 import ./commands
 import ./deeds { Deed }
 import ./fixtures { plain_night }
 import ./game { Game }
 import ./lake { all_seams }
+import ./night { Night }
 import ./player { drawn_night, typed }
 import ./session { Session }
 
@@ -69,4 +71,30 @@ test "whatever you've done, following a hint is never refused" (seed: Int, order
     order = advise(game.notebook()).order(game.now) else return
     expect game.perform(order) succeeds
   }
+}
+
+fn happy_couples(game: Game) -> Int { game.dance().couples_shared_with(game.night.hopes) }
+
+// You know the hopes and the wind, and nothing but your own work will change the ice.
+fn informed_game(seed: Int) -> Game {
+  var night = Night { ..drawn_night(seed), sorties: [] }
+  night.weather.snaps.clear()
+  var game = Game(night)
+  while follow(edit game) != :read_mast {}
+  game
+}
+
+fn happy_couples_after_hints(take game: Game) -> Int {
+  while not game.is_over() {
+    game.perform(advise(game.notebook()).order(game.now) else :wait(sunrise))
+  }
+
+  happy_couples(game)
+}
+
+test "late hints don't leave you worse off than sleeping" {
+  (seed, now): (Int, Turn) = each((96, 55), (19, 57), (139, 57))
+  var game = informed_game(seed)
+  game.perform(:wait(now))
+  expect happy_couples_after_hints(game) >= happy_couples(game)
 }
