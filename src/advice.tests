@@ -1,13 +1,17 @@
 import ./cast { colleagues }
 import ./clock { Turn, sunrise }
 import ./commands
+import ./dance { outcome }
 import ./deeds { Deed }
 import ./fixtures { plain_night }
-import ./game { Game }
+import ./game { Flask, Game }
 import ./lake { all_seams }
 import ./night { Night }
 import ./player { drawn_night, typed }
 import ./session { Session }
+
+const all_deeds: List<Deed> = all_seams.flat_map(seam => [Deed.saw(seam), Deed.freeze(seam)])
+  + Square.all.map(square => Deed.pour(square))
 
 fn follow(edit game: Game) -> Advice {
   advice = advise(game.notebook())
@@ -46,13 +50,11 @@ test "advice mends a spoiled night while there's time" {
 
 // The rehearsal follows the advice, but a player follows its words.
 test "each hint's words give the order that the rehearsal would" {
-  deeds = all_seams.flat_map(seam => [Deed.saw(seam), Deed.freeze(seam)])
-    + Square.all.map(square => Deed.pour(square))
   advice = each(
     [Advice.light_lantern, :fill_flask, :read_mast, :keep_watch][..]
       + colleagues.map(person => Advice.loosen_tongue(person))
       + Square.all.map(square => Advice.inspect(square))
-      + deeds.map(deed => Advice.work(Plan { deeds: [deed, :pour(:e4)], happy_couples: 4 }))
+      + all_deeds.map(deed => Advice.work(Plan { deeds: [deed, :pour(:e4)], happy_couples: 4 }))
   )
 
   var page = Page()
@@ -84,11 +86,16 @@ fn informed_game(seed: Int) -> Game {
   game
 }
 
+// Follows the hints until sunrise, and expects all that any of them promised.
 fn happy_couples_after_hints(take game: Game) -> Int {
+  var promised = 0
   while not game.is_over() {
-    game.perform(advise(game.notebook()).order(game.now) else :wait(sunrise))
+    advice = advise(game.notebook())
+    if advice is :work(plan) { promised = max(promised, plan.happy_couples) }
+    game.perform(advice.order(game.now) else :wait(sunrise))
   }
 
+  expect happy_couples(game) >= promised
   happy_couples(game)
 }
 
@@ -97,4 +104,43 @@ test "late hints don't leave you worse off than sleeping" {
   var game = informed_game(seed)
   game.perform(:wait(now))
   expect happy_couples_after_hints(game) >= happy_couples(game)
+}
+
+// Plays out every way to do this many more deeds, with or without trips to the urn.
+fn most_happy_couples(game: Game, deeds_left: Int) -> Int {
+  var most = outcome(game.night.stones, game.survey.actual, game.night.weather.wind_at(sunrise))
+    .couples_shared_with(game.night.hopes)
+  if deeds_left == 0 { return most }
+
+  for order in all_deeds.map(deed => Order.work(deed)) + [Order.fill_flask] {
+    if game.refusal(order) is not none { continue }
+    var next = copy game
+    next.perform(order)
+    most = max(most, most_happy_couples(next, deeds_left - (if order is :work(_) { 1 } else { 0 })))
+  }
+
+  most
+}
+
+// The ways to spend any more than this would take too long to play out.
+type TurnsLeft = Int where 1 <= it <= 5
+
+test "hints keep their promises, and do as well as any three deeds that there's time for" (
+  seed: Int,
+  square: Square,
+  cups: Flask,
+  turns_left: TurnsLeft,
+) {
+  var game = informed_game(seed)
+  game.perform(:fill_flask)
+  for spilled in [Square.a4, :b4, :e4][cups..] { game.perform(:work(:pour(spilled))) }
+  game.perform(:walk(square)) catch :already_there {}
+  game.perform(:wait(sunrise - turns_left))
+  expect happy_couples_after_hints(game) >= most_happy_couples(game, 3)
+}
+
+test "hints keep their promises, however late you first ask" (seed: Int, turns_left: Turn) {
+  var game = informed_game(seed)
+  game.perform(:wait(sunrise - turns_left % 20))
+  expect happy_couples_after_hints(game) >= most_happy_couples(game, 0)
 }
