@@ -45,7 +45,8 @@
   everyone's hopes and the sunrise wind, so where he goes can be a clue.
 - No night is dealt in which the ice, with only the weather's changes, would please two couples, or
   could be made to please all four by two pieces of work.
-- A hint looks three pieces of work ahead, and doesn't check that there's time for all three.
+- A hint looks three pieces of work ahead, and suggests only a plan that there's time to finish,
+  counting the walks and any trip to the urn.
 - A wait of more than 30 minutes doesn't list who passed by.
 - A seed is any 64-bit signed integer. There's no saving or undoing. The end of input ends the game
   quietly, with exit code 0.

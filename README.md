@@ -76,3 +76,5 @@ still run out of time, or pour punch that you regret.
   printing.
 - That a hint is never refused, that its words give the order that the dealer rehearsed, and that typing
   the hints into the built program wins, on 203 seeds.
+- That hints deliver the happy couples that they promise, however late it is, unless the ice changes
+  again.

@@ -7,6 +7,7 @@ import ./lake { Square }
 import ./notebook { Notebook }
 import ./page { Page, listed }
 import ./planner { Goal, Plan, best_plan, possible_deeds }
+import ./schedule { Worker }
 
 // A search this deep takes a moment. Each level costs about fifteen times the last.
 const deeds_ahead = 3
@@ -41,10 +42,15 @@ pub fn advise(notebook: Notebook) -> Advice {
     .filter(deed => deed.obstacle_from(here, notebook.ice, notebook.now) is none)
     .sorted_by(deed => here.steps_to(deed.worksite(here)))
   goal = Goal { stones: notebook.stones, wind: notebook.wind, couples }
-  plan = best_plan(goal, notebook.ice, choices, deeds_ahead)
-  match plan.deeds.first() {
-    some(:pour(_)) if notebook.flask == 0 => :fill_flask
-    some(_) => :work(plan)
+  worker = Worker { square: here, now: notebook.now, flask: notebook.flask }
+  plan = best_plan(goal, notebook.ice, choices, deeds_ahead, deeds => {
+    worker.schedule(deeds, notebook.ice) is not none
+  })
+
+  steps = worker.schedule(plan.deeds, notebook.ice) else panic("there's time for the best plan")
+  match steps.first() {
+    some(step) if step.fills_first => :fill_flask
+    some(_) => :work(Plan { ..plan, deeds: steps.map(step => step.deed) })
     none => if plan.happy_couples == couple_count { :keep_watch } else { :out_of_ideas }
   }
 }
@@ -66,7 +72,7 @@ pub fn Advice.order(self, now: Turn) -> Order? {
 pub fn write_hint(edit page: Page, advice: Advice) {
   (thought, command): (Text, Text) = match advice {
     :light_lantern => ("I think better with the lantern lit.", "light")
-    :fill_flask => ("The next step needs punch.", "fill")
+    :fill_flask => ("I shall need more punch.", "fill")
     :loosen_tongue(person) =>
       ("I don't know whom {person.title} hopes for.", "offer {person.title} punch")
     :read_mast => ("Everything depends on the wind at sunrise.", "read mast")

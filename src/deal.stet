@@ -74,7 +74,7 @@ fn is_a_puzzle(night: Night) -> Bool {
   }
 
   goal.happy_couples(ice) <= 1
-    and best_plan(goal, ice, possible_deeds(ice), 2).happy_couples < couple_count
+    and best_plan(goal, ice, possible_deeds(ice), 2, _ => true).happy_couples < couple_count
 }
 
 // Plays the night by the real rules, doing just what the hints say.

@@ -19,11 +19,20 @@ pub fn possible_deeds(ice: Ice) -> List<Deed> {
     + Square.all.map(square => Deed.pour(square))
 }
 
-// The best plan of at most `max_deeds` of the choices. Among equals it has the fewest deeds, and
-// then the earliest choices.
-pub fn best_plan(goal: Goal, ice: Ice, choices: [Deed], max_deeds: Int) -> Plan {
+// The best plan of at most `max_deeds` of the choices that there's time for. Among equals it has
+// the fewest deeds, and then the earliest choices.
+pub fn best_plan(
+  goal: Goal,
+  ice: Ice,
+  choices: [Deed],
+  max_deeds: Int,
+  has_time_for: fn([Deed]) -> Bool,
+) -> Plan {
   var best = Plan { deeds: [], happy_couples: goal.happy_couples(ice) }, chosen = List<Deed>()
-  for size in 1..=max_deeds { improve(edit best, edit chosen, goal, ice, choices, size) }
+  for size in 1..=max_deeds {
+    improve(edit best, edit chosen, goal, ice, choices, size, has_time_for)
+  }
+
   best
 }
 
@@ -35,10 +44,14 @@ fn improve(
   ice: Ice,
   choices: [Deed],
   more: Int,
+  has_time_for: fn([Deed]) -> Bool,
 ) {
   if more == 0 {
     happy_couples = goal.happy_couples(ice)
-    if happy_couples > best.happy_couples { best = Plan { deeds: chosen, happy_couples } }
+    if happy_couples > best.happy_couples and has_time_for(chosen) {
+      best = Plan { deeds: chosen, happy_couples }
+    }
+
     return
   }
 
@@ -51,7 +64,7 @@ fn improve(
     chosen.push(deed)
 
     // The same deed is offered again, since a square can take a second cup.
-    improve(edit best, edit chosen, goal, reworked, choices[at..], more - 1)
+    improve(edit best, edit chosen, goal, reworked, choices[at..], more - 1, has_time_for)
     _ = chosen.pop()
   }
 }
