@@ -216,6 +216,21 @@ test "a lit lantern on either side of the seam puts Lucian off, and a dark one d
   expect (happy_couples(game) == 4) == is_lit
 }
 
+test "Lucian is put off at once, even if the lantern is gone a turn later" {
+  var rehearsal = Game(meddled_night())
+  target = wait_for_meddling(edit rehearsal)
+
+  var game = Game(Night { ..meddled_night(), sorties: [20] })
+  game.perform(:set_lantern(false))
+  game.perform(:walk(each(target.near, target.far)))
+  _ = wait_for_meddling(edit game)
+  game.perform(:set_lantern(true))
+  game.perform(each(Order.set_lantern(false), :walk(:e4)))
+  game.perform(:wait(sunrise))
+  expect game.entries.any(entry => entry.event == :rival(:caught))
+  expect happy_couples(game) == 4
+}
+
 // Plays any orders at all, on a night with all its weather and meddling.
 fn play_at_random(seed: Int, orders: [Order]) -> Game {
   var game = Game(drawn_night(seed))
