@@ -79,6 +79,8 @@ pub type Game {
 }
 
 pub fn Game.new(take night: Night) -> Game {
+  claim not result.lets_rival_meddle_in_the_light()
+
   Game { survey: Survey(night.dusk_ice), rival: Rival(night), night }
 }
 
@@ -101,6 +103,14 @@ pub proof fn night_carries_on(a: Game, b: Game, person: Person) {
   claim if person is not :you | :lucian and a.square_of(person) returns square {
     b.square_of(person) == square
   }
+}
+
+// Lucian has reached his seam and hasn't given up, though your lantern is lit on one side of it.
+spec fn Game.lets_rival_meddle_in_the_light(self) -> Bool {
+  @is_lit
+    and @rival.errand is some(errand)
+    and @rival.square == errand.seam.near
+    and errand.seam.touches(@square)
 }
 
 // The colleagues who are in the same square as you.
@@ -201,6 +211,7 @@ pub fn Game.perform(edit self, order: Order) {
   claim identical(@night, old @night)
 
   claim @is_accounted_for_since(old self)
+  claim if @lets_rival_meddle_in_the_light() { (old self).lets_rival_meddle_in_the_light() }
 
   if @refusal(order) is some(refusal) { fail refusal }
   @walk_for(order)
@@ -328,6 +339,7 @@ fn Game.stay_a_turn(edit self) {
 // The world moves on only here, and does so wherever you are.
 fn Game.pass_turn(edit self) {
   claim @now == old @now + 1
+  claim not @lets_rival_meddle_in_the_light()
   claim @is_accounted_for_since(old self)
 
   @now += 1

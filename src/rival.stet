@@ -14,7 +14,7 @@ pub data Errand { seam: Seam, joint: Joint, turns_worked: Int = 0 }
 
 pub type Mischief = set_out | began(Errand) | caught | finished(Errand)
 
-pub type Rival { pub readonly square: Square, errand: Errand? = none }
+pub type Rival { pub readonly square: Square, pub readonly errand: Errand? = none }
 
 pub fn Rival.new(night: Night) -> Rival { Rival { square: night.round_of(:lucian).square_at(0) } }
 
