@@ -228,6 +228,10 @@ pub fn Game.perform(edit self, order: Order) {
       @note(:waited)
       is_dozing = until - @now > longest_attentive_wait
       while @now < until {
+        invariant if @lets_rival_meddle_in_the_light() {
+          (old self).lets_rival_meddle_in_the_light()
+        }
+
         if is_dozing { @pass_turn() } else { @stay_a_turn() }
       }
     }
@@ -294,6 +298,7 @@ fn Game.destination(self, order: Order) -> Square {
 
 fn Game.work(edit self, deed: Deed) {
   claim @is_accounted_for_since(old self)
+  claim if @lets_rival_meddle_in_the_light() { (old self).lets_rival_meddle_in_the_light() }
 
   @survey.work(deed, @now)
   if deed is :pour(_) { @flask -= 1 }
@@ -304,6 +309,7 @@ fn Game.work(edit self, deed: Deed) {
 
   for _ in 0..deed.turns() {
     invariant @is_accounted_for_since(old self)
+    invariant if @lets_rival_meddle_in_the_light() { (old self).lets_rival_meddle_in_the_light() }
 
     @stay_a_turn()
   }
@@ -311,10 +317,12 @@ fn Game.work(edit self, deed: Deed) {
 
 fn Game.walk_for(edit self, order: Order) {
   claim @is_accounted_for_since(old self)
+  claim if @lets_rival_meddle_in_the_light() { (old self).lets_rival_meddle_in_the_light() }
 
   set_out = @now
   while not @is_over() and @destination(order) != @square {
     invariant @is_accounted_for_since(old self)
+    invariant if @lets_rival_meddle_in_the_light() { (old self).lets_rival_meddle_in_the_light() }
 
     @square = @square.step_toward(@destination(order))
     @pass_turn()
@@ -326,6 +334,7 @@ fn Game.walk_for(edit self, order: Order) {
 // When you stand still, you notice who comes and goes.
 fn Game.stay_a_turn(edit self) {
   claim @is_accounted_for_since(old self)
+  claim not @lets_rival_meddle_in_the_light()
 
   before = @company()
   @pass_turn()
@@ -372,6 +381,7 @@ fn Game.run_rival(edit self) {
 
 fn Game.observe(edit self) {
   claim @is_accounted_for_since(old self)
+  claim not @lets_rival_meddle_in_the_light()
 
   // You see the seams around your own square if the lantern is lit, and no others.
   claim every seam: Seam {
@@ -391,6 +401,8 @@ fn Game.observe(edit self) {
 
       @note(:found_changed(seam, @survey.noted.joint(seam)))
     }
+
+    if @rival.give_up_if_seen(@square) { @note(:rival(:caught)) }
   } else {
     @eavesdrop()
   }

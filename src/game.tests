@@ -231,6 +231,19 @@ test "Lucian is put off at once, even if the lantern is gone a turn later" {
   expect happy_couples(game) == 4
 }
 
+test "Lucian is put off as he arrives, if the lantern is there first" {
+  var rehearsal = Game(meddled_night())
+  target = wait_for_meddling(edit rehearsal)
+
+  var game = Game(Night { ..meddled_night(), sorties: [20] })
+  game.perform(:walk(target.far))
+  game.perform(:wait(20))
+  while game.square_of(:lucian) != target.near { game.perform(:wait(game.now + 1)) }
+  game.perform(:walk(:e4))
+  game.perform(:wait(sunrise))
+  expect happy_couples(game) == 4
+}
+
 // Plays any orders at all, on a night with all its weather and meddling.
 fn play_at_random(seed: Int, orders: [Order]) -> Game {
   var game = Game(drawn_night(seed))

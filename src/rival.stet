@@ -18,8 +18,17 @@ pub type Rival { pub readonly square: Square, pub readonly errand: Errand? = non
 
 pub fn Rival.new(night: Night) -> Rival { Rival { square: night.round_of(:lucian).square_at(0) } }
 
+// He drops his errand if he has reached its seam, and a lit lantern is on either side of it.
+pub fn Rival.give_up_if_seen(edit self, lantern: Square) -> Bool {
+  is_seen = @errand is some(errand) and @square == errand.seam.near and errand.seam.touches(lantern)
+  if is_seen { @errand = none }
+  is_seen
+}
+
 // Takes his turn. `lantern` is where yours is, if it's lit.
 pub fn Rival.act(edit self, night: Night, ice: Ice, now: Turn, lantern: Square?) -> Mischief? {
+  if lantern is some(square) and @give_up_if_seen(square) { return :caught }
+
   edit errand = @errand else {
     if night.sorties.has(now) {
       @errand = worst_errand(night, ice, now)
@@ -33,11 +42,6 @@ pub fn Rival.act(edit self, night: Night, ice: Ice, now: Turn, lantern: Square?)
   if @square != errand.seam.near {
     @square = @square.step_toward(errand.seam.near)
     return none
-  }
-
-  if lantern is some(square) and errand.seam.touches(square) {
-    @errand = none
-    return :caught
   }
 
   errand.turns_worked += 1
