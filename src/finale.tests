@@ -5,7 +5,7 @@ import ./fixtures { plain_night, seam }
 import ./game { Order }
 import ./ice { Ice }
 import ./lake { Square, all_seams }
-import ./player { drawn_night, typed, unwrapped }
+import ./player { charted, drawn_night, typed, unwrapped }
 import ./session { Session }
 import ./weather { Snap }
 
@@ -69,24 +69,6 @@ fn model_couples(stones: [ModelStone]) -> List<(Int, Person, Person)> {
 
 fn model_gap(squared: Int) -> Text {
   if squared == 0 { "side by side" } else { "{(F64(squared).sqrt() * 10.0).to_fixed(1)} m apart" }
-}
-
-// Where the chart puts each initial, in squares east and south of A1.
-fn charted(page: Page) -> Map<Text, (Int, Int)> {
-  top = page.lines.find_where(line => line.ends_with("A   B   C   D   E")) else panic("no chart")
-  rows = page.lines[top + 1..].split_where(line => line.is_empty())[0]
-  west = 1 - (page.lines[top].find('A') else panic("no column A")) / 4
-  north = -(rows.find_where(row => row.starts_with("1")) else panic("no row 1"))
-  var places = Map<Text, (Int, Int)>()
-  for down, row in rows {
-    for across, cell in row[4..].words().list() {
-      for initial in cell.trim_chars(".").chars {
-        places["{initial}"] = (west + across, north + down)
-      }
-    }
-  }
-
-  places
 }
 
 fn expect_true_sunrise(page: Page, game: Game) {

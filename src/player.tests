@@ -43,3 +43,37 @@ pub fn entries_on(page: Page) -> List<Text> {
 
 // The page as one line, with its wrapping undone.
 pub fn unwrapped(page: Page) -> Text { page.lines.join(" ").words().list().join(" ") }
+
+// Where the chart puts each initial, in squares east and south of A1. It's read as the eye would,
+// by what stands under what.
+pub fn charted(page: Page) -> Map<Text, (Int, Int)> {
+  top = page.lines.find_where(line => line.replace(" ", "") == "ABCDE") else panic("no chart")
+  rows = page.lines[top + 1..].split_where(line => line.is_empty())[0]
+  starts = cell_starts(rows[0])
+  lettered = cell_starts(page.lines[top])
+  column_a = starts.find(lettered[0]) else panic("no column A")
+  expect starts[column_a..].first_items(lettered.size) == lettered
+
+  north = -(rows.find_where(row => row.starts_with("1")) else panic("no row 1"))
+  var places = Map<Text, (Int, Int)>()
+  for down, row in rows {
+    expect cell_starts(row) == starts
+    for across, cell in row[starts[0]..].words().list() {
+      for initial in cell.trim_chars(".").chars {
+        places["{initial}"] = (across - column_a, north + down)
+      }
+    }
+  }
+
+  places
+}
+
+// Leaves out the row's number.
+fn cell_starts(line: Str) -> List<Int> {
+  var starts = List<Int>()
+  for at in 1..line.size {
+    if line[at - 1] == ' ' and line[at] != ' ' { starts.push(at) }
+  }
+
+  starts
+}
