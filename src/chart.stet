@@ -69,7 +69,7 @@ pub fn draw_finish(edit page: Page, finish: Finish) {
 
   var heading = "    "
   for x in west..=east {
-    heading.add((column_letters.get(x) else "").pad_end(finish_width))
+    heading.add((column_letters.get(x) else "").pad_end(column_width(finish, x)))
   }
 
   page.line(heading)
@@ -79,11 +79,23 @@ pub fn draw_finish(edit page: Page, finish: Finish) {
     for x in west..=east {
       owners = Person.all.filter(owner => finish.of(owner) == Point { x, y })
       cell = if owners.is_empty() { "." } else { owners.map(owner => owner.initial()).join("") }
-      line.add("{cell} ".pad_end(finish_width))
+      line.add(cell.pad_end(column_width(finish, x)))
     }
 
     page.line(line)
   }
+}
+
+// A column is widened where a crowd of stones would fill it.
+fn column_width(finish: Finish, x: Int) -> Int {
+  var width = finish_width
+  for point in finish.points {
+    if point.x == x {
+      width = max(width, finish.points.count(other => other == point) + 1)
+    }
+  }
+
+  width
 }
 
 pub fn gap_text(distance_squared: Int) -> Text {
