@@ -33,7 +33,8 @@ The proofs are about calls that return. That the game never crashes is only test
 
 - **Sheets.** Squares that firm seams join, by however long a path, are one sheet, and separate floes
   never are. Stones in one sheet finish just as they lay to each other, in the finish that decides the
-  dance. A sheet's run and swerve follow from its size and its punch, as above.
+  dance. A sheet's run and swerve follow from its size and its punch, as above, and carry its stones
+  just that far, downwind and then to the right.
 - **The dance.** Everyone gets exactly one partner, and no two people finish closer to each other than
   both do to their partners.
 - **Sunrise.** Its tracks, chart and gaps are written from the ice as it is, whatever the notebook
@@ -60,14 +61,15 @@ The proofs are about calls that return. That the game never crashes is only test
 The night can be won. Before you see it, the game plays it through by its own hints, and keeps it only
 if that wins. It's proved that this check is enough: for any night that's dealt there are orders, none of
 them refused, that lead from dusk to a sunrise at which everyone gets the partner they hoped for, and
-at least twelve of them are waits. It isn't proved that the dealer always finds a night. A seed whose 10,000
-draws all failed would get the night of seed 0, which is tested. The guarantee is from dusk: you can
-still run out of time, or pour punch that you regret.
+they spend at least two hours in waiting. It isn't proved that the dealer always finds a night. A seed
+whose 10,000 draws all failed would get the night of seed 0, which is tested. The guarantee is from dusk:
+you can still run out of time, or pour punch that you regret. Even a short delay can change which seams
+Lucian picks, and then the hints don't always win.
 
 ## What's only tested
 
-- That the printed sunrise and forecast agree with a plain model of the rules, which covers the way that
-  a stone swerves and how ties are broken.
+- That the printed sunrise and forecast agree with a plain model of the rules, which covers how ties are
+  broken.
 - That a player who reads only the printed entries knows just what the map shows, and of every change.
 - That whole games read the same in two nights that differ only in an unseen crack, unconfided hopes or
   the weather to come. Lucian stays on his round in these, since he acts on what you don't know.

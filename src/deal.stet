@@ -20,7 +20,7 @@ const reserve_seed = 0
 spec data Script { orders: List<Order> }
 
 // Some orders, none of them refused, lead from dusk to a sunrise at which everyone gets the partner
-// they hoped for. Twelve of them are waits, which is the two hours to spare.
+// they hoped for. Twelve turns are spent in waiting, which is the two hours to spare.
 spec fn can_be_won(night: Night) -> Bool {
   any script: Script { wins(night, script) }
 }
@@ -29,7 +29,20 @@ spec fn wins(night: Night, script: Script) -> Bool {
   played(night, script.orders) is some(game)
     and game.now == sunrise
     and every person: Person { game.dance().partner(person) == night.hopes.partner(person) }
-    and script.orders.count(order => order is :wait(_)) >= 12
+    and turns_waited(night, script.orders) >= 12
+}
+
+// A wait until a time that has already come counts for nothing.
+spec fn turns_waited(night: Night, orders: [Order]) -> Int {
+  last = orders.last() else return 0
+  earlier = orders[..orders.size - 1]
+  turns = if last is :wait(until) and played(night, earlier) is some(game) {
+    max(until - game.now, 0)
+  } else {
+    0
+  }
+
+  turns_waited(night, earlier) + turns
 }
 
 // The game after these orders, unless one of them is refused.
@@ -85,7 +98,7 @@ fn is_winnable(night: Night) -> Bool {
   spec var script = Script { orders: [] }
   while not game.is_over() {
     invariant identical(played(night, script.orders), some(game))
-    invariant script.orders.count(order => order is :wait(_)) >= spare_turns
+    invariant turns_waited(night, script.orders) >= spare_turns
 
     advice = advise(game.notebook())
     if advice is :keep_watch { spare_turns += 1 }

@@ -182,6 +182,11 @@ pub fn Game.notebook(self) -> Notebook {
   claim if result.has_read_mast { result.wind == @night.weather.wind_at(sunrise) }
   claim if result.doubted.is_empty() { result.ice == @survey.actual }
 
+  // Until then, they're wrong only where they say that they may be.
+  claim every seam in all_seams {
+    result.doubted.has(seam.near) or result.ice.joint(seam) == @survey.actual.joint(seam)
+  }
+
   Notebook {
     now: @now,
     whereabouts: @whereabouts(),

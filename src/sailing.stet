@@ -24,6 +24,12 @@ pub type Run = Int where 0 <= it <= longest_run
 pub type Swerve = Int where 0 <= it <= longest_swerve
 
 pub fn Track.finish(self, start: Square) -> Point {
+  // Measured along the heading, the stone has gone `run`, and measured to its right, `swerve`.
+  spec east = result.x - start.column()
+  spec south = result.y - start.row()
+  claim east * @heading.east_step + south * @heading.south_step == @run
+  claim south * @heading.east_step - east * @heading.south_step == @swerve
+
   veered = @heading.veered()
   Point {
     x: start.column() + @run * @heading.east_step + @swerve * veered.east_step,
