@@ -11,6 +11,15 @@ test "a seed gives the same night each time" with scenarios {
   })
 }
 
+test "a large seed gets its own night" with scenarios {
+  seed = each(123_457, Int.max_value(), Int.min_value())
+  var session = Session(deal(seed))
+  map = session.answer("map").lines.join("\n")
+  with_game(() => {
+    expect run_command("--seed={seed}", input: "map\n").stdout.contains(map)
+  })
+}
+
 test "nothing is read after quit" with scenarios {
   with_game(() => {
     expect run_command("", input: "quit\nnorth\n").stdout.ends_with("will have to manage.\n\n")
