@@ -37,12 +37,7 @@ pub fn listed(items: [Text]) -> Text {
   if items.size == 1 { last } else { "{items[..items.size - 1].join(", ")} and {last}" }
 }
 
-pub fn capitalized(text: Str) -> Text {
-  text.first_bytes(1).upper_ascii() + text[text.first_bytes(1).size..]
-}
-
 expect listed(["a"]) == "a" and listed(["a", "b", "c"]) == "a, b and c"
-expect capitalized("the Mirror") == "The Mirror"
 
 test "an entry wraps beside its label" {
   var page = Page()
