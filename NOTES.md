@@ -3,11 +3,16 @@
 ## Open questions about the spec
 - **What does "finish closest" mean when one stone is nearest to two others?** Here the closest two
   stones of all pair off first, then the closest two of the rest, and so on. A tie goes by the roster.
-- **What does punch do, if stones in one sheet must travel together?** Here it shortens the run of the
-  whole sheet, and never splits one.
+- **What does punch do, if stones in one sheet must travel together?** Here it shortens the swerve of
+  the whole sheet, and never splits one.
 - **Are hopes always returned?** They have to be, or no night could please everyone.
 - **Do sheets collide?** Here they don't. Thin ice rides over thin ice, and two stones may finish
   side by side in one square.
+- **Must the hints win after a slow start?** Here only a win from dusk is guaranteed. A hint looks three
+  pieces of work ahead, so after a delay, and Lucian's work, it may give up with hours left. It could
+  look further, at about fifteen times the cost for each piece.
+- **May the rival act on what I don't know?** Here Lucian knows the true ice, everyone's hopes and the
+  sunrise wind, so where he goes can be a clue. He could instead go by what I've found out, or by chance.
 
 ## Rules that must always hold
 1. Stones locked in the same sheet travel together.
@@ -20,7 +25,7 @@
 6. Nobody moves a stone before sunrise.
 7. Reading my notes, a typing mistake or a refused action never costs me time.
 8. No reply gives away ice that I haven't seen, a hope that nobody has let slip, or a mast that I
-   haven't read.
+   haven't read, except by what Lucian chooses to do.
 
 ## Other rules that a player would notice
 - A night runs from 20:00 to 06:00, in turns of ten minutes. A wait is rounded up to a whole turn.
@@ -41,8 +46,7 @@
 - The wind veers clockwise two or three times, the last by 04:20. One gust opens a seam, and one frost
   closes one.
 - Lucian sets out three times, to saw or freeze whichever seam does the most harm. He never uses punch,
-  is done by 04:10, and gives up if a lit lantern is on either side of his seam. He knows the true ice,
-  everyone's hopes and the sunrise wind, so where he goes can be a clue.
+  is done by 04:10, and gives up if he's at his seam while a lit lantern is on either side of it.
 - No night is dealt in which the ice, with only the weather's changes, would please two couples, or
   could be made to please all four by two pieces of work.
 - A hint looks three pieces of work ahead, and suggests only a plan that there's time to finish,

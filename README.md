@@ -51,7 +51,7 @@ The proofs are about calls that return. That the game never crashes is only test
   lantern corrects only the seams of your own square, and an entry's words depend on no hope but the
   speaker's. The rest of the reply to an order that's carried out is only tested.
 - **Time.** Only a line that's read as an order, and isn't refused on the spot, changes the game or takes
-  any time. Which lines are read as orders is only tested.
+  any time. Which lines are read as orders, and that none of their words is ignored, is only tested.
 - **Lucian.** Once he has reached his seam, he never keeps at it while your lantern is lit on either side.
 - **The night.** No line moves a stone, or changes the hopes, the rounds or the weather that were settled
   at dusk. The wind, and where each colleague but Lucian is, depend only on the time.
