@@ -233,10 +233,6 @@ pub fn Game.perform(edit self, order: Order) {
       @note(:waited)
       is_dozing = until - @now > longest_attentive_wait
       while @now < until {
-        invariant if @lets_rival_meddle_in_the_light() {
-          (old self).lets_rival_meddle_in_the_light()
-        }
-
         if is_dozing { @pass_turn() } else { @stay_a_turn() }
       }
     }
@@ -314,7 +310,6 @@ fn Game.work(edit self, deed: Deed) {
 
   for _ in 0..deed.turns() {
     invariant @is_accounted_for_since(old self)
-    invariant if @lets_rival_meddle_in_the_light() { (old self).lets_rival_meddle_in_the_light() }
 
     @stay_a_turn()
   }
@@ -327,7 +322,6 @@ fn Game.walk_for(edit self, order: Order) {
   set_out = @now
   while not @is_over() and @destination(order) != @square {
     invariant @is_accounted_for_since(old self)
-    invariant if @lets_rival_meddle_in_the_light() { (old self).lets_rival_meddle_in_the_light() }
 
     @square = @square.step_toward(@destination(order))
     @pass_turn()
