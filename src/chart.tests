@@ -1,4 +1,3 @@
-import arrays
 import ./cast { cast_size }
 import ./page { page_width }
 import ./player { charted }
@@ -16,8 +15,8 @@ test "each stone is charted under its own column, however they crowd together" (
   spots: [Point; 3],
   chosen: [Spot; cast_size],
 ) {
-  finish = Finish { points: arrays.map(chosen, spot => spots[Int(spot)]) }
-  var page = Page()
+  var finish = Finish { points: [spots[0]; cast_size] }, page = Page()
+  for owner, spot in chosen { finish.points[owner] = spots[Int(spot)] }
   draw_finish(edit page, finish)
   expect charted(page) == Map.of(
     Person.all,
