@@ -1,18 +1,7 @@
 # Notes
 
 ## Open questions about the spec
-- **What does "finish closest" mean when one stone is nearest to two others?** Here the closest two
-  stones of all pair off first, then the closest two of the rest, and so on. A tie goes by the roster.
-- **What does punch do, if stones in one sheet must travel together?** Here it shortens the swerve of
-  the whole sheet, and never splits one.
-- **Are hopes always returned?** They have to be, or no night could please everyone.
-- **Do sheets collide?** Here they don't. Thin ice rides over thin ice, and two stones may finish
-  side by side in one square.
-- **Must the hints win after a slow start?** Here only a win from dusk is guaranteed. A hint looks three
-  pieces of work ahead, so after a delay, and Lucian's work, it may give up with hours left. It could
-  look further, at about fifteen times the cost for each piece.
-- **May the rival act on what I don't know?** Here Lucian knows the true ice, everyone's hopes and the
-  sunrise wind, so where he goes can be a clue. He could instead go by what I've found out, or by chance.
+None.
 
 ## Rules that must always hold
 1. Stones locked in the same sheet travel together.
@@ -31,6 +20,12 @@
 - A night runs from 20:00 to 06:00, in turns of ten minutes. A wait is rounded up to a whole turn.
 - A line with a word that doesn't fit its order, or that stops at a word such as "a" or "for", is a
   typing mistake.
+- The closest two stones of all pair off first, then the closest two of the rest, and so on. A tie goes
+  by the roster.
+- Punch shortens the swerve of a whole sheet, and never splits it.
+- Every hope is returned.
+- Sheets don't collide. Thin ice rides over thin ice, and two stones may finish side by side in one
+  square.
 - An order includes the walk to where it's done. If the ice changes on the way and the work has become
   pointless, the work is dropped, but the walk has still taken its time.
 - Work that couldn't be finished by sunrise is refused. Frozen-together floes need 30 minutes to hold.
@@ -47,10 +42,12 @@
   closes one.
 - Lucian sets out three times, to saw or freeze whichever seam does the most harm. He never uses punch,
   is done by 04:10, and gives up if he's at his seam while a lit lantern is on either side of it.
+- Lucian may act on the true ice, everyone's hopes and the sunrise wind, so where he goes can be a clue.
 - No night is dealt in which the ice, with only the weather's changes, would please two couples, or
   could be made to please all four by two pieces of work.
 - A hint looks three pieces of work ahead, and suggests only a plan that there's time to finish,
-  counting the walks and any trip to the urn.
+  counting the walks and any trip to the urn. Hints are only guaranteed to win from dusk: after a delay,
+  and Lucian's work, they may give up with hours left.
 - A wait of more than 30 minutes doesn't list who passed by.
 - A seed is any 64-bit signed integer. There's no saving or undoing. The end of input ends the game
   quietly, with exit code 0.
