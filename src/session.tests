@@ -1,3 +1,4 @@
+import ./deal { deal }
 import ./fixtures { plain_night, seam }
 import ./page { page_width }
 import ./player { unwrapped }
@@ -66,6 +67,25 @@ test "a line that's cut short, or that asks for something else, isn't carried ou
     )
   )
   expect session == before
+}
+
+test "a clock time isn't taken for minutes" {
+  how_long = "For how long? Give a number of minutes, as in WAIT 30."
+  var session = Session(deal(5))
+  expect unwrapped(session.answer("wait 2300")) == how_long and session.game.now == 0
+
+  _ = session.answer("wait 360")
+  for line in ["wait 0300", "sleep 0300 minutes", "z 030", "wait +30", "wait 1000"] {
+    expect unwrapped(session.answer(line)) == how_long and time_of(session.game.now) == "02:00"
+  }
+
+  expect unwrapped(session.answer("wait 15 minutes")).contains("[02:20 | C4 |")
+}
+
+test "three digits are still minutes" {
+  var session = Session(deal(5))
+  expect unwrapped(session.answer("wait 300")).contains("[01:00 | C4 |")
+  expect unwrapped(session.answer("wait 999")).ends_with("Happy couples: 0 of 4.")
 }
 
 test "the map shows slush and punch" {
