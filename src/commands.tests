@@ -18,6 +18,30 @@ expect read(each("wait for 25 minutes", "sleep 30")) == :order(:wait(9))
 expect read(each("sleep", "wait 9223372036854775807")) == :order(:wait(sunrise))
 expect read(each("wait 0", "wait soon", "wait 2 hours")) fails :how_long
 
+// Every string of up to `size` digits, but the empty one.
+fn numerals(size: Int) -> List<Text> {
+  var found = List<Text>()
+  for width in 1..=size {
+    for number in 0..10.pow(width) { found.push(number.zero_pad(width)) }
+  }
+
+  found
+}
+
+test "a wait takes 1 to 999 minutes, written plainly, and no other number" {
+  verb = each("wait", "z", "sleep")
+  unit = each("", " minutes")
+  allowed = Map.of_pairs(List.filled_by(999, at => ("{at + 1}", at + 1)))
+  for numeral in numerals(4) + numerals(2).flat_map(digits => ["+{digits}", "-{digits}"]) {
+    line = "{verb} {numeral}{unit}"
+    if allowed.get(numeral) is some(minutes) {
+      expect (line, read(line)) == (line, :order(:wait(min(6 + (minutes + 9) / 10, 60))))
+    } else {
+      expect read(line) fails :how_long
+    }
+  }
+}
+
 test "every landmark can be reached by its name, and by the last word of it" {
   square = each(Square.all)
   expect read("go {square.title}") == :order(:walk(square))
@@ -128,4 +152,20 @@ test "nor is a longer line" (picks: List<u8>) {
   vocabulary = small_words + other_words
   rest = picks.first_items(5).map(pick => vocabulary[Int(pick) % vocabulary.size])
   for verb in other_words { expect_no_word_ignored([verb][..] + rest) }
+}
+
+type MinuteOfDay = Int where 0 <= it < 24 * 60
+
+// Only an order takes time, so this covers a verb that learns to take a number later on.
+test "no line with a time of day in it is an order" (minute: MinuteOfDay) {
+  time = "{(minute / 60).zero_pad(2)}{(minute % 60).zero_pad(2)}"
+  vocabulary = small_words + other_words + ["z", "until", "minutes"]
+  for first in vocabulary {
+    for other in vocabulary + [""] {
+      for line in ["{first} {other} {time}", "{first} {time} {other}", "{time} {first} {other}"] {
+        is_order = (read(line) is :order(_)) catch _ { false }
+        expect (line, is_order) == (line, false)
+      }
+    }
+  }
 }
