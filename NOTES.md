@@ -15,6 +15,7 @@ None.
 7. Reading my notes, a typing mistake or a refused action never costs me time.
 8. No reply gives away ice that I haven't seen, a hope that nobody has let slip, or a mast that I
    haven't read, except by what Lucian chooses to do.
+9. A time of day typed as four digits never costs me any time.
 
 ## Other rules that a player would notice
 - A night runs from 20:00 to 06:00, in turns of ten minutes. A wait is rounded up to a whole turn.

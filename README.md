@@ -27,6 +27,9 @@ squares to its right, less one for each cup of punch in it. So sawing and freezi
 punch steers the other. `forecast` and `suppose` do the arithmetic from what you've observed, and take
 no game time. `hint` suggests the next step, and `sleep` skips to sunrise.
 
+A wait is 1 to 999 minutes, in digits alone and with no 0 in front. So a time of day, as in `wait 2300`
+or `wait 0300`, is a typing mistake, and costs nothing.
+
 ## What's proved
 
 The proofs are about calls that return. That the game never crashes is only tested.
@@ -77,6 +80,7 @@ Lucian picks, and then the hints don't always win.
   04:10.
 - How secrets, the flask and the rival work, which nights count as puzzles, and the rest of parsing and
   printing.
+- That a time of day, typed as four digits, never costs any time.
 - That a hint is never refused, that its words give the order that the dealer rehearsed, and that typing
   the hints into the built program wins, on 203 seeds.
 - That hints deliver the happy couples that they promise, however late it is, unless the ice changes

@@ -204,10 +204,14 @@ fn is_called(name: Str, words: [Text]) -> Bool {
 fn parse_wait(words: [Text], now: Turn) -> Turn {
   minutes = match words {
     [] => minutes_per_turn
-    [number] | [number, "minutes"] => number.to_int() else fail Confusion.how_long
+    [number] | [number, "minutes"] => minutes_of(number) else fail Confusion.how_long
     else => fail Confusion.how_long
   }
 
-  if minutes < 1 { fail Confusion.how_long }
   now + min(minutes.ceil_div(minutes_per_turn), sunrise - now)
+}
+
+// A longer number, or one that begins with 0, may be a time of day, such as 2300 or 030.
+fn minutes_of(word: Str) -> Int? {
+  if word.size > 3 or word.starts_with("0") { none } else { word.parse_digits(10) }
 }

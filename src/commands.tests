@@ -15,8 +15,8 @@ expect read("examine me") == :examine_person(:you)
 
 expect read(each("wait", "wait here")) == :order(:wait(7))
 expect read(each("wait for 25 minutes", "sleep 30")) == :order(:wait(9))
-expect read(each("sleep", "wait 9223372036854775807")) == :order(:wait(sunrise))
-expect read(each("wait 0", "wait soon", "wait 2 hours")) fails :how_long
+expect read(each("sleep", "wait 999")) == :order(:wait(sunrise))
+expect read(each("wait 0", "wait soon", "wait 2 hours", "wait 9223372036854775807")) fails :how_long
 
 // Every string of up to `size` digits, but the empty one.
 fn numerals(size: Int) -> List<Text> {
