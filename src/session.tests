@@ -88,6 +88,38 @@ test "three digits are still minutes" {
   expect unwrapped(session.answer("wait 999")).ends_with("Happy couples: 0 of 4.")
 }
 
+const pour_where = "Pour where? Give a direction or a square such as B2. POUR alone means here."
+
+test "punch isn't poured on a landmark" {
+  var session = Session(deal(5))
+  before = copy session
+  for line in [
+    "pour punch on the floor",
+    "pour punch in the urn",
+    "weaken the lines",
+    "pour dance floor",
+    "pour a",
+    "suppose saw A1-A2, pour floor",
+  ] {
+    expect unwrapped(session.answer(line)) == pour_where and session == before
+  }
+
+  expect unwrapped(session.answer("pour south"))
+    == "The survey grid ends there, and so does the ice."
+}
+
+test "a walk still takes a landmark, and a pour a direction, a square or no place" {
+  var session = Session(deal(5))
+  expect unwrapped(session.answer("go floor")).starts_with("20:10 Proceeded to D4.")
+  for (line, entry) in [
+    ("pour north", "20:20 Spilled one cup of hot punch on D3"),
+    ("pour punch on C3", "20:40 Spilled one cup of hot punch on C3"),
+    ("pour a cup of punch on the ice", "20:50 Spilled one cup of hot punch on C3"),
+  ] {
+    expect unwrapped(session.answer(line)).contains(entry)
+  }
+}
+
 test "the map shows slush and punch" {
   var session = Session(plain_night())
   for line in ["pour", "freeze west"] { _ = session.answer(line) }
