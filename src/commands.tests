@@ -104,7 +104,8 @@ fn words_meaning(command: Command) -> Text? {
     :order(:wait(_)) => "wait sleep here 30"
     :order(:work(:saw(seam))) => "saw {words_for_seam(seam)}"
     :order(:work(:freeze(seam))) => "freeze {words_for_seam(seam)}"
-    :order(:work(:pour(square))) => "pour cup punch ice here {words_for_square(square)}"
+    :order(:work(:pour(square))) =>
+      "pour cup punch ice here {square.name} {if square == :c3 { "north" } else { "" }}"
     :order(:fill_flask) => "fill flask cup punch urn"
     :order(:read_mast) => "read mast"
     :order(:talk(person)) => "talk {person.name}"
@@ -166,6 +167,55 @@ test "no line with a time of day in it is an order" (minute: MinuteOfDay) {
         is_order = (read(line) is :order(_)) catch _ { false }
         expect (line, is_order) == (line, false)
       }
+    }
+  }
+}
+
+// Every way to name a place, every word of a landmark's name, and some words that name nothing.
+fn place_phrases() -> List<Text> {
+  Square.all.flat_map(square => square.title.lower_ascii().words().map(word => Text(word)))
+    + Square.all.flat_map(square => [Text(square.name), square.title.lower_ascii()])
+    + "north east south west n e s w urn punch cup ice here seam f1 mei".words()
+      .map(word => Text(word))
+    + small_words
+}
+
+// The squares that these words give by label or by direction. If they give no place, it's `here`.
+fn squares_given(phrase: Str, here: Square) -> List<Square> {
+  said = phrase.words()
+    .filter(word => not small_words.has(word))
+    .filter(word => word is not "cup" | "punch" | "ice" | "here")
+  if said.is_empty() { return [here] }
+  Square.all.filter(square => {
+    (short, long) = match (square.column() - here.column(), square.row() - here.row()) {
+      (0, -1) => ("n", "north")
+      (1, 0) => ("e", "east")
+      (0, 1) => ("s", "south")
+      (-1, 0) => ("w", "west")
+      else => ("", "")
+    }
+
+    said is [word] and (word == square.name or word == short or word == long)
+  })
+}
+
+fn squares_poured(line: Str, here: Square) -> List<Square> {
+  command = parse(line, here, 6) catch _ { return [] }
+  :order(:work(:pour(square))) = command else panic("a pour is read as nothing else")
+  [square]
+}
+
+test "punch is poured just where I stand, or where I said by a direction or a label" (
+  here: Square,
+) {
+  verb = each("pour", "weaken")
+  phrases = place_phrases()
+  for first in phrases + [""] {
+    for second in phrases {
+      phrase = "{first} {second}"
+      is_cut_short = small_words.has(second)
+      meant: List<Square> = if is_cut_short { [] } else { squares_given(phrase, here) }
+      expect (phrase, squares_poured("{verb} {phrase}", here)) == (phrase, meant)
     }
   }
 }
