@@ -16,6 +16,8 @@ None.
 8. No reply gives away ice that I haven't seen, a hope that nobody has let slip, or a mast that I
    haven't read, except by what Lucian chooses to do.
 9. A time of day typed as four digits never costs me any time.
+10. Poured punch only ever lands on the square where I stand, or on one that I gave by its direction or
+    its label.
 
 ## Other rules that a player would notice
 - A night runs from 20:00 to 06:00, in turns of ten minutes. A wait is rounded up to a whole turn.

@@ -30,6 +30,9 @@ no game time. `hint` suggests the next step, and `sleep` skips to sunrise.
 A wait is 1 to 999 minutes, in digits alone and with no 0 in front. So a time of day, as in `wait 2300`
 or `wait 0300`, is a typing mistake, and costs nothing.
 
+`pour` and `weaken` take a direction, a square such as B2, or no place, which means here. Unlike `go`,
+they never take a landmark, so `pour punch on the floor` is a typing mistake, and you keep your cup.
+
 ## What's proved
 
 The proofs are about calls that return. That the game never crashes is only tested.
@@ -81,6 +84,7 @@ Lucian picks, and then the hints don't always win.
 - How secrets, the flask and the rival work, which nights count as puzzles, and the rest of parsing and
   printing.
 - That a time of day, typed as four digits, never costs any time.
+- That punch lands only where you stand, or on a square that you gave by its direction or its label.
 - That a hint is never refused, that its words give the order that the dealer rehearsed, and that typing
   the hints into the built program wins, on 203 seeds.
 - That hints deliver the happy couples that they promise, however late it is, unless the ice changes

@@ -27,6 +27,7 @@ pub table Confusion | reply: Str {
   unknown_verb      | "Not a recognized field procedure. HELP lists them."
   stray_words       | "I followed the verb, but not the rest. HELP has examples."
   which_place       | "Where? Give a direction, a square such as B2, or a landmark such as MAST."
+  pour_where        | "Pour where? Give a direction or a square such as B2. POUR alone means here."
   which_seam        | "Which seam? Give a side of this square, as in SAW EAST, or two neighbors, as in SAW B2-C2."
   off_the_grid      | "The survey grid ends there, and so does the ice."
   which_person      | "Who? PEOPLE lists the camp."
@@ -134,8 +135,14 @@ fn parse_deed(work: Work, words: [Text], here: Square) -> Deed {
   match work {
     :saw => :saw(parse_seam(words, here))
     :freeze => :freeze(parse_seam(words, here))
-    :pour => :pour(if words.is_empty() { here } else { parse_place(words, here) })
+    :pour => :pour(parse_pour(words, here))
   }
+}
+
+// Punch can't be undone, so this takes no landmark: "on the floor" needn't mean the Dance Floor.
+fn parse_pour(words: [Text], here: Square) -> Square {
+  if words.is_empty() { return here }
+  square_given(words, here) else fail Confusion.pour_where
 }
 
 // Each deed runs from its verb to the next one.
@@ -181,15 +188,15 @@ fn direction_of(word: Str) -> Direction? {
   Direction.all.first_where(direction => word == direction.name or word == direction.name[..1])
 }
 
+// Takes "east" or "b2".
+fn square_given(words: [Text], here: Square) -> Square? {
+  [word] = words else return none
+  side = direction_of(word) else return Square.from_name(word)
+  here.neighbor(side) else fail Confusion.off_the_grid
+}
+
 fn parse_place(words: [Text], here: Square) -> Square {
-  if words is [word] {
-    if direction_of(word) is some(side) {
-      return here.neighbor(side) else fail Confusion.off_the_grid
-    }
-
-    if Square.from_name(word) is some(square) { return square }
-  }
-
+  if square_given(words, here) is some(square) { return square }
   if words is ["urn"] | ["punch", "urn"] { return urn_square }
   Square.all.first_where(square => is_called(square.title, words)) else fail Confusion.which_place
 }
