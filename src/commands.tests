@@ -75,6 +75,8 @@ expect read("suppose pour, saw north and pour a1")
   == :suppose([:pour(:c4), :saw(Seam { near: :c3, far: :c4 }), :pour(:a1)])
 
 expect read(each("suppose", "suppose not")) fails :suppose_what
+expect read("suppose pour a, saw a1-a2") fails :pour_where
+expect read("suppose pour punch on the seam") fails :pour_where
 
 // Only an order takes time, so none of these may ever become one.
 expect read(each("notes", "notebook", "read notes", "read the notebook")) == :notes
