@@ -221,3 +221,29 @@ test "punch is poured just where I stand, or where I said by a direction or a la
     }
   }
 }
+
+// The deeds that the line does or supposes, or else why it's a typing mistake.
+fn deeds_read(line: Str) -> (List<Deed>, Confusion?) {
+  command = read(line) catch confusion { return ([], confusion) }
+  match command {
+    :order(:work(deed)) => ([deed], none)
+    :suppose(deeds) => (deeds, none)
+    else => panic("work is read as nothing else")
+  }
+}
+
+test "a pour within SUPPOSE is read just as it would be on a line of its own" {
+  verb = each("pour", "weaken")
+  (before, after) = each(("", ""), ("saw a1-a2,", ""), ("", ", cut n"), ("", "and freeze b2-c2"))
+  for first in ["", "punch on", "north", "a"] {
+    for second in place_phrases() + [""] {
+      pour = "{verb} {first} {second}"
+      (deeds, confusion) = deeds_read("suppose {before} {pour} {after}")
+
+      // In "pour and, cut n", the "and" joins two deeds.
+      alone = if second == "and" and after != "" { "{verb} {first}" } else { pour }
+      expect (pour, (deeds.filter(deed => deed is :pour(_)), confusion))
+        == (pour, deeds_read(alone))
+    }
+  }
+}
