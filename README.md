@@ -31,7 +31,8 @@ A wait is 1 to 999 minutes, in digits alone and with no 0 in front. So a time of
 or `wait 0300`, is a typing mistake, and costs nothing.
 
 `pour` and `weaken` take a direction, a square such as B2, or no place, which means here. Unlike `go`,
-they never take a landmark, so `pour punch on the floor` is a typing mistake, and you keep your cup.
+they never take a landmark, so `pour punch on the floor` is a typing mistake, and you keep your cup. The
+same goes for a pour within `suppose`.
 
 ## What's proved
 

@@ -39,15 +39,24 @@ const fillers: List<Text> = [
   "the", "to", "at", "a", "of", "for", "with", "on", "in", "into", "some", "and", "between",
 ]
 
-// A filler leads up to another word. One that comes last is kept, since the line may be cut short.
 fn words_of(line: Str) -> List<Text> {
   var words = List<Text>()
   for word in line.lower_ascii().replace(",", " ").words() {
     is_number = word.to_int() is not none  // Its hyphen is a minus sign.
     for part in (if is_number { Text(word) } else { word.replace("-", " ") }).words() {
-      if words.last() is some(last) and fillers.has(last) { _ = words.pop() }
       words.push(part)
     }
+  }
+
+  words
+}
+
+// A filler leads up to another word. One that comes last is kept, since the line may be cut short.
+fn without_fillers(typed: [Text]) -> List<Text> {
+  var words = List<Text>()
+  for word in typed {
+    if words.last() is some(last) and fillers.has(last) { _ = words.pop() }
+    words.push(word)
   }
 
   words
@@ -67,11 +76,16 @@ table implied_by(verb: Str) -> Str {
   else                                 => ""
 }
 
+fn without_implied(words: [Text], verb: Str) -> List<Text> {
+  words.filter(word => not implied_by(verb).words().has(word))
+}
+
 // Directions and lengths of time are taken from `here` and `now`.
 pub fn parse(line: Str, here: Square, now: Turn) -> Command {
-  words = words_of(line)
+  typed = words_of(line)
+  words = without_fillers(typed)
   verb = words.first() else fail Confusion.unknown_verb
-  rest = words[1..].filter(word => not implied_by(verb).words().has(word))
+  rest = without_implied(words[1..], verb)
   if work_of(verb) is some(work) { return :order(:work(parse_deed(work, rest, here))) }
   match verb[..] {
     "move" if stone_owner(rest) is not none or rest == ["stone"] => :touch_stone
@@ -93,7 +107,10 @@ pub fn parse(line: Str, here: Square, now: Turn) -> Command {
     }
     "notes" | "notebook" => :notes
     "forecast" | "f" => :forecast
-    "suppose" | "if" => :suppose(parse_deeds(rest, here))
+    "suppose" | "if" => {
+      if work_of(rest.first() else "") is none { fail Confusion.suppose_what }
+      :suppose(parse_deeds(typed, here))
+    }
     "look" | "l" | "examine" | "x" => {
       if stone_owner(rest) is some(owner) { return :examine_stone(owner) }
       if person_of(rest) is some(person) { :examine_person(person) } else { :look }
@@ -145,16 +162,29 @@ fn parse_pour(words: [Text], here: Square) -> Square {
   square_given(words, here) else fail Confusion.pour_where
 }
 
-// Each deed runs from its verb to the next one.
-fn parse_deeds(words: [Text], here: Square) -> List<Deed> {
-  var deeds = List<Deed>(), rest = words
-  loop {
-    work = work_of(rest.first() else fail Confusion.suppose_what) else fail Confusion.suppose_what
-    end = 1 + (rest[1..].find_where(word => work_of(word) is not none) else rest.size - 1)
-    deeds.push(parse_deed(work, rest[1..end], here))
-    rest = rest[end..]
-    if rest.is_empty() { return deeds }
+fn parse_deeds(typed: [Text], here: Square) -> List<Deed> {
+  var deeds = List<Deed>()
+  for at, word in typed {
+    work = work_of(word) else continue
+    deeds.push(parse_deed(work, supposed_place(work, typed[at + 1..]), here))
   }
+
+  deeds
+}
+
+// A deed runs from its verb to the fillers that lead up to the next one. But a pour is read as
+// strictly as on a line of its own, so only "and" may follow it: "pour a, saw east" is cut short.
+fn supposed_place(work: Work, after_verb: [Text]) -> List<Text> {
+  var end = after_verb.find_where(word => work_of(word) is not none) else after_verb.size
+  while 0 < end < after_verb.size and fillers.has(after_verb[end - 1]) {
+    if work == :pour and after_verb[end - 1] != "and" { break }
+    end -= 1
+  }
+
+  without_implied(
+    without_fillers(after_verb[..end]),
+    if work == :pour { "pour" } else { "suppose" },
+  )
 }
 
 // Takes "east", "b2 east" or "b2 c2". A square alone is a neighbor of this one.
@@ -203,7 +233,7 @@ fn parse_place(words: [Text], here: Square) -> Square {
 
 // A name can be shortened to any of its words.
 fn is_called(name: Str, words: [Text]) -> Bool {
-  name_words = words_of(name)
+  name_words = without_fillers(words_of(name))
   not words.is_empty() and words.all(word => name_words.has(word))
 }
 
