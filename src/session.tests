@@ -158,6 +158,27 @@ test "a hint describes the one hoped for, and a confession names them" {
   expect reply(["talk kwame", "talk kwame"]).contains("it's mostly you.\" Pencil broke.")
 }
 
+test "my admirer doesn't declare their love to a stone" {
+  var session = Session(deal(5))
+  for line in ["douse", "go c3"] { _ = session.answer(line) }
+  expect unwrapped(session.answer("wait 90")).contains(
+    `21:30 Gus has not seen me, and is confiding in Dumpling. "Who do you think gets the middle of the lasagna? Every time? It's the one with the notebook. It has always been the one with the notebook." Pencil broke. Cause unknown.`
+  )
+  expect unwrapped(session.answer("notes")).contains("Gus me Juno no data")
+
+  session = Session(deal(60))
+  _ = session.answer("douse")
+  heard = unwrapped(session.answer("go e2"))
+  expect heard.contains(`it's mostly Tully." Noted.`)
+  expect heard.contains(`I wish I could, with the one with the notebook." Pencil broke.`)
+}
+
+test "to my face, my admirer still calls me you" {
+  var session = Session(deal(5))
+  expect unwrapped(session.answer("offer Gus punch"))
+    .contains(`It's you. It has always been you." Pencil broke. Cause unknown.`)
+}
+
 test "the forecast goes by the present wind until you read the mast" {
   expect reply(["forecast"]).contains("2 west, 2 north O (A1), T (B1)")
   expect reply(["read mast"])
