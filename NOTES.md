@@ -18,6 +18,7 @@ None.
 9. A time of day typed as four digits never costs me any time.
 10. Poured punch only ever lands on the square where I stand, or on one that I gave by its direction or
     its label.
+11. Nobody who thinks that they're alone with their stone calls me "you".
 
 ## Other rules that a player would notice
 - A night runs from 20:00 to 06:00, in turns of ten minutes. A wait is rounded up to a whole turn.
@@ -41,6 +42,8 @@ None.
 - People hint at the first talk, and confide at a later one if nobody else is there. Lucian never
   confides by talk. Anyone confides for a cup of punch, or is overheard when alone with their own stone
   if the lantern is out. With it out you can't work, read the mast or see the seams.
+- Someone who hopes for me calls me "the one with the notebook" when they're overheard, and "you" to my
+  face, by talk or for punch.
 - One person's word settles both halves of a couple in the notes, and the forecast infers the last
   couple.
 - The wind veers clockwise two or three times, the last by 04:20. One gust opens a seam, and one frost

@@ -86,6 +86,7 @@ Lucian picks, and then the hints don't always win.
   printing.
 - That a time of day, typed as four digits, never costs any time.
 - That punch lands only where you stand, or on a square that you gave by its direction or its label.
+- That nobody who thinks that they're alone with their stone calls you "you".
 - That a hint is never refused, that its words give the order that the dealer rehearsed, and that typing
   the hints into the built program wins, on 203 seeds.
 - That hints deliver the happy couples that they promise, however late it is, unless the ice changes

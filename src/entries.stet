@@ -3,7 +3,7 @@ import ./cast { Person }
 import ./clock { time_of }
 import ./dance { Pairing }
 import ./game { Entry, Event, Refusal }
-import ./gossip
+import ./gossip { Listener }
 import ./page { Page, listed }
 import ./secrets { Reply }
 
@@ -45,10 +45,10 @@ fn event_text(event: Event, hopes: Pairing) -> Text {
     }
     :talked(person, reply) => talk_text(person, reply, hopes)
     :shared_punch(person) => {
-      "Administered one cup of punch to {person.title}. Onset was rapid. {confession(person, hopes)}"
+      "Administered one cup of punch to {person.title}. Onset was rapid. {confession(person, hopes, :you)}"
     }
     :overheard(person) => {
-      "{person.title} has not seen me, and is confiding in {person.stone}. {confession(person, hopes)}"
+      "{person.title} has not seen me, and is confiding in {person.stone}. {confession(person, hopes, :stone)}"
     }
     :set_lantern(true) => "Lit the lantern."
     :set_lantern(false) => "Doused the lantern. This is to save fuel."
@@ -85,15 +85,15 @@ fn talk_text(person: Person, reply: Reply, hopes: Pairing) -> Text {
       "{name} starts to say something, sees {other.title}, and makes it a cough."
     :too_proud =>
       "{name} does not have hopes, he has projections. It would take punch, or eavesdropping."
-    :confides => "{name} checks that we are alone. {confession(person, hopes)}"
+    :confides => "{name} checks that we are alone. {confession(person, hopes, :you)}"
     :chats => "{name}: {gossip.small_talk(person)}"
   }
 }
 
-fn confession(person: Person, hopes: Pairing) -> Text {
+fn confession(person: Person, hopes: Pairing, listener: Listener) -> Text {
   hoped_for = hopes.partner(person)
   remark = if hoped_for == :you { "Pencil broke. Cause unknown." } else { "Noted." }
-  "{gossip.confession(person, hoped_for)} {remark}"
+  "{gossip.confession(person, hoped_for, listener)} {remark}"
 }
 
 pub fn refusal_text(refusal: Refusal) -> Text {

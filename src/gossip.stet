@@ -13,8 +13,17 @@ pub table telltale_question(hoped_for: Person) -> Str {
   :you    => "whether I ever put that pencil down, and what I would do with the hand"
 }
 
-pub fn confession(person: Person, hoped_for: Person) -> Text {
-  name = if hoped_for == :you { "you" } else { hoped_for.title }
+// Whom a confession is made to. Someone who is overheard is talking to their stone.
+pub type Listener = you | stone
+
+table spoken_name(hoped_for: Person, listener: Listener) -> Str {
+  :you | :you   => "you"
+  :you | :stone => "the one with the notebook"
+  _    | _      => hoped_for.title
+}
+
+pub fn confession(person: Person, hoped_for: Person, listener: Listener) -> Text {
+  name = spoken_name(hoped_for, listener)
   words = match person {
     :odile => "I have waited my whole life for one thing to move, and it turns out to be me. It's {name}. Don't cite this."
     :tully =>
