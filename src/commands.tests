@@ -78,6 +78,9 @@ expect read(each("suppose", "suppose not")) fails :suppose_what
 expect read("suppose pour a, saw a1-a2") fails :pour_where
 expect read("suppose pour punch on the seam") fails :pour_where
 
+expect read("suppose a pour at b2 and a cut between a1 and a2")
+  == :suppose([:pour(:b2), :saw(Seam { near: :a1, far: :a2 })])
+
 // Only an order takes time, so none of these may ever become one.
 expect read(each("notes", "notebook", "read notes", "read the notebook")) == :notes
 expect read(each("look", "l", "examine", "x")) == :look
@@ -234,14 +237,23 @@ fn deeds_read(line: Str) -> (List<Deed>, Confusion?) {
 
 test "a pour within SUPPOSE is read just as it would be on a line of its own" {
   verb = each("pour", "weaken")
-  (before, after) = each(("", ""), ("saw a1-a2,", ""), ("", ", cut n"), ("", "and freeze b2-c2"))
+  (before, after) = each(
+    ("", ""),
+    ("", ","),
+    ("saw a1-a2,", ""),
+    ("", ", cut n"),
+    ("", "and freeze b2-c2"),
+    ("a", ", a cut n"),
+    ("the", "and the cut n"),
+    ("a cut n and a", ", and a freeze w"),
+  )
   for first in ["", "punch on", "north", "a"] {
     for second in place_phrases() + [""] {
       pour = "{verb} {first} {second}"
       (deeds, confusion) = deeds_read("suppose {before} {pour} {after}")
 
       // In "pour and, cut n", the "and" joins two deeds.
-      alone = if second == "and" and after != "" { "{verb} {first}" } else { pour }
+      alone = if second == "and" and after is not "" | "," { "{verb} {first}" } else { pour }
       expect (pour, (deeds.filter(deed => deed is :pour(_)), confusion))
         == (pour, deeds_read(alone))
     }
