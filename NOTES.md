@@ -23,9 +23,10 @@ None.
 ## Other rules that a player would notice
 - A night runs from 20:00 to 06:00, in turns of ten minutes. A wait is rounded up to a whole turn.
 - A line with a word that doesn't fit its order, or that stops at a word such as "a" or "for", is a
-  typing mistake. Commas and hyphens only separate words, but for the minus sign of a number.
-- A pour within SUPPOSE is read just as on a line of its own, so `suppose pour a, saw east` is a typing
-  mistake too.
+  typing mistake. Commas and hyphens only separate words, but for the minus sign of a number, and a
+  comma that ends a pour within SUPPOSE.
+- A pour within SUPPOSE ends at the comma or "and" before the next deed, and is read just as on a line
+  of its own. So `suppose pour a, cut east` is a typing mistake, and `suppose pour, a cut east` isn't.
 - The closest two stones of all pair off first, then the closest two of the rest, and so on. A tie goes
   by the roster.
 - Punch shortens the swerve of a whole sheet, and never splits it.

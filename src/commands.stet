@@ -39,9 +39,10 @@ const fillers: List<Text> = [
   "the", "to", "at", "a", "of", "for", "with", "on", "in", "into", "some", "and", "between",
 ]
 
+// A comma counts as a word, since it may end a deed within SUPPOSE.
 fn words_of(line: Str) -> List<Text> {
   var words = List<Text>()
-  for word in line.lower_ascii().replace(",", " ").words() {
+  for word in line.lower_ascii().replace(",", " , ").words() {
     is_number = word.to_int() is not none  // Its hyphen is a minus sign.
     for part in (if is_number { Text(word) } else { word.replace("-", " ") }).words() {
       words.push(part)
@@ -55,6 +56,7 @@ fn words_of(line: Str) -> List<Text> {
 fn without_fillers(typed: [Text]) -> List<Text> {
   var words = List<Text>()
   for word in typed {
+    if word == "," { continue }
     if words.last() is some(last) and fillers.has(last) { _ = words.pop() }
     words.push(word)
   }
@@ -172,13 +174,16 @@ fn parse_deeds(typed: [Text], here: Square) -> List<Deed> {
   deeds
 }
 
-// A deed runs from its verb to the fillers that lead up to the next one. But a pour is read as
-// strictly as on a line of its own, so only "and" may follow it: "pour a, saw east" is cut short.
+// A deed runs from its verb to the fillers that lead up to the next one. But a pour keeps those
+// before a comma or an "and": "pour a, cut east" is cut short, and "pour, a cut east" isn't.
 fn supposed_place(work: Work, after_verb: [Text]) -> List<Text> {
-  var end = after_verb.find_where(word => work_of(word) is not none) else after_verb.size
-  while 0 < end < after_verb.size and fillers.has(after_verb[end - 1]) {
-    if work == :pour and after_verb[end - 1] != "and" { break }
-    end -= 1
+  var end = after_verb.size
+  if after_verb.find_where(word => work_of(word) is not none) is some(next_verb) {
+    end = next_verb
+    for at, word in reverse after_verb[..next_verb] {
+      if word != "," and not fillers.has(word) { break }
+      if work != :pour or word is "," | "and" { end = at }
+    }
   }
 
   without_implied(
