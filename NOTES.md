@@ -14,11 +14,14 @@ None.
 6. Nobody moves a stone before sunrise.
 7. Reading my notes, a typing mistake or a refused action never costs me time.
 8. No reply gives away ice that I haven't seen, a hope that nobody has let slip, or a mast that I
-   haven't read, except by what Lucian chooses to do.
+   haven't read, except by what Lucian chooses to do. What a lookout calls counts as seen.
 9. A time of day typed as four digits never costs me any time.
 10. Poured punch only ever lands on the square where I stand, or on one that I gave by its direction or
     its label.
 11. Nobody who thinks that they're alone with their stone calls me "you".
+12. Lucian never changes a seam while a lookout is on watch on either side of it.
+13. A lookout tells me the truth about the seams of their post, and nothing about other ice.
+14. Apart from Lucian, anyone whom I never post keeps to their round, whatever I do.
 
 ## Other rules that a player would notice
 - A night runs from 20:00 to 06:00, in turns of ten minutes. A wait is rounded up to a whole turn.
@@ -50,13 +53,34 @@ None.
 - The wind veers clockwise two or three times, the last by 04:20. One gust opens a seam, and one frost
   closes one.
 - Lucian sets out three times, to saw or freeze whichever seam does the most harm. He never uses punch,
-  is done by 04:10, and gives up if he's at his seam while a lit lantern is on either side of it.
+  is done by 04:10, and gives up if he's at his seam while a lit lantern is on either side of it,
+  whether mine or that of a lookout on watch.
 - Lucian may act on the true ice, everyone's hopes and the sunrise wind, so where he goes can be a clue.
 - No night is dealt in which the ice, with only the weather's changes, would please two couples, or
   could be made to please all four by two pieces of work.
 - A hint looks three pieces of work ahead, and suggests only a plan that there's time to finish,
   counting the walks and any trip to the urn. Hints are only guaranteed to win from dusk: after a delay,
   and Lucian's work, they may give up with hours left.
-- A wait of more than 30 minutes doesn't list who passed by.
+- Hints say WATCH when there's nothing to do, and never suggest lookouts.
+- A wait of more than 30 minutes doesn't list who passed by, and nor does a watch of any length.
+- WATCH lasts to the end of the first turn that makes an entry, or until sunrise. Begun before 05:00, it
+  stops then at the latest. Any word after it is a typing mistake.
+- POST takes a person and then a square's label, never a direction or a landmark. Like OFFER, it includes
+  the walk, takes a turn and a cup, and works in the dark. It's refused, in this order, for myself, for
+  Lucian, for anyone who hasn't confided ("presumably" doesn't count), for a square that's anyone's post,
+  and for an empty flask. A post is taken from when it's given, even for the lookout who has it.
+- A lookout sets out in the turn of the posting, by the route that I'd take, and is on watch from the
+  first turn that ends with them at the post. One who is posted again keeps the old post until I reach
+  them.
+- DISMISS works from anywhere, takes no time, and frees the post at once. They then step toward where
+  their round has them, until they rejoin it. Without a person's name it gets "Who?", as TALK does.
+- A lookout on watch looks at their square's seams each turn, and settles that square's doubt alone,
+  whether or not my lantern is lit. Their lantern doesn't let me see or work. On watch or not, they're
+  company like anyone else.
+- A turn goes in this order. Lookouts move and arrive. The weather changes. Lucian is caught if he's at a
+  lit seam, or else takes his turn. I look and then catch him if he has just arrived, or in the dark I
+  overhear. Each lookout looks and then catches in the same way. Comings and goings are last. Where
+  several could report a thing, I come first, and then the roster decides.
+- PEOPLE ends with the lookouts and their posts, in roster order, if there are any.
 - A seed is any 64-bit signed integer. There's no saving or undoing. The end of input ends the game
   quietly, with exit code 0.
