@@ -36,6 +36,7 @@ const help_rows: List<(Text, Text)> = [
   ("fill", "Refill the flask at the urn (C4)."),
   ("read mast", "Learn which way the wind will blow at sunrise (C2)."),
   ("wait, wait 30", "Let 10 minutes pass, or more. SLEEP lasts until sunrise."),
+  ("watch", "Wait until something happens, or 05:00 comes, or sunrise."),
   ("look, map", "Look around (or at someone), or at the survey of the ice."),
   ("people", "Where everyone is, and whose stone is whose."),
   ("notes", "Who hopes for whom, as far as I know."),

@@ -101,6 +101,7 @@ pub fn parse(line: Str, here: Square, now: Turn) -> Command {
     "douse" | "extinguish" => alone(:order(:set_lantern(false)), rest)
     "wait" | "z" => :order(:wait(parse_wait(rest, now)))
     "sleep" => :order(:wait(if rest.is_empty() { sunrise } else { parse_wait(rest, now) }))
+    "watch" => alone(:order(:watch), rest)
     "fill" | "refill" => alone(:order(:fill_flask), rest)
     "read" => match rest {
       [] | ["mast" | "barograph"] | ["weather", "mast"] => :order(:read_mast)

@@ -18,6 +18,9 @@ expect read(each("wait for 25 minutes", "sleep 30")) == :order(:wait(9))
 expect read(each("sleep", "wait 999")) == :order(:wait(sunrise))
 expect read(each("wait 0", "wait soon", "wait 2 hours", "wait 9223372036854775807")) fails :how_long
 
+expect read(each("watch", "WATCH")) == :order(:watch)
+expect read(each("watch Lucian", "watch here", "watch for", "watch 30")) fails :stray_words
+
 // Every string of up to `size` digits, but the empty one.
 fn numerals(size: Int) -> List<Text> {
   var found = List<Text>()
@@ -96,7 +99,7 @@ expect read(each("touch", "push", "pull", "kick", "take", "lift", "nudge")) == :
 const small_words: List<Text> = ["the", "a", "to", "on", "in", "for", "with", "and"]
 
 const other_words: List<Text> = """
-  go move find talk offer light douse wait sleep fill read saw freeze pour quit
+  go move find talk offer light douse wait sleep watch fill read saw freeze pour quit
   north b2 c2 mast urn mei 30 -30 ice seam punch cup flask lantern here out xyzzy
   """.words()
   .map(word => Text(word))
@@ -107,6 +110,7 @@ fn words_meaning(command: Command) -> Text? {
     :order(:walk(square)) => "go move {words_for_square(square)}"
     :order(:find(person)) => "go move find {person.name}"
     :order(:wait(_)) => "wait sleep here 30"
+    :order(:watch) => "watch"
     :order(:work(:saw(seam))) => "saw {words_for_seam(seam)}"
     :order(:work(:freeze(seam))) => "freeze {words_for_seam(seam)}"
     :order(:work(:pour(square))) =>

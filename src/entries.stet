@@ -21,6 +21,7 @@ fn event_text(event: Event, hopes: Pairing) -> Text {
   match event {
     :walked(square) => "Proceeded to {square.label()}."
     :waited => "Waited."
+    :kept_watch => "Kept watch."
     :came_by(person) => "{person.title} came by."
     :moved_on(person, toward) => "{person.title} moved on, to {toward.label()}."
     :worked(:saw(seam)) => "Sawed along {seam.label()}. Purpose: sampling."

@@ -18,6 +18,9 @@ import ./weather { SnapKind }
 // In a wait of more turns than this, passers-by would crowd the real news out of the notebook.
 const longest_attentive_wait = 3
 
+// A watch that's begun before 05:00 stops then, to leave time for any last work.
+const last_call: Turn = 54
+
 pub const flask_size = 3
 pub type Flask = Int where 0 <= it <= flask_size  // in cups
 
@@ -26,6 +29,7 @@ pub type Order =
   | walk(Square)
   | find(Person)
   | wait(until: Turn)
+  | watch
   | work(Deed)
   | fill_flask
   | read_mast
@@ -47,6 +51,7 @@ pub type Refusal =
 pub type Event =
   | walked(Square)
   | waited
+  | kept_watch
   | came_by(Person)
   | moved_on(Person, toward: Square)
   | worked(Deed)
@@ -236,6 +241,7 @@ pub fn Game.perform(edit self, order: Order) {
         if is_dozing { @pass_turn() } else { @stay_a_turn() }
       }
     }
+    :watch => @watch()
     :work(deed) => @work(deed)
     :fill_flask => {
       @flask = flask_size
@@ -290,10 +296,25 @@ fn Game.destination(self, order: Order) -> Square {
   match order {
     :walk(square) => square
     :find(person) | :talk(person) | :offer_punch(person) => @square_of(person)
-    :wait(_) | :set_lantern(_) => @square
+    :wait(_) | :watch | :set_lantern(_) => @square
     :work(deed) => deed.worksite(@square)
     :fill_flask => urn_square
     :read_mast => mast_square
+  }
+}
+
+// Waits for news. Comings and goings aren't noted, so they don't count.
+fn Game.watch(edit self) {
+  claim @is_accounted_for_since(old self)
+  claim if @lets_rival_meddle_in_the_light() { (old self).lets_rival_meddle_in_the_light() }
+
+  @note(:kept_watch)
+  until = if @now < last_call { last_call } else { sunrise }
+  entries_before = @entries.size
+  while @now < until and @entries.size == entries_before {
+    invariant @is_accounted_for_since(old self)
+
+    @pass_turn()
   }
 }
 

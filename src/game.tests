@@ -384,3 +384,45 @@ test "half an hour is the longest wait that lists who passed by" {
   game.perform(:wait(4 + turns))
   expect game.entries.any(entry => entry.event is :moved_on(:gus, _)) == (turns == 3)
 }
+
+test "a watch stops for news and at 05:00, but not for passers-by" {
+  // Gus leaves the urn at 21:00, and the wind veers at 21:40 and 03:30.
+  var game = Game(plain_night()), stops = List<Text>()
+  while not game.is_over() {
+    game.perform(:watch)
+    stops.push(clock.time_of(game.now))
+  }
+
+  expect stops == ["21:40", "03:30", "05:00", "06:00"]
+  expect game.entries.all(entry => entry.event is :kept_watch | :wind_veered(_))
+}
+
+test "a watch begun at 04:50 lasts a turn, and a later one goes on until sunrise" {
+  (begun, ended): (Turn, Turn) = each((53, 54), (54, 60), (55, 60), (59, 60))
+  var game = Game(plain_night())
+  game.perform(:wait(begun))
+  game.perform(:watch)
+  expect game.now == ended
+}
+
+test "a watch is the same as waiting a turn at a time until there's news" (
+  seed: Int,
+  orders: List<Order>,
+) {
+  var watching = play_at_random(seed, orders)
+  if watching.is_over() { return }
+
+  var waiting = copy watching, news = List<Entry>()
+  kept = waiting.entries + [Entry { at: waiting.now, event: :kept_watch }]
+  loop {
+    entries_before = waiting.entries.size
+    waiting.perform(:wait(waiting.now + 1))
+    news = waiting.entries[entries_before..].filter(
+      entry => entry.event is not :waited | :came_by(_) | :moved_on(_, _)
+    )
+    if not news.is_empty() or clock.time_of(waiting.now) is "05:00" | "06:00" { break }
+  }
+
+  watching.perform(:watch)
+  expect watching == Game { ..waiting, entries: kept + news }
+}

@@ -18,6 +18,7 @@ pub fn typed(order: Order) -> Text {
     :walk(square) => "go {square.name}"
     :find(person) => "find {person.title}"
     :wait(until) => "wait {(until % 6 + 1) * minutes_per_turn}"
+    :watch => "watch"
     :work(deed) => deed.label()
     :fill_flask => "fill"
     :read_mast => "read mast"

@@ -1,7 +1,7 @@
 import ./deal { deal }
 import ./fixtures { plain_night, seam }
 import ./page { page_width }
-import ./player { unwrapped }
+import ./player { entries_on, unwrapped }
 import ./weather { Snap }
 
 // Plays the lines on the plain night, and returns the last reply with its wrapping undone.
@@ -44,6 +44,7 @@ test "reading, mistakes and refusals cost nothing" {
     "south",
     "go c4",
     "push gerald",
+    "watch lucian",
   )
   _ = session.answer(line)
   expect session.game == Game(plain_night())
@@ -200,7 +201,7 @@ test "a job that's somewhere else begins with the walk there" {
   expect reply(["pour a4"]).starts_with("20:20 Proceeded to A4. 20:20 Spilled one cup")
 }
 
-const vocabulary: List<Text> = "saw freeze pour suppose go talk offer wait douse light fill read hint look n e a1 b1 b2 mei me lucian gerald 20 -".words()
+const vocabulary: List<Text> = "saw freeze pour suppose go talk offer wait watch douse light fill read hint look n e a1 b1 b2 mei me lucian gerald 20 -".words()
   .map(word => Text(word))
 
 test "no line breaks the game, or runs off the page" (lines: List<List<u8>>, noise: Text) {
@@ -242,4 +243,12 @@ test "the notes and the forecast warn of a noise until you've looked into it" {
   expect unwrapped(session.answer(reading)).ends_with("I haven't looked into the noise at A1.")
   _ = session.answer("go a1")
   expect not unwrapped(session.answer(reading)).contains("noise")
+}
+
+test "a watch in the dark stops for an overheard secret" {
+  var session = Session(deal(5))
+  for line in ["douse", "go C3"] { _ = session.answer(line) }
+  [kept, heard] = entries_on(session.answer("watch")) else panic("there are two entries")
+  expect kept == "20:10 Kept watch." and heard.starts_with("21:30 Gus has not seen me")
+  expect time_of(session.game.now) == "21:30"
 }
