@@ -1,6 +1,5 @@
 // What a careful matchmaker would do next, knowing only what you know.
 import ./cast { Person }
-import ./clock { Turn }
 import ./dance { couple_count }
 import ./game { Order }
 import ./lake { Square }
@@ -56,7 +55,7 @@ pub fn advise(notebook: Notebook) -> Advice {
 }
 
 // The order that follows this advice.
-pub fn Advice.order(self, now: Turn) -> Order? {
+pub fn Advice.order(self) -> Order? {
   match self {
     :light_lantern => :set_lantern(true)
     :fill_flask => :fill_flask
@@ -64,7 +63,7 @@ pub fn Advice.order(self, now: Turn) -> Order? {
     :read_mast => :read_mast
     :inspect(square) => :walk(square)
     :work(plan) => :work(plan.deeds[0])
-    :keep_watch => :wait(now + 1)
+    :keep_watch => :watch
     :out_of_ideas => none
   }
 }
@@ -83,7 +82,7 @@ pub fn write_hint(edit page: Page, advice: Advice) {
       plan.deeds[0].label(),
     )
     :keep_watch =>
-      ("As things stand, everyone will be happy. I should keep an ear on the ice.", "wait")
+      ("As things stand, everyone will be happy. I should keep an ear on the ice.", "watch")
     :out_of_ideas =>
       ("No three pieces of work that I have time for would improve on this.", "forecast")
   }

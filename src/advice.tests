@@ -15,7 +15,7 @@ const all_deeds: List<Deed> = all_seams.flat_map(seam => [Deed.saw(seam), Deed.f
 
 fn follow(edit game: Game) -> Advice {
   advice = advise(game.notebook())
-  game.perform(advice.order(game.now) else panic("there's advice to follow"))
+  game.perform(advice.order() else panic("there's advice to follow"))
   advice
 }
 
@@ -60,7 +60,7 @@ test "each hint's words give the order that the rehearsal would" {
   var page = Page()
   write_hint(edit page, advice)
   line = page.lines.last()?.strip_prefix("Try: ") else panic("a hint ends with a line to type")
-  expect commands.parse(line, :c4, 6) is :order(order) and advice.order(6) == order
+  expect commands.parse(line, :c4, 6) is :order(order) and advice.order() == order
 }
 
 test "whatever you've done, following a hint is never refused" (seed: Int, orders: List<Order>) {
@@ -70,7 +70,7 @@ test "whatever you've done, following a hint is never refused" (seed: Int, order
   var game = copy session.game
   for _ in 0..8 {
     if game.is_over() { return }
-    order = advise(game.notebook()).order(game.now) else return
+    order = advise(game.notebook()).order() else return
     expect game.perform(order) succeeds
   }
 }
@@ -92,7 +92,7 @@ fn happy_couples_after_hints(take game: Game) -> Int {
   while not game.is_over() {
     advice = advise(game.notebook())
     if advice is :work(plan) { promised = max(promised, plan.happy_couples) }
-    game.perform(advice.order(game.now) else :wait(sunrise))
+    game.perform(advice.order() else :wait(sunrise))
   }
 
   expect happy_couples(game) >= promised

@@ -32,12 +32,14 @@ spec fn wins(night: Night, script: Script) -> Bool {
     and turns_waited(night, script.orders) >= 12
 }
 
-// A wait until a time that has already come counts for nothing.
+// A wait or a watch counts for the time that it takes, and any other order for nothing.
 spec fn turns_waited(night: Night, orders: [Order]) -> Int {
   last = orders.last() else return 0
   earlier = orders[..orders.size - 1]
-  turns = if last is :wait(until) and played(night, earlier) is some(game) {
-    max(until - game.now, 0)
+  turns = if last is :wait(_) | :watch
+      and played(night, earlier) is some(begun)
+      and played(night, orders) is some(ended) {
+    ended.now - begun.now
   } else {
     0
   }
@@ -100,10 +102,10 @@ fn is_winnable(night: Night) -> Bool {
     invariant identical(played(night, script.orders), some(game))
     invariant turns_waited(night, script.orders) >= spare_turns
 
-    advice = advise(game.notebook())
-    if advice is :keep_watch { spare_turns += 1 }
-    order = advice.order(game.now) else return false
+    order = advise(game.notebook()).order() else return false
+    begun = game.now
     game = after(game, order) else panic("advice is never refused")
+    if order is :watch { spare_turns += game.now - begun }
     spec script = Script { orders: script.orders + [order] }
   }
 

@@ -62,3 +62,16 @@ test "a night that pleases two couples if left alone is no puzzle" {
     }
   }
 }
+
+test "a seed keeps the night that it has always had" {
+  (seed, stones) = each(
+    (0, "C1 A2 E3 A1 B3 B4 B2 D4"),
+    (1, "D3 D4 B2 A3 A4 C1 E4 D1"),
+    (2, "C3 B2 B4 C4 A4 D1 B1 C2"),
+    (5, "A1 E4 C3 A2 E1 E3 A3 E2"),
+    (60, "A1 C3 E1 D2 E2 A4 D4 E3"),
+    (123457, "E1 B2 A2 B4 E4 D2 C4 B1"),
+  )
+  night = deal(seed)
+  expect Person.all.map(owner => night.stones.of(owner).label()).join(" ") == stones
+}

@@ -252,3 +252,45 @@ test "a watch in the dark stops for an overheard secret" {
   expect kept == "20:10 Kept watch." and heard.starts_with("21:30 Gus has not seen me")
   expect time_of(session.game.now) == "21:30"
 }
+
+test "once the work is done, the hint is to keep watch, and that wins in time" {
+  var session = Session(deal(5))
+  for line in [
+    "offer Odile punch",
+    "offer Juno punch",
+    "read mast",
+    "freeze C2-C3",
+    "pour C2",
+    "freeze B2-C2",
+    "saw D2-D3",
+    "freeze D1-D2",
+    "saw A1-A2",
+  ] {
+    _ = session.answer(line)
+  }
+
+  expect session.answer("hint").lines
+    == ["As things stand, everyone will be happy. I should keep an ear on the ice.", "Try: watch"]
+  expect entries_on(session.answer("watch"))
+    == ["22:50 Kept watch.", "23:10 The noise at E2 has stopped. A smug cough."]
+
+  for (line, ends_at) in [
+    ("go E2", "23:50"),
+    ("watch", "00:00"),
+    ("watch", "00:40"),
+    ("watch", "01:10"),
+    ("go C2", "01:30"),
+    ("freeze C2-C3", "01:40"),
+    ("go E3", "02:10"),
+    ("saw E2-E3", "02:30"),
+    ("watch", "03:00"),
+    ("watch", "03:30"),
+    ("go C2", "04:00"),
+    ("freeze C2-C3", "04:10"),
+    ("watch", "05:00"),
+  ] {
+    expect unwrapped(session.answer(line)).contains("[{ends_at} |")
+  }
+
+  expect unwrapped(session.answer("watch")).ends_with("Happy couples: 4 of 4.")
+}
