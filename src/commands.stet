@@ -31,6 +31,7 @@ pub table Confusion | reply: Str {
   which_seam        | "Which seam? Give a side of this square, as in SAW EAST, or two neighbors, as in SAW B2-C2."
   off_the_grid      | "The survey grid ends there, and so does the ice."
   which_person      | "Who? PEOPLE lists the camp."
+  post_whom         | "Post whom, and where? As in POST MEI AT B2."
   suppose_what      | "Suppose what? List some work, as in SUPPOSE SAW B2-C2, POUR A1."
   how_long          | "For how long? Give a number of minutes, as in WAIT 30."
 }
@@ -97,6 +98,7 @@ pub fn parse(line: Str, here: Square, now: Turn) -> Command {
     "find" | "follow" => :order(:find(parse_person(rest)))
     "talk" | "ask" | "t" => :order(:talk(parse_person(rest)))
     "offer" | "give" => :order(:offer_punch(parse_person(rest)))
+    "post" => :order(parse_post(rest))
     "light" => alone(:order(:set_lantern(true)), rest)
     "douse" | "extinguish" => alone(:order(:set_lantern(false)), rest)
     "wait" | "z" => :order(:wait(parse_wait(rest, now)))
@@ -219,6 +221,13 @@ fn stone_owner(words: [Text]) -> Person? {
 }
 
 fn parse_person(words: [Text]) -> Person { person_of(words) else fail Confusion.which_person }
+
+// Takes "mei b2", and neither a direction nor a landmark.
+fn parse_post(words: [Text]) -> Order {
+  [_, label] = words else fail Confusion.post_whom
+  person = person_of(words[..1]) else fail Confusion.post_whom
+  :post(person, Square.from_name(label) else fail Confusion.post_whom)
+}
 
 fn direction_of(word: Str) -> Direction? {
   Direction.all.first_where(direction => word == direction.name or word == direction.name[..1])

@@ -65,6 +65,16 @@ expect read(each("find Mei", "go to mei")) == :order(:find(:mei))
 expect read(each("find", "find godot")) fails :which_person
 expect read(each("talk to Gus", "t gus")) == :order(:talk(:gus))
 expect read(each("offer Gus punch", "give a cup of punch to gus")) == :order(:offer_punch(:gus))
+expect read(each("post Mei at B2", "post mei b2")) == :order(:post(:mei, :b2))
+
+expect read(
+  each("post", "post Mei", "post B2 Mei", "post Mei at F9", "post Gerald at B2")
+) fails :post_whom
+
+expect read(
+  each("post Mei at the mast", "post Mei north", "post Mei here", "post Mei at B2 for")
+) fails :post_whom
+
 expect read(each("douse the lantern", "extinguish my light")) == :order(:set_lantern(false))
 expect read(each("light my lamp", "light it up", "light on")) == :order(:set_lantern(true))
 expect read(each("fill up", "refill the flask with punch at the urn")) == :order(:fill_flask)
@@ -99,7 +109,7 @@ expect read(each("touch", "push", "pull", "kick", "take", "lift", "nudge")) == :
 const small_words: List<Text> = ["the", "a", "to", "on", "in", "for", "with", "and"]
 
 const other_words: List<Text> = """
-  go move find talk offer light douse wait sleep watch fill read saw freeze pour quit
+  go move find talk offer post light douse wait sleep watch fill read saw freeze pour quit
   north b2 c2 mast urn mei 30 -30 ice seam punch cup flask lantern here out xyzzy
   """.words()
   .map(word => Text(word))
@@ -119,6 +129,7 @@ fn words_meaning(command: Command) -> Text? {
     :order(:read_mast) => "read mast"
     :order(:talk(person)) => "talk {person.name}"
     :order(:offer_punch(person)) => "offer cup punch {person.name}"
+    :order(:post(person, post)) => "post {person.name} {post.name}"
     :order(:set_lantern(true)) => "light lantern here on"
     :order(:set_lantern(false)) => "douse lantern light here"
     :quit => "quit"

@@ -51,6 +51,9 @@ fn event_text(event: Event, hopes: Pairing) -> Text {
     :overheard(person) => {
       "{person.title} has not seen me, and is confiding in {person.stone}. {confession(person, hopes, :stone)}"
     }
+    :posted(person, post) =>
+      "Posted {person.title} at {post.label()}, with a cup of punch against the cold."
+    :reached_post(person, post) => "{person.title} is on watch at {post.label()}."
     :set_lantern(true) => "Lit the lantern."
     :set_lantern(false) => "Doused the lantern. This is to save fuel."
     :wind_veered(wind) => "Wind veered. Now from the {wind.name}."
@@ -109,6 +112,9 @@ pub fn refusal_text(refusal: Refusal) -> Text {
     :flask_is_empty => "The flask is empty. I can FILL it at the urn (C4)."
     :flask_is_full => "The flask is full."
     :already_confided => "I have that secret already. More punch would only bring on singing."
+    :rival_as_lookout => "That would be setting the fox to watch the ice."
+    :has_not_confided => "Only someone who has confided would stand in the cold for me."
+    :post_is_taken => "That post is taken."
     :too_dark => "Not in the dark. I should LIGHT the lantern."
     :lantern_is_already(true) => "The lantern is lit already."
     :lantern_is_already(false) => "The lantern is out already."

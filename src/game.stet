@@ -7,6 +7,7 @@ import ./dance { Finish, Pairing, pair_off }
 import ./deeds { Deed, Obstacle }
 import ./ice { Joint }
 import ./lake { Direction, Seam, Square, all_seams, mast_square, urn_square }
+import ./lookouts { Duty }
 import ./night { Night }
 import ./notebook { Notebook }
 import ./rival { Mischief, Rival }
@@ -35,6 +36,7 @@ pub type Order =
   | read_mast
   | talk(Person)
   | offer_punch(Person)
+  | post(Person, Square)
   | set_lantern(is_lit: Bool)
 
 pub type Refusal =
@@ -45,6 +47,9 @@ pub type Refusal =
   | flask_is_empty
   | flask_is_full
   | already_confided
+  | rival_as_lookout
+  | has_not_confided
+  | post_is_taken
   | too_dark
   | lantern_is_already(is_lit: Bool)
 
@@ -61,6 +66,8 @@ pub type Event =
   | talked(Person, Reply)
   | shared_punch(Person)
   | overheard(Person)
+  | posted(Person, Square)
+  | reached_post(Person, Square)
   | set_lantern(is_lit: Bool)
   | wind_veered(Direction)
   | heard_snap(SnapKind, Square)
@@ -76,6 +83,7 @@ pub type Game {
   pub readonly square: Square = urn_square,
   pub readonly survey: Survey,
   rival: Rival,
+  duties: [Duty; cast_size] = [:on_round; cast_size],
   pub readonly flask: Flask = flask_size,
   pub readonly is_lit: Bool = true,
   pub readonly secrets: Secrets = Secrets(),
@@ -92,20 +100,25 @@ pub fn Game.new(take night: Night) -> Game {
 pub fn Game.is_over(self) -> Bool { @now == sunrise }
 pub fn Game.wind(self) -> Direction { @night.weather.wind_at(@now) }
 
+pub fn Game.duty_of(self, person: Person) -> Duty { @duties[Int(person)] }
+
 pub fn Game.square_of(self, person: Person) -> Square {
   match person {
     :you => @square
     :lucian => @rival.square
-    else => @night.round_of(person).square_at(@now)
+    else => @duty_of(person).square_at(@night.round_of(person), @now)
   }
 }
 
-// The wind, and everyone's round but Lucian's, go by the clock alone, whatever you've done.
+// The wind, and everyone on their round but Lucian, go by the clock alone, whatever you've done.
 pub proof fn night_carries_on(a: Game, b: Game, person: Person) {
   require identical(a.night, b.night) and a.now == b.now
 
   claim a.wind() == b.wind()
-  claim if person is not :you | :lucian and a.square_of(person) returns square {
+  claim if person is not :you | :lucian
+      and a.duty_of(person) == :on_round
+      and b.duty_of(person) == :on_round
+      and a.square_of(person) returns square {
     b.square_of(person) == square
   }
 }
@@ -195,6 +208,7 @@ pub fn Game.notebook(self) -> Notebook {
   Notebook {
     now: @now,
     whereabouts: @whereabouts(),
+    duties: @duties,
     flask: @flask,
     is_lit: @is_lit,
     present_wind: @wind(),
@@ -265,6 +279,12 @@ pub fn Game.perform(edit self, order: Order) {
       @note(:shared_punch(person))
       @stay_a_turn()
     }
+    :post(person, post) => {
+      @flask -= 1
+      @duties[Int(person)] = :on_the_way(@square, post)
+      @note(:posted(person, post))
+      @stay_a_turn()
+    }
     :set_lantern(is_lit) => {
       @is_lit = is_lit
       @note(:set_lantern(is_lit))
@@ -277,11 +297,14 @@ pub fn Game.refusal(self, order: Order) -> Refusal? {
   if @is_over() { return :night_is_over }
   match order {
     :walk(square) if square == @square => :already_there
-    :find(:you) | :talk(:you) | :offer_punch(:you) => :only_myself
+    :find(:you) | :talk(:you) | :offer_punch(:you) | :post(:you, _) => :only_myself
     :find(person) if @square_of(person) == @square => :already_there
     :offer_punch(person) if @secrets.knows(person) => :already_confided
+    :post(:lucian, _) => :rival_as_lookout
+    :post(person, _) if not @secrets.knows(person) => :has_not_confided
+    :post(_, post) if @duties.any(duty => duty.post() == post) => :post_is_taken
     :work(_) | :read_mast if not @is_lit => :too_dark
-    :work(:pour(_)) | :offer_punch(_) if @flask == 0 => :flask_is_empty
+    :work(:pour(_)) | :offer_punch(_) | :post(_, _) if @flask == 0 => :flask_is_empty
     :work(deed) => {
       deed.obstacle_from(@square, @survey.noted, @now).map(obstacle => Refusal.pointless(obstacle))
     }
@@ -295,7 +318,7 @@ pub fn Game.refusal(self, order: Order) -> Refusal? {
 fn Game.destination(self, order: Order) -> Square {
   match order {
     :walk(square) => square
-    :find(person) | :talk(person) | :offer_punch(person) => @square_of(person)
+    :find(person) | :talk(person) | :offer_punch(person) | :post(person, _) => @square_of(person)
     :wait(_) | :watch | :set_lantern(_) => @square
     :work(deed) => deed.worksite(@square)
     :fill_flask => urn_square
@@ -372,9 +395,24 @@ fn Game.pass_turn(edit self) {
   claim @is_accounted_for_since(old self)
 
   @now += 1
+  @move_lookouts()
   @run_weather()
   @run_rival()
   @observe()
+}
+
+fn Game.move_lookouts(edit self) {
+  claim @is_accounted_for_since(old self)
+
+  for person in colleagues {
+    invariant @is_accounted_for_since(old self)
+
+    before = @duty_of(person)
+    @duties[Int(person)] = before.advanced()
+    if before is :on_the_way(_, _) and @duty_of(person) is :on_watch(post) {
+      @note(:reached_post(person, post))
+    }
+  }
 }
 
 fn Game.run_weather(edit self) {

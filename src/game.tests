@@ -291,7 +291,7 @@ test "every change to the ice is your own work, or is announced with its square"
   }
 }
 
-test "nothing that you do alters the wind, or anyone's round but Lucian's" (
+test "nothing that you do alters the wind, or the round of anyone unposted but Lucian" (
   seed: Int,
   orders: List<Order>,
 ) {
@@ -300,7 +300,10 @@ test "nothing that you do alters the wind, or anyone's round but Lucian's" (
   idle.perform(:wait(busy.now))
   expect idle.wind() == busy.wind()
   for person in colleagues {
-    if person != :lucian { expect idle.square_of(person) == busy.square_of(person) }
+    is_posted = busy.entries.any(entry => entry.event is :posted(lookout, _) and lookout == person)
+    if person != :lucian and not is_posted {
+      expect idle.square_of(person) == busy.square_of(person)
+    }
   }
 }
 

@@ -6,11 +6,13 @@ import ./clock { Turn }
 import ./dance { Couple }
 import ./ice { Ice }
 import ./lake { Direction, Square }
+import ./lookouts { Duty }
 import ./sailing { Breakup }
 
 pub data Notebook {
   now: Turn,
   whereabouts: [Square; cast_size],  // The lake is so flat that every lantern can be seen.
+  duties: [Duty; cast_size],
   flask: Int,
   is_lit: Bool,
   present_wind: Direction,
@@ -24,6 +26,8 @@ pub data Notebook {
 
 pub fn Notebook.square_of(self, person: Person) -> Square { @whereabouts[Int(person)] }
 pub fn Notebook.here(self) -> Square { @square_of(:you) }
+
+pub fn Notebook.duty_of(self, person: Person) -> Duty { @duties[Int(person)] }
 
 pub fn Notebook.company(self) -> List<Person> {
   colleagues.filter(person => @square_of(person) == @here())

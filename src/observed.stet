@@ -11,6 +11,7 @@ pub spec fn Game.looks_like(self, other: Game) -> Bool {
     and @night.stones == other.night.stones
     and @square == other.square
     and every person: Person { @square_of(person) == other.square_of(person) }
+    and @duties == other.duties
     and @survey.noted == other.survey.noted
     and @survey.doubted() == other.survey.doubted()
     and @secrets == other.secrets

@@ -24,6 +24,7 @@ pub fn typed(order: Order) -> Text {
     :read_mast => "read mast"
     :talk(person) => "talk to {person.title}"
     :offer_punch(person) => "offer {person.title} punch"
+    :post(person, post) => "post {person.title} at {post.label()}"
     :set_lantern(is_lit) => if is_lit { "light" } else { "douse" }
   }
 }

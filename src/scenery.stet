@@ -1,5 +1,5 @@
 // What the lantern shows.
-import ./cast { Person }
+import ./cast { Person, colleagues }
 import ./ice { Joint }
 import ./clock { Turn, time_of }
 import ./lake { Direction, Square }
@@ -71,7 +71,7 @@ pub fn describe_place(edit page: Page, notebook: Notebook) {
   here = notebook.here()
   if not notebook.is_lit {
     page.paragraph("{here.label()}, {here.title}. Too dark to make out the ice.")
-    for person in notebook.company() { page.say("{person.title} is here, and has not noticed me.") }
+    describe_company(edit page, notebook)
     return
   }
 
@@ -86,8 +86,20 @@ pub fn describe_place(edit page: Page, notebook: Notebook) {
   })
 
   page.say("Seams: {seams.join(", ")}.")
+  describe_company(edit page, notebook)
+}
+
+fn describe_company(edit page: Page, notebook: Notebook) {
   for person in notebook.company() {
-    page.say("{person.title} {pastimes(person)[notebook.now / 4 % 3]}")
+    doing = if notebook.duty_of(person) is :on_watch(_) {
+      "is here, on watch."
+    } else if notebook.is_lit {
+      pastimes(person)[notebook.now / 4 % 3]
+    } else {
+      "is here, and has not noticed me."
+    }
+
+    page.say("{person.title} {doing}")
   }
 }
 
@@ -114,6 +126,16 @@ pub fn list_people(edit page: Page, notebook: Notebook) {
     stone = "{person.stone}, {notebook.stones.of(person).label()}"
     page.line("{who.pad_end(30)}{notebook.square_of(person).label().pad_end(8)}{stone}")
   }
+
+  lookouts = colleagues.filter_map(person => {
+    duty = notebook.duty_of(person)
+    post = try duty.post()
+    some(
+      "{person.title} {if duty is :on_watch(_) { "at" } else { "on the way to" }} {post.label()}"
+    )
+  })
+
+  if not lookouts.is_empty() { page.paragraph("Lookouts: {lookouts.join(", ")}.") }
 }
 
 fn joint_state(joint: Joint, now: Turn) -> Text {

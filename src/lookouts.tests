@@ -1,0 +1,111 @@
+// These play whole lines, and check the words that a player reads.
+import ./cast { colleagues }
+import ./deal { deal }
+import ./fixtures { plain_night }
+import ./player { entries_on, unwrapped }
+import ./session { Session }
+
+// Night 5 after these lines, which are separated by semicolons.
+fn night_five(lines: Str) -> Session {
+  var session = Session(deal(5))
+  for line in lines.split(';') { _ = session.answer(line) }
+  session
+}
+
+fn Session.entries(edit self, line: Str) -> List<Text> { entries_on(@answer(line)) }
+fn Session.reply(edit self, line: Str) -> Text { unwrapped(@answer(line)) }
+
+fn Session.expect_refused(edit self, line: Str, reason: Str) {
+  before = copy self
+  expect @reply(line) == reason
+  expect self == before
+}
+
+test "a lookout sets out at once, and is on watch on arriving" {
+  var session = night_five("offer Mei punch")
+  expect session.answer("post Mei at B2").lines == [
+    "20:10  Posted Mei at B2, with a cup of punch against the cold.",
+    "20:20  Mei moved on, to B4.",
+    "",
+    "[20:20 | C4 | wind from the north | 1 cup of punch | lantern lit]",
+  ]
+  expect session.answer("people").lines.last_items(2) == ["", "Lookouts: Mei on the way to B2."]
+  expect session.entries("watch") == ["20:20 Kept watch.", "20:40 Mei is on watch at B2."]
+  expect session.reply("people").contains("Mei, shrimp biologist B2")
+  expect session.reply("people").ends_with("Lookouts: Mei at B2.")
+  expect session.reply("go B2").contains("west open. Mei is here, on watch. [21:10 |")
+}
+
+test "a posting is refused on the spot, for the first reason that applies" {
+  not_confided = "Only someone who has confided would stand in the cold for me."
+  var session = night_five("")
+  session.expect_refused("post Gus at B2", not_confided)
+
+  // Odile's word makes Mei's hope only presumable.
+  _ = session.answer("offer Odile punch")
+  session.expect_refused("post Mei at B2", not_confided)
+
+  expect session.entries("post odile c4") == [
+    "20:10 Posted Odile at C4, with a cup of punch against the cold.",
+    "20:20 Odile is on watch at C4.",
+  ]
+  session.expect_refused("post Odile at C4", "That post is taken.")
+
+  _ = session.answer("offer Gus punch")
+  session.expect_refused("post me at C4", "I am right here, and have nothing to declare.")
+  session.expect_refused("post Lucian at C4", "That would be setting the fox to watch the ice.")
+  session.expect_refused("post Mei at C4", not_confided)
+  session.expect_refused("post Gus at C4", "That post is taken.")
+  session.expect_refused("post Gus at B2", "The flask is empty. I can FILL it at the urn (C4).")
+  expect session.reply("look").contains("Odile is here, on watch. Gus is here, whisking")
+}
+
+test "Lucian can't be posted even once he has confided" {
+  var session = night_five("offer Lucian punch")
+  session.expect_refused("post Lucian at B2", "That would be setting the fox to watch the ice.")
+}
+
+test "a post is taken while its lookout is still on the way" {
+  var session = night_five("offer Mei punch; offer Gus punch; post Mei at A1")
+  session.expect_refused("post Gus at A1", "That post is taken.")
+}
+
+test "a lookout can be posted in the dark, and is company like anyone else" {
+  var session = night_five("douse; go C3; watch")
+  expect session.entries("post Gus at A2") == [
+    "21:30 Posted Gus at A2, with a cup of punch against the cold.",
+    "21:40 Gus moved on, to B3.",
+  ]
+  expect session.reply("go A2")
+    .contains("make out the ice. Gus is here, on watch. Juno is here, and has not noticed me.")
+  _ = session.answer("talk Juno")
+  expect session.entries("talk Juno")[0]
+    == "22:20 Juno starts to say something, sees Gus, and makes it a cough."
+  expect not session.game.secrets.knows(:juno)
+}
+
+test "a posting includes the walk, and PEOPLE lists the lookouts by the roster" {
+  var session = night_five("offer Juno punch; post Juno at D2; offer Gus punch; fill")
+  expect session.entries("post Gus at E2") == [
+    "20:50 Proceeded to D4.",
+    "20:50 Posted Gus at E2, with a cup of punch against the cold.",
+    "21:00 Gus moved on, to E4.",
+    "21:00 Mei came by.",
+  ]
+  expect session.reply("people").ends_with("Lookouts: Gus on the way to E2, Juno at D2.")
+}
+
+test "a long list of lookouts is wrapped" {
+  var session = Session(plain_night())
+  for at, person in colleagues.filter(person => person != :lucian) {
+    for line in ["offer {person.name}", "post {person.name} {Square.all[at].name}", "fill"] {
+      _ = session.answer(line)
+    }
+  }
+
+  expect session.answer("people").lines.last_items(3) == [
+    "",
+    "Lookouts: Odile at A1, Tully at B1, Gus at C1, Juno at D1, Mei at E1, Kwame on",
+    "the way to A2.",
+  ]
+}
