@@ -30,6 +30,7 @@ const help_rows: List<(Text, Text)> = [
   ("talk to Mei", "People drop a hint at first, and confide later if we're alone."),
   ("offer Mei punch", "Costs a cup, and gets the secret at once."),
   ("post Mei at B2", "Make a lookout of someone who has confided. Costs a cup."),
+  ("dismiss Mei", "Wave a lookout off watch, from anywhere. Takes no time."),
   ("douse, light", "In the dark I can overhear people talking to their own stones."),
   ("saw east, saw B2-C2", "Cut a seam open. Takes 20 minutes."),
   ("freeze north", "Close a seam. Takes 10 minutes, and holds after 30."),

@@ -99,6 +99,7 @@ pub fn parse(line: Str, here: Square, now: Turn) -> Command {
     "talk" | "ask" | "t" => :order(:talk(parse_person(rest)))
     "offer" | "give" => :order(:offer_punch(parse_person(rest)))
     "post" => :order(parse_post(rest))
+    "dismiss" => :order(:dismiss(parse_person(rest)))
     "light" => alone(:order(:set_lantern(true)), rest)
     "douse" | "extinguish" => alone(:order(:set_lantern(false)), rest)
     "wait" | "z" => :order(:wait(parse_wait(rest, now)))

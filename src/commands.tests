@@ -75,6 +75,8 @@ expect read(
   each("post Mei at the mast", "post Mei north", "post Mei here", "post Mei at B2 for")
 ) fails :post_whom
 
+expect read("dismiss Mei") == :order(:dismiss(:mei))
+expect read(each("dismiss", "dismiss Mei at B2")) fails :which_person
 expect read(each("douse the lantern", "extinguish my light")) == :order(:set_lantern(false))
 expect read(each("light my lamp", "light it up", "light on")) == :order(:set_lantern(true))
 expect read(each("fill up", "refill the flask with punch at the urn")) == :order(:fill_flask)
@@ -109,7 +111,7 @@ expect read(each("touch", "push", "pull", "kick", "take", "lift", "nudge")) == :
 const small_words: List<Text> = ["the", "a", "to", "on", "in", "for", "with", "and"]
 
 const other_words: List<Text> = """
-  go move find talk offer post light douse wait sleep watch fill read saw freeze pour quit
+  go move find talk offer post dismiss light douse wait sleep watch fill read saw freeze pour quit
   north b2 c2 mast urn mei 30 -30 ice seam punch cup flask lantern here out xyzzy
   """.words()
   .map(word => Text(word))
@@ -130,6 +132,7 @@ fn words_meaning(command: Command) -> Text? {
     :order(:talk(person)) => "talk {person.name}"
     :order(:offer_punch(person)) => "offer cup punch {person.name}"
     :order(:post(person, post)) => "post {person.name} {post.name}"
+    :order(:dismiss(person)) => "dismiss {person.name}"
     :order(:set_lantern(true)) => "light lantern here on"
     :order(:set_lantern(false)) => "douse lantern light here"
     :quit => "quit"

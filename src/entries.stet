@@ -54,6 +54,7 @@ fn event_text(event: Event, hopes: Pairing) -> Text {
     :posted(person, post) =>
       "Posted {person.title} at {post.label()}, with a cup of punch against the cold."
     :reached_post(person, post) => "{person.title} is on watch at {post.label()}."
+    :dismissed(person) => "Waved {person.title} off watch."
     :set_lantern(true) => "Lit the lantern."
     :set_lantern(false) => "Doused the lantern. This is to save fuel."
     :wind_veered(wind) => "Wind veered. Now from the {wind.name}."
@@ -115,6 +116,7 @@ pub fn refusal_text(refusal: Refusal) -> Text {
     :rival_as_lookout => "That would be setting the fox to watch the ice."
     :has_not_confided => "Only someone who has confided would stand in the cold for me."
     :post_is_taken => "That post is taken."
+    :not_a_lookout => "That isn't one of my lookouts."
     :too_dark => "Not in the dark. I should LIGHT the lantern."
     :lantern_is_already(true) => "The lantern is lit already."
     :lantern_is_already(false) => "The lantern is out already."

@@ -37,6 +37,7 @@ pub type Order =
   | talk(Person)
   | offer_punch(Person)
   | post(Person, Square)
+  | dismiss(Person)
   | set_lantern(is_lit: Bool)
 
 pub type Refusal =
@@ -50,6 +51,7 @@ pub type Refusal =
   | rival_as_lookout
   | has_not_confided
   | post_is_taken
+  | not_a_lookout
   | too_dark
   | lantern_is_already(is_lit: Bool)
 
@@ -68,6 +70,7 @@ pub type Event =
   | overheard(Person)
   | posted(Person, Square)
   | reached_post(Person, Square)
+  | dismissed(Person)
   | set_lantern(is_lit: Bool)
   | wind_veered(Direction)
   | heard_snap(SnapKind, Square)
@@ -285,6 +288,10 @@ pub fn Game.perform(edit self, order: Order) {
       @note(:posted(person, post))
       @stay_a_turn()
     }
+    :dismiss(person) => {
+      @duties[Int(person)] = :returning(@square_of(person))
+      @note(:dismissed(person))
+    }
     :set_lantern(is_lit) => {
       @is_lit = is_lit
       @note(:set_lantern(is_lit))
@@ -303,6 +310,7 @@ pub fn Game.refusal(self, order: Order) -> Refusal? {
     :post(:lucian, _) => :rival_as_lookout
     :post(person, _) if not @secrets.knows(person) => :has_not_confided
     :post(_, post) if @duties.any(duty => duty.post() == post) => :post_is_taken
+    :dismiss(person) if @duty_of(person).post() is none => :not_a_lookout
     :work(_) | :read_mast if not @is_lit => :too_dark
     :work(:pour(_)) | :offer_punch(_) | :post(_, _) if @flask == 0 => :flask_is_empty
     :work(deed) => {
@@ -319,7 +327,7 @@ fn Game.destination(self, order: Order) -> Square {
   match order {
     :walk(square) => square
     :find(person) | :talk(person) | :offer_punch(person) | :post(person, _) => @square_of(person)
-    :wait(_) | :watch | :set_lantern(_) => @square
+    :wait(_) | :watch | :dismiss(_) | :set_lantern(_) => @square
     :work(deed) => deed.worksite(@square)
     :fill_flask => urn_square
     :read_mast => mast_square
@@ -408,7 +416,7 @@ fn Game.move_lookouts(edit self) {
     invariant @is_accounted_for_since(old self)
 
     before = @duty_of(person)
-    @duties[Int(person)] = before.advanced()
+    @duties[Int(person)] = before.advanced(@night.round_of(person), @now)
     if before is :on_the_way(_, _) and @duty_of(person) is :on_watch(post) {
       @note(:reached_post(person, post))
     }

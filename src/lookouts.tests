@@ -1,5 +1,5 @@
 // These play whole lines, and check the words that a player reads.
-import ./cast { colleagues }
+import ./cast { Person, colleagues }
 import ./deal { deal }
 import ./fixtures { plain_night }
 import ./player { entries_on, unwrapped }
@@ -108,4 +108,41 @@ test "a long list of lookouts is wrapped" {
     "Lookouts: Odile at A1, Tully at B1, Gus at C1, Juno at D1, Mei at E1, Kwame on",
     "the way to A2.",
   ]
+}
+
+const not_a_lookout = "That isn't one of my lookouts."
+
+test "a dismissal takes no time, and the lookout walks back to their round" {
+  var session = night_five("offer Mei punch; post Mei at B2; watch; go B2")
+  expect session.reply("dismiss Mei")
+    == "21:10 Waved Mei off watch. [21:10 | B2 | wind from the north | 1 cup of punch | lantern lit]"
+  session.expect_refused("dismiss Mei", not_a_lookout)
+  expect not session.reply("look").contains("on watch")
+  expect session.entries("wait 30") == [
+    "21:10 Waited.",
+    "21:20 Odile came by.",
+    "21:20 Mei moved on, to C2.",
+    "21:30 Odile moved on, to B1.",
+  ]
+  expect session.reply("people").contains("Mei, shrimp biologist E2")
+  expect session.reply("people").ends_with("Control Sample, E2")
+}
+
+test "only a lookout can be dismissed" {
+  var session = night_five("offer Mei punch")
+  session.expect_refused("dismiss {each(Person.all).name}", not_a_lookout)
+}
+
+test "a lookout can be dismissed from afar and on the way, which frees the post" {
+  var session = night_five("offer Mei punch; offer Gus punch; post Mei at A1; fill")
+  expect session.entries("dismiss Mei") == ["20:40 Waved Mei off watch."]
+  _ = session.answer("post Gus at A1")
+  expect session.reply("people").ends_with("Lookouts: Gus on the way to A1.")
+}
+
+test "a lookout spoils my eavesdropping until they've been dismissed and have gone" {
+  var session = night_five("douse; go C3; watch; post Gus at A2; go A2; talk Juno; talk Juno")
+  expect session.entries("dismiss Gus") == ["22:30 Waved Gus off watch."]
+  expect not session.game.secrets.knows(:juno)
+  expect session.entries("watch")[1].starts_with("22:40 Juno has not seen me")
 }

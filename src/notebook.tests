@@ -70,7 +70,7 @@ fn stays_south(order: Order) -> Bool {
   match order {
     :walk(square) | :work(:pour(square)) => square.row() >= 2
     :work(:saw(worked) | :freeze(worked)) => worked.near.row() >= 2
-    :wait(_) | :watch | :fill_flask | :set_lantern(_) => true
+    :wait(_) | :watch | :dismiss(_) | :fill_flask | :set_lantern(_) => true
     :find(_) | :talk(_) | :offer_punch(_) | :post(_, _) | :read_mast => false
   }
 }

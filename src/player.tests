@@ -25,6 +25,7 @@ pub fn typed(order: Order) -> Text {
     :talk(person) => "talk to {person.title}"
     :offer_punch(person) => "offer {person.title} punch"
     :post(person, post) => "post {person.title} at {post.label()}"
+    :dismiss(person) => "dismiss {person.title}"
     :set_lantern(is_lit) => if is_lit { "light" } else { "douse" }
   }
 }

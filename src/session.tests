@@ -201,7 +201,7 @@ test "a job that's somewhere else begins with the walk there" {
   expect reply(["pour a4"]).starts_with("20:20 Proceeded to A4. 20:20 Spilled one cup")
 }
 
-const vocabulary: List<Text> = "saw freeze pour suppose go talk offer post wait watch douse light fill read hint look n e a1 b1 b2 mei me lucian gerald 20 -".words()
+const vocabulary: List<Text> = "saw freeze pour suppose go talk offer post dismiss wait watch douse light fill read hint look n e a1 b1 b2 mei me lucian gerald 20 -".words()
   .map(word => Text(word))
 
 test "no line breaks the game, or runs off the page" (lines: List<List<u8>>, noise: Text) {
