@@ -94,4 +94,13 @@ pub fn write_rules(edit page: Page) {
       reaches his seam before he has finished.
       """,
   )
+  page.hang(
+    "7. ",
+    """
+      LOOKOUTS. Anyone who has confided, except Lucian, will walk to a post and stay until sunrise,
+      unless posted elsewhere or dismissed. Once there, they call any change in that square's seams,
+      and their lantern stops Lucian as mine does. They are still company, and can spoil a private
+      talk. WATCH waits for the next news, from them or from anywhere.
+      """,
+  )
 }

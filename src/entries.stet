@@ -68,14 +68,19 @@ fn event_text(event: Event, hopes: Pairing) -> Text {
       noise = if errand.joint is :open { "Incompetent sawing" } else { "Furtive slopping of slush" }
       "{noise} from {errand.seam.near.label()}. At that rate he'll be half an hour."
     }
-    :rival(:caught) => """
+    :rival(:caught(:you)) => """
       Raised the lantern on Lucian, crouched over a seam. He says that he has dropped a contact lens,
       and leaves to look for it elsewhere. No harm done.
       """
+    :rival(:caught(lookout)) =>
+      "{lookout.title} has raised a lantern on Lucian. He remembers an appointment."
     :rival(:finished(errand)) =>
       "The noise at {errand.seam.near.label()} has stopped. A smug cough."
-    :found_changed(seam, :open) => "{seam.label()} is open water now. Survey corrected."
-    :found_changed(seam, :closed(_)) => "{seam.label()} has closed. Survey corrected."
+    :found_changed(seam, joint, finder) => {
+      change = if joint is :open { "is open water now" } else { "has closed" }
+      correction = "{seam.label()} {change}. Survey corrected."
+      if finder == :you { correction } else { "{finder.title} calls: {correction}" }
+    }
     :thwarted(refusal) => "Thought again. {refusal_text(refusal)}"
   }
 }

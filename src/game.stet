@@ -22,6 +22,9 @@ const longest_attentive_wait = 3
 // A watch that's begun before 05:00 stops then, to leave time for any last work.
 const last_call: Turn = 54
 
+// Of those who could report a thing, the first does.
+const observers: List<Person> = [Person.you][..] + colleagues
+
 pub const flask_size = 3
 pub type Flask = Int where 0 <= it <= flask_size  // in cups
 
@@ -75,7 +78,7 @@ pub type Event =
   | wind_veered(Direction)
   | heard_snap(SnapKind, Square)
   | rival(Mischief)
-  | found_changed(Seam, Joint)
+  | found_changed(Seam, Joint, by: Person)
   | thwarted(Refusal)  // by something that happened on the way
 
 pub data Entry { at: Turn, event: Event }
@@ -295,7 +298,7 @@ pub fn Game.perform(edit self, order: Order) {
     :set_lantern(is_lit) => {
       @is_lit = is_lit
       @note(:set_lantern(is_lit))
-      if is_lit { @observe() }
+      if is_lit { @look_around(:you) }
     }
   }
 }
@@ -439,39 +442,70 @@ fn Game.run_weather(edit self) {
 fn Game.run_rival(edit self) {
   claim @is_accounted_for_since(old self)
 
-  lantern = if @is_lit { some(@square) } else { none }
-  mischief = @rival.act(@night, @survey.actual, @now, lantern) else return
+  for person in observers {
+    invariant identical(self, old self)
+
+    if @catch_rival(person) { return }
+  }
+
+  mischief = @rival.act(@night, @survey.actual, @now) else return
   if mischief is :finished(errand) { @survey.disturb(errand.seam, errand.joint) }
   @note(:rival(mischief))
+}
+
+// Where this person has a lantern on the ice. Yours has to be lit, and a lookout has to be on
+// watch.
+fn Game.lantern_of(self, person: Person) -> Square? {
+  if person == :you {
+    return if @is_lit { some(@square) } else { none }
+  }
+
+  if @duty_of(person) is :on_watch(post) { post } else { none }
+}
+
+// Returns whether this person's lantern has put Lucian off.
+fn Game.catch_rival(edit self, person: Person) -> Bool {
+  lantern = @lantern_of(person) else return false
+  is_caught = @rival.give_up_if_seen(lantern)
+  if is_caught { @note(:rival(:caught(by: person))) }
+  is_caught
 }
 
 fn Game.observe(edit self) {
   claim @is_accounted_for_since(old self)
   claim not @lets_rival_meddle_in_the_light()
 
-  // You see the seams around your own square if the lantern is lit, and no others.
+  if not @is_lit { @eavesdrop() }
+  for person in observers {
+    invariant @is_accounted_for_since(old self)
+
+    @look_around(person)
+  }
+}
+
+fn Game.look_around(edit self, person: Person) {
+  claim @is_accounted_for_since(old self)
+
+  // A lantern shows the seams around its own square, and no others.
   claim every seam: Seam {
     @survey.noted.joint(seam)
-      == if @is_lit and seam.touches(@square) {
+      == if @lantern_of(person) is some(lantern) and seam.touches(lantern) {
         @survey.actual.joint(seam)
       } else {
         (old @survey).noted.joint(seam)
       }
   }
 
-  if @is_lit {
-    corrected = @survey.inspect(@square)
-    for done, seam in corrected {
-      invariant (old @entries).is_prefix_of(@entries) and @entries.size == old @entries.size + done
-      invariant every at in 0..done { @entries[old @entries.size + at].event.shows(corrected[at]) }
+  lantern = @lantern_of(person) else return
+  corrected = @survey.inspect(lantern)
+  for done, seam in corrected {
+    invariant (old @entries).is_prefix_of(@entries) and @entries.size == old @entries.size + done
+    invariant every at in 0..done { @entries[old @entries.size + at].event.shows(corrected[at]) }
 
-      @note(:found_changed(seam, @survey.noted.joint(seam)))
-    }
-
-    if @rival.give_up_if_seen(@square) { @note(:rival(:caught)) }
-  } else {
-    @eavesdrop()
+    @note(:found_changed(seam, @survey.noted.joint(seam), by: person))
   }
+
+  _ = @catch_rival(person)
 }
 
 // Someone who thinks that they're alone with their stone tells it everything.

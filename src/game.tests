@@ -163,7 +163,7 @@ test "the ice cracks while you're away, and you hear where, but need light to se
   game.perform(:walk(:a1))
   expect game.survey.noted == game.night.dusk_ice
   game.perform(:set_lantern(true))
-  expect game.entries.last()?.event == :found_changed(seam(:a1, :b1), :open)
+  expect game.entries.last()?.event == :found_changed(seam(:a1, :b1), :open, by: :you)
 }
 
 test "work is dropped if the weather does it while you walk there" {
@@ -212,7 +212,7 @@ test "a lit lantern on either side of the seam puts Lucian off, and a dark one d
   game.perform(:walk(each(target.near, target.far)))
   if not is_lit { game.perform(:set_lantern(false)) }
   game.perform(:wait(sunrise))
-  expect game.entries.any(entry => entry.event == :rival(:caught)) == is_lit
+  expect game.entries.any(entry => entry.event == :rival(:caught(by: :you))) == is_lit
   expect (happy_couples(game) == 4) == is_lit
 }
 
@@ -227,7 +227,7 @@ test "Lucian is put off at once, even if the lantern is gone a turn later" {
   game.perform(:set_lantern(true))
   game.perform(each(Order.set_lantern(false), :walk(:e4)))
   game.perform(:wait(sunrise))
-  expect game.entries.any(entry => entry.event == :rival(:caught))
+  expect game.entries.any(entry => entry.event == :rival(:caught(by: :you)))
   expect happy_couples(game) == 4
 }
 
@@ -318,7 +318,7 @@ test "whatever you do, every veer, gust, frost and sortie comes at its time" (
   expect times_of(game, event => event == :rival(:set_out)) == night.sorties
 
   // Each sortie ends one way or the other, by 04:10.
-  endings = times_of(game, event => event is :rival(:caught | :finished(_)))
+  endings = times_of(game, event => event is :rival(:caught(_) | :finished(_)))
   expect endings.size == 3 and endings[2] <= 49
 
   // In each turn the weather comes first, and then the work that's entered at that time.
@@ -359,7 +359,7 @@ test "an order is dropped after its walk only because of something learned on th
   entries_before = game.entries.size
   game.perform(last) catch _ {}
   events = game.entries[entries_before..].map(entry => entry.event)
-  expect events.any(event => event is :found_changed(_, _) | :overheard(_))
+  expect events.any(event => event is :found_changed(_, _, _) | :overheard(_))
     or not events.any(event => event is :thwarted(_))
 }
 

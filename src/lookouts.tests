@@ -146,3 +146,77 @@ test "a lookout spoils my eavesdropping until they've been dismissed and have go
   expect not session.game.secrets.knows(:juno)
   expect session.entries("watch")[1].starts_with("22:40 Juno has not seen me")
 }
+
+const first_alarms: List<Text> = [
+  "21:50 Wind veered. Now from the east.",
+  "21:50 A gust, and a long crack like a rifle shot, from D2.",
+  "21:50 Lucian's lantern has left its round. He is whistling, and the spare saw is missing.",
+]
+
+fn Session.doubted(self) -> List<Square> { @game.notebook().doubted }
+
+test "a lookout calls a crack and stops Lucian from the far side, though my lantern is out" {
+  var session = night_five("offer Juno punch; post Juno at E2; douse; watch")
+  expect session.entries("watch")[1..]
+    == first_alarms + ["21:50 Juno calls: D2-E2 is open water now. Survey corrected."]
+
+  // She can't see D2's other seams, so it stays in doubt.
+  expect session.answer("map").lines[3] == "2   [ J   ]   [     ]   [     ]   [  ?  ]   [ Y   ]"
+  expect session.entries("watch")[1..]
+    == ["22:20 Juno has raised a lantern on Lucian. He remembers an appointment."]
+}
+
+test "of two lookouts at one seam, only the first on the roster reports" {
+  var session =
+    night_five("offer Juno punch; post Juno at D2; offer Gus punch; fill; post Gus at E2")
+  expect session.entries("wait 60")[2..]
+    == first_alarms + ["21:50 Gus calls: D2-E2 is open water now. Survey corrected."]
+  expect session.doubted().is_empty()
+  expect session.entries("watch")[1..]
+    == ["22:20 Gus has raised a lantern on Lucian. He remembers an appointment."]
+}
+
+test "a lookout who arrives as Lucian would finish is in time" {
+  var session = night_five("offer Gus punch; wait 140; post Gus at D2")
+  expect session.entries("watch") == [
+    "22:40 Kept watch.",
+    "23:00 Gus is on watch at D2.",
+    "23:00 Gus has raised a lantern on Lucian. He remembers an appointment.",
+    "23:00 Gus calls: D2-E2 is open water now. Survey corrected.",
+  ]
+  expect session.doubted().is_empty()
+}
+
+test "a lookout who is only passing neither looks nor catches" {
+  var session = night_five("offer Gus punch; wait 140; post Gus at D1")
+  expect session.entries("watch")[1..] == ["23:00 The noise at D2 has stopped. A smug cough."]
+  expect session.game.square_of(:gus) == :d2
+  expect session.entries("watch")[1..] == ["23:10 Gus is on watch at D1."]
+  expect session.doubted() == [:d2]
+}
+
+test "a lookout can be posted elsewhere, and I report before they do" {
+  var session = night_five("offer Gus punch; wait 140; post Gus at D1; watch; watch")
+  expect session.entries("post Gus at D2") == [
+    "23:40 D2-E2 has closed. Survey corrected.",
+    "23:50 Proceeded to D1.",
+    "23:50 Posted Gus at D2, with a cup of punch against the cold.",
+    "00:00 Gus is on watch at D2.",
+    "00:00 Lucian's lantern has left its round. He is whistling, and the spare saw is missing.",
+    "00:00 Gus moved on, to D2.",
+  ]
+  [_, caught] = session.entries("watch") else panic("he's caught once")
+  expect caught.starts_with("00:40 Raised the lantern on Lucian")
+  expect session.reply("people").ends_with("Lookouts: Gus at D2.")
+}
+
+test "a lookout calls a seam that has closed" {
+  var session = night_five("offer Gus punch; wait 170; post Gus at E2")
+  expect session.reply("wait 80").contains("Gus calls: D2-E2 has closed. Survey corrected.")
+}
+
+test "a dismissed lookout neither looks nor catches" {
+  var session = night_five("offer Juno punch; post Juno at E2; wait 80; dismiss Juno")
+  expect session.entries("watch")[1..] == first_alarms
+  expect session.entries("watch")[1].starts_with("22:30 Furtive slopping of slush from D2.")
+}

@@ -48,7 +48,7 @@ spec fn Game.has_learned_only_by_entries_since(self, before: Game) -> Bool {
 
 spec fn Event.shows(self, seam: Seam) -> Bool {
   match self {
-    :worked(:saw(seen) | :freeze(seen)) | :found_changed(seen, _) => seen == seam
+    :worked(:saw(seen) | :freeze(seen)) | :found_changed(seen, _, _) => seen == seam
     else => false
   }
 }

@@ -1,4 +1,5 @@
 // Lucian, who has bet that nobody will get the partner they want, and means to collect.
+import ./cast { Person }
 import ./clock { Turn, sunrise }
 import ./dance { Finish, pair_off }
 import ./ice { Ice, Joint }
@@ -12,7 +13,7 @@ const meddling_turns = 3
 // He goes to the near side of the seam, and leaves it as `joint` says.
 pub data Errand { seam: Seam, joint: Joint, turns_worked: Int = 0 }
 
-pub type Mischief = set_out | began(Errand) | caught | finished(Errand)
+pub type Mischief = set_out | began(Errand) | caught(by: Person) | finished(Errand)
 
 pub type Rival { pub readonly square: Square, pub readonly errand: Errand? = none }
 
@@ -25,10 +26,8 @@ pub fn Rival.give_up_if_seen(edit self, lantern: Square) -> Bool {
   is_seen
 }
 
-// Takes his turn. `lantern` is where yours is, if it's lit.
-pub fn Rival.act(edit self, night: Night, ice: Ice, now: Turn, lantern: Square?) -> Mischief? {
-  if lantern is some(square) and @give_up_if_seen(square) { return :caught }
-
+// Takes his turn, which he loses if he has just been caught.
+pub fn Rival.act(edit self, night: Night, ice: Ice, now: Turn) -> Mischief? {
   edit errand = @errand else {
     if night.sorties.has(now) {
       @errand = worst_errand(night, ice, now)
