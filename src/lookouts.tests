@@ -1,8 +1,10 @@
-// These play whole lines, and check the words that a player reads.
+// These play whole lines, on night 5 and then on generated nights.
 import ./cast { Person, colleagues }
 import ./deal { deal }
 import ./fixtures { plain_night }
-import ./player { entries_on, unwrapped }
+import ./game { Entry, Game, Order }
+import ./lake { all_seams }
+import ./player { drawn_night, entries_on, typed, unwrapped }
 import ./session { Session }
 
 // Night 5 after these lines, which are separated by semicolons.
@@ -219,4 +221,149 @@ test "a dismissed lookout neither looks nor catches" {
   var session = night_five("offer Juno punch; post Juno at E2; wait 80; dismiss Juno")
   expect session.entries("watch")[1..] == first_alarms
   expect session.entries("watch")[1].starts_with("22:30 Furtive slopping of slush from D2.")
+}
+
+// A generated posting would nearly always be refused, so `recruit` sees to the secret and the cup.
+type Move = recruit(Person, Square) | dismiss(Person) | order(Order)
+
+fn Move.lines(self) -> List<Text> {
+  match self {
+    :recruit(person, post) => [
+      "offer {person.name}",
+      "post {person.name} {post.name}",
+      "fill",
+      "post {person.name} {post.name}",
+    ]
+    :dismiss(person) => ["dismiss {person.name}"]
+    :order(order) => [typed(order)]
+  }
+}
+
+// A plain model of one colleague, who goes by the entries that post and dismiss them.
+data Walker { square: Square, post: Square? = none, is_on_watch: Bool = false }
+
+// Where each colleague but Lucian is at the end of each turn so far.
+fn modeled_walks(game: Game) -> List<Map<Person, Walker>> {
+  var walkers = Map.of(
+    colleagues.filter(person => person != :lucian),
+    person => (person, Walker { square: game.night.round_of(person).square_at(0) }),
+  )
+
+  var turns: List<Map<Person, Walker>> = [walkers]
+  for turn in 1..=game.now {
+    for entry in game.entries.filter(entry => entry.at == turn - 1) {
+      if entry.event is :posted(person, post) { walkers[person].post = post }
+      if entry.event is :dismissed(person) { walkers[person].post = none }
+    }
+
+    for person, edit walker in walkers {
+      goal = walker.post else game.night.round_of(person).square_at(turn)
+      walker.square = walker.square.step_toward(goal)
+      walker.is_on_watch = walker.post == walker.square
+    }
+
+    turns.push(walkers)
+  }
+
+  turns
+}
+
+// Plays the moves and then the rest of the night, and checks the game after every line.
+fn play_out(seed: Int, moves: [Move], check: fn(Game)) -> Game {
+  var session = Session(drawn_night(seed))
+  for line in moves.flat_map(move => move.lines()) + List.filled(10, "wait 60") {
+    if session.is_over() { break }
+    _ = session.answer(line)
+    check(session.game)
+  }
+
+  session.game
+}
+
+test "everyone walks as a plain model does, and each arrival is entered once" (
+  seed: Int,
+  moves: List<Move>,
+) {
+  game = play_out(seed, moves, so_far => {
+    for person, walker in modeled_walks(so_far)[so_far.now] {
+      expect so_far.square_of(person) == walker.square
+    }
+  })
+
+  walks = modeled_walks(game)
+  var arrivals = List<Entry>()
+  for turn in 1..=game.now {
+    for person, walker in walks[turn] {
+      posting = Entry { at: turn - 1, event: :posted(person, walker.square) }
+      if walker.is_on_watch
+          and (not walks[turn - 1][person].is_on_watch or game.entries.has(posting)) {
+        arrivals.push(Entry { at: turn, event: :reached_post(person, walker.square) })
+      }
+    }
+  }
+
+  expect game.entries.filter(entry => entry.event is :reached_post(_, _)) == arrivals
+}
+
+test "Lucian neither starts nor finishes beside a lookout, and only one on watch catches him" (
+  seed: Int,
+  moves: List<Move>,
+) {
+  game = play_out(seed, moves, _ => {})
+  walks = modeled_walks(game)
+  for entry in game.entries {
+    if entry.event is :rival(:began(errand) | :finished(errand)) {
+      expect not walks[entry.at].any(
+        (_, walker) => walker.is_on_watch and errand.seam.touches(walker.square)
+      )
+    }
+
+    if entry.event is :rival(:caught(person)) and person != :you {
+      expect walks[entry.at][person].is_on_watch
+    }
+  }
+
+  expect game.entries.count(entry => entry.event is :rival(:caught(_) | :finished(_))) == 3
+}
+
+test "a lookout's calls are all news, all of their own post, and keep my notes of it true" (
+  seed: Int,
+  moves: List<Move>,
+) {
+  game = play_out(seed, moves, so_far => {
+    for person in colleagues {
+      :on_watch(post) = so_far.duty_of(person) else continue
+      expect not so_far.survey.is_in_doubt(post)
+      for seam in all_seams.filter(seam => seam.touches(post)) {
+        expect so_far.survey.noted.joint(seam) == so_far.survey.actual.joint(seam)
+      }
+    }
+  })
+
+  // The ice and the notes are replayed from the entries.
+  walks = modeled_walks(game)
+  var actual = copy game.night.dusk_ice, noted = copy game.night.dusk_ice
+  for entry in game.entries {
+    match entry.event {
+      :worked(deed) => {
+        deed.apply(edit actual, entry.at)
+        deed.apply(edit noted, entry.at)
+      }
+      :heard_snap(kind, _) => for snap in game.night.weather.snaps {
+        if snap.kind == kind { actual.set_joint(snap.seam, snap.joint()) }
+      }
+      :rival(:finished(errand)) => actual.set_joint(errand.seam, errand.joint)
+      :found_changed(seam, joint, finder) => {
+        expect joint == actual.joint(seam) and joint != noted.joint(seam)
+        if walks[entry.at].get(finder) is some(lookout) {
+          expect lookout.is_on_watch and seam.touches(lookout.square)
+        }
+
+        noted.set_joint(seam, joint)
+      }
+      else => {}
+    }
+  }
+
+  expect actual == game.survey.actual and noted == game.survey.noted
 }

@@ -80,6 +80,14 @@ test "no reply depends on a crack that you never go near" (seed: Int, orders: Li
   twins.expect_alike(["wait"] + orders.filter(stays_south).map(typed))
 }
 
+test "a lookout tells the twins apart only from a post beside the crack" {
+  post = each(Square.all)
+  var twins = cracked_twins(plain_night(), :c1)
+  twins.expect_alike(["offer gus", "post gus {post.name}"])
+  expect twins.agree("wait 90") == (post is not :c1 | :d1 | :c2)
+  expect twins.agree("map") == (post is not :c1 | :d1 | :c2)
+}
+
 // The people with the same number hope for each other.
 fn hopes_by_number(numbers: [Int; cast_size]) -> Pairing {
   var points = [Point { x: 0, y: 0 }; cast_size]
