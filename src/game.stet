@@ -99,6 +99,7 @@ pub type Game {
 
 pub fn Game.new(take night: Night) -> Game {
   claim not result.lets_rival_meddle_in_the_light()
+  claim every person: Person { result.duty_of(person) == :on_round }
 
   Game { survey: Survey(night.dusk_ice), rival: Rival(night), night }
 }
@@ -116,6 +117,16 @@ pub fn Game.square_of(self, person: Person) -> Square {
   }
 }
 
+// Whoever is on their round is where it has them, which holds for all but Lucian until they're
+// posted.
+pub proof fn rounds_are_kept(game: Game, person: Person) {
+  require person is not :you | :lucian and game.duty_of(person) == :on_round
+
+  claim if game.square_of(person) returns square {
+    square == game.night.round_of(person).square_at(game.now)
+  }
+}
+
 // The wind, and everyone on their round but Lucian, go by the clock alone, whatever you've done.
 pub proof fn night_carries_on(a: Game, b: Game, person: Person) {
   require identical(a.night, b.night) and a.now == b.now
@@ -129,12 +140,28 @@ pub proof fn night_carries_on(a: Game, b: Game, person: Person) {
   }
 }
 
-// Lucian has reached his seam and hasn't given up, though your lantern is lit on one side of it.
-spec fn Game.lets_rival_meddle_in_the_light(self) -> Bool {
-  @is_lit
-    and @rival.errand is some(errand)
+// This person has a lantern on one side of the seam: yours if it's lit, or a lookout's on watch.
+spec fn Game.has_light_on(self, seam: Seam, person: Person) -> Bool {
+  if person == :you {
+    @is_lit and seam.touches(@square)
+  } else {
+    @duty_of(person) is :on_watch(post) and seam.touches(post)
+  }
+}
+
+spec fn Game.is_watched(self, seam: Seam) -> Bool {
+  any person: Person { @has_light_on(seam, person) }
+}
+
+// Lucian has reached his seam and hasn't given up, though this person has a light on it.
+spec fn Game.lets_rival_meddle_before(self, person: Person) -> Bool {
+  @rival.errand is some(errand)
     and @rival.square == errand.seam.near
-    and errand.seam.touches(@square)
+    and @has_light_on(errand.seam, person)
+}
+
+spec fn Game.lets_rival_meddle_in_the_light(self) -> Bool {
+  any person: Person { @lets_rival_meddle_before(person) }
 }
 
 // The colleagues who are in the same square as you.
@@ -405,6 +432,16 @@ fn Game.pass_turn(edit self) {
   claim not @lets_rival_meddle_in_the_light()
   claim @is_accounted_for_since(old self)
 
+  // Only the weather changes a seam that's watched, even by a lookout who has just arrived.
+  claim every seam: Seam {
+    if @is_watched(seam) and @survey.actual.joint(seam) != (old @survey).actual.joint(seam) {
+      @has_snap_at(seam)
+    }
+  }
+
+  claim @has_seen_just_what_is_watched_since(old self)
+  claim @has_true_corrections_since(old self)
+
   @now += 1
   @move_lookouts()
   @run_weather()
@@ -413,10 +450,10 @@ fn Game.pass_turn(edit self) {
 }
 
 fn Game.move_lookouts(edit self) {
-  claim @is_accounted_for_since(old self)
+  claim @is_accounted_for_since(old self) and @has_no_corrections_since(old self)
 
   for person in colleagues {
-    invariant @is_accounted_for_since(old self)
+    invariant @is_accounted_for_since(old self) and @has_no_corrections_since(old self)
 
     before = @duty_of(person)
     @duties[Int(person)] = before.advanced(@night.round_of(person), @now)
@@ -426,12 +463,23 @@ fn Game.move_lookouts(edit self) {
   }
 }
 
+// A gust or a frost is due at this seam in this turn.
+spec fn Game.has_snap_at(self, seam: Seam) -> Bool {
+  any snap in @night.weather.snaps { snap.at == @now and snap.seam == seam }
+}
+
 fn Game.run_weather(edit self) {
-  claim @is_accounted_for_since(old self)
+  claim @is_accounted_for_since(old self) and @has_no_corrections_since(old self)
+  claim every seam: Seam {
+    @survey.actual.joint(seam) == (old @survey).actual.joint(seam) or @has_snap_at(seam)
+  }
 
   if @night.weather.veers.has(@now) { @note(:wind_veered(@wind())) }
   for snap in @night.weather.snaps.filter(snap => snap.at == @now) {
-    invariant @is_accounted_for_since(old self)
+    invariant @is_accounted_for_since(old self) and @has_no_corrections_since(old self)
+    invariant every seam: Seam {
+      @survey.actual.joint(seam) == (old @survey).actual.joint(seam) or @has_snap_at(seam)
+    }
 
     if not snap.changes(@survey.actual) { continue }
     @survey.disturb(snap.seam, snap.joint())
@@ -440,10 +488,18 @@ fn Game.run_weather(edit self) {
 }
 
 fn Game.run_rival(edit self) {
-  claim @is_accounted_for_since(old self)
+  claim @is_accounted_for_since(old self) and @has_no_corrections_since(old self)
 
-  for person in observers {
+  // Lucian never changes a seam that has a lantern on either side of it.
+  claim every seam: Seam {
+    if @is_watched(seam) {
+      @survey.actual.joint(seam) == (old @survey).actual.joint(seam)
+    }
+  }
+
+  for done, person in observers {
     invariant identical(self, old self)
+    invariant every earlier in observers[..done] { not @lets_rival_meddle_before(earlier) }
 
     if @catch_rival(person) { return }
   }
@@ -474,10 +530,21 @@ fn Game.catch_rival(edit self, person: Person) -> Bool {
 fn Game.observe(edit self) {
   claim @is_accounted_for_since(old self)
   claim not @lets_rival_meddle_in_the_light()
+  claim @has_seen_just_what_is_watched_since(old self)
+  claim @has_true_corrections_since(old self)
 
   if not @is_lit { @eavesdrop() }
-  for person in observers {
-    invariant @is_accounted_for_since(old self)
+  for done, person in observers {
+    invariant @is_accounted_for_since(old self) and @has_true_corrections_since(old self)
+    invariant every earlier in observers[..done] { not @lets_rival_meddle_before(earlier) }
+    invariant every seam: Seam {
+      @survey.noted.joint(seam)
+        == if any earlier in observers[..done] { @has_light_on(seam, earlier) } {
+          @survey.actual.joint(seam)
+        } else {
+          (old @survey).noted.joint(seam)
+        }
+    }
 
     @look_around(person)
   }
@@ -485,11 +552,14 @@ fn Game.observe(edit self) {
 
 fn Game.look_around(edit self, person: Person) {
   claim @is_accounted_for_since(old self)
+  claim @has_true_corrections_since(old self)
+  claim not @lets_rival_meddle_before(person)
+  claim @rival.errand is none or @rival == old @rival
 
   // A lantern shows the seams around its own square, and no others.
   claim every seam: Seam {
     @survey.noted.joint(seam)
-      == if @lantern_of(person) is some(lantern) and seam.touches(lantern) {
+      == if @has_light_on(seam, person) {
         @survey.actual.joint(seam)
       } else {
         (old @survey).noted.joint(seam)
@@ -501,6 +571,7 @@ fn Game.look_around(edit self, person: Person) {
   for done, seam in corrected {
     invariant (old @entries).is_prefix_of(@entries) and @entries.size == old @entries.size + done
     invariant every at in 0..done { @entries[old @entries.size + at].event.shows(corrected[at]) }
+    invariant @has_true_corrections_since(old self)
 
     @note(:found_changed(seam, @survey.noted.joint(seam), by: person))
   }

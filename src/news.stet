@@ -5,6 +5,20 @@ spec fn Game.is_accounted_for_since(self, before: Game) -> Bool {
   before.entries.is_prefix_of(@entries)
     and @has_told_changes_since(before)
     and @has_learned_only_by_entries_since(before)
+    and @has_posted_whoever_left_since(before)
+}
+
+// Nobody leaves their round without an entry that says that you posted them.
+spec fn Game.has_posted_whoever_left_since(self, before: Game) -> Bool {
+  every person: Person {
+    before.duty_of(person) != :on_round
+      or @duty_of(person) == :on_round
+      or any at in before.entries.size..@entries.size { @entries[at].event.recruit() == person }
+  }
+}
+
+spec fn Event.recruit(self) -> Person? {
+  if self is :posted(person, _) { person } else { none }
 }
 
 // The ice never changes without your seeing it or hearing where.
@@ -50,6 +64,34 @@ spec fn Event.shows(self, seam: Seam) -> Bool {
   match self {
     :worked(:saw(seen) | :freeze(seen)) | :found_changed(seen, _, _) => seen == seam
     else => false
+  }
+}
+
+// Your notes are now right about each seam that has a lantern on it, and are as they were
+// elsewhere.
+spec fn Game.has_seen_just_what_is_watched_since(self, before: Game) -> Bool {
+  every seam: Seam {
+    @survey.noted.joint(seam)
+      == if @is_watched(seam) {
+        @survey.actual.joint(seam)
+      } else {
+        before.survey.noted.joint(seam)
+      }
+  }
+}
+
+// Whoever reports a correction has a light on that seam, and tells it as it is.
+spec fn Game.has_true_corrections_since(self, before: Game) -> Bool {
+  every at in before.entries.size..@entries.size {
+    if @entries[at].event is :found_changed(seam, joint, finder) {
+      @has_light_on(seam, finder) and joint == @survey.actual.joint(seam)
+    }
+  }
+}
+
+spec fn Game.has_no_corrections_since(self, before: Game) -> Bool {
+  every at in before.entries.size..@entries.size {
+    @entries[at].event is not :found_changed(_, _, _)
   }
 }
 

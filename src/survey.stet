@@ -50,6 +50,8 @@ pub fn Survey.inspect(edit self, square: Square) -> List<Seam> {
     @noted.joint(seam) == (old @noted).joint(seam) or result.has(seam)
   }
 
+  claim every seam in result { seam.touches(square) }
+
   corrected =
     all_seams.filter(seam => seam.touches(square) and @noted.joint(seam) != @actual.joint(seam))
   for done, seam in corrected {
