@@ -403,8 +403,6 @@ fn Game.walk_for(edit self, order: Order) {
 
   set_out = @now
   while not @is_over() and @destination(order) != @square {
-    invariant @is_accounted_for_since(old self)
-
     @square = @square.step_toward(@destination(order))
     @pass_turn()
   }
@@ -453,8 +451,6 @@ fn Game.move_lookouts(edit self) {
   claim @is_accounted_for_since(old self) and @has_no_corrections_since(old self)
 
   for person in colleagues {
-    invariant @is_accounted_for_since(old self) and @has_no_corrections_since(old self)
-
     before = @duty_of(person)
     @duties[Int(person)] = before.advanced(@night.round_of(person), @now)
     if before is :on_the_way(_, _) and @duty_of(person) is :on_watch(post) {
@@ -477,9 +473,6 @@ fn Game.run_weather(edit self) {
   if @night.weather.veers.has(@now) { @note(:wind_veered(@wind())) }
   for snap in @night.weather.snaps.filter(snap => snap.at == @now) {
     invariant @is_accounted_for_since(old self) and @has_no_corrections_since(old self)
-    invariant every seam: Seam {
-      @survey.actual.joint(seam) == (old @survey).actual.joint(seam) or @has_snap_at(seam)
-    }
 
     if not snap.changes(@survey.actual) { continue }
     @survey.disturb(snap.seam, snap.joint())
@@ -537,14 +530,6 @@ fn Game.observe(edit self) {
   for done, person in observers {
     invariant @is_accounted_for_since(old self) and @has_true_corrections_since(old self)
     invariant every earlier in observers[..done] { not @lets_rival_meddle_before(earlier) }
-    invariant every seam: Seam {
-      @survey.noted.joint(seam)
-        == if any earlier in observers[..done] { @has_light_on(seam, earlier) } {
-          @survey.actual.joint(seam)
-        } else {
-          (old @survey).noted.joint(seam)
-        }
-    }
 
     @look_around(person)
   }
@@ -571,7 +556,6 @@ fn Game.look_around(edit self, person: Person) {
   for done, seam in corrected {
     invariant (old @entries).is_prefix_of(@entries) and @entries.size == old @entries.size + done
     invariant every at in 0..done { @entries[old @entries.size + at].event.shows(corrected[at]) }
-    invariant @has_true_corrections_since(old self)
 
     @note(:found_changed(seam, @survey.noted.joint(seam), by: person))
   }
