@@ -12,5 +12,14 @@ set -eu
 test "$(grep -c 'Not a recognized field procedure' out)" = 2
 grep -q '^Happy couples: [012] of 4\.$' out
 
+for verb in 'post mei' dismiss watch; do
+  printf '%s' "$verb"
+  yes ' at b2' | head -n 800000 | tr -d '\n'
+  echo
+done | "$PROGRAM" --seed 5 > out
+grep -q '^Post whom, and where?' out
+grep -q '^Who? PEOPLE' out
+grep -q '^I followed the verb' out
+
 "$PROGRAM" < /dev/null > out
 grep -q 'Night no\. [0-9]' out
