@@ -30,6 +30,16 @@ no game time. `hint` suggests the next step, and `sleep` skips to sunrise.
 A wait is 1 to 999 minutes, in digits alone and with no 0 in front. So a time of day, as in `wait 2300`
 or `wait 0300`, is a typing mistake, and costs nothing.
 
+`watch` waits to the end of the first turn that makes an entry in your notebook, or until sunrise.
+Passers-by aren't listed, and don't stop it. Begun before 05:00, it stops then at the latest.
+
+`post Mei at B2` makes a lookout of anyone who has confided, except Lucian. It takes a square's label,
+includes the walk to her, and costs ten minutes and a cup. She walks to her post, and once she's on watch
+she calls any change in that square's seams, and her lantern stops Lucian as yours does, even while yours
+is out. She's still company, so she can spoil a private talk or your eavesdropping. She stays until
+sunrise, unless you post her elsewhere or `dismiss Mei`, which works from anywhere and takes no time.
+`people` lists your lookouts. Hints never suggest them.
+
 `pour` and `weaken` take a direction, a square such as B2, or no place, which means here. Unlike `go`,
 they never take a landmark, so `pour punch on the floor` is a typing mistake, and you keep your cup. The
 same goes for a pour within `suppose`.
@@ -55,23 +65,28 @@ The proofs are about calls that return. That the game never crashes is only test
 - **Only what you've observed.** Reading, a hint, a typing mistake or an order that's refused on the spot
   gets the same reply, whatever the unseen ice, the unconfided hopes and the weather to come may be. A
   seam, a hope or the mast's reading gets into your notes only with an entry that tells how. A look by
-  lantern corrects only the seams of your own square, and an entry's words depend on no hope but the
-  speaker's. The rest of the reply to an order that's carried out is only tested.
+  lantern, yours or a lookout's, corrects only the seams of its own square, and an entry's words depend
+  on no hope but the speaker's. The rest of the reply to an order that's carried out is only tested.
 - **Time.** Only a line that's read as an order, and isn't refused on the spot, changes the game or takes
   any time. Which lines are read as orders, and that none of their words is ignored, is only tested.
-- **Lucian.** Once he has reached his seam, he never keeps at it while your lantern is lit on either side.
+- **Lucian.** Once he has reached his seam, he never keeps at it while your lantern is lit on either side,
+  or a lookout is on watch there. He never changes such a seam, even in the turn that the lookout arrives.
+- **Lookouts.** At the end of each turn, your notes are right about the seams of every post that has its
+  lookout on watch. A call is always true, and is about a seam of the caller's post. Turning it into words
+  is only tested. So are the walks to a post and back, which decide when a lookout is on watch.
 - **The night.** No line moves a stone, or changes the hopes, the rounds or the weather that were settled
-  at dusk. The wind, and where each colleague but Lucian is, depend only on the time.
+  at dusk. The wind depends only on the time. So does where each colleague but Lucian is, until an entry
+  says that you've posted them. That only `post` makes such an entry is only tested.
 
 ## What's checked each time the game starts
 
 The night can be won. Before you see it, the game plays it through by its own hints, and keeps it only
 if that wins. It's proved that this check is enough: for any night that's dealt there are orders, none of
 them refused, that lead from dusk to a sunrise at which everyone gets the partner they hoped for, and
-they spend at least two hours in waiting. It isn't proved that the dealer always finds a night. A seed
-whose 10,000 draws all failed would get the night of seed 0, which is tested. The guarantee is from dusk:
-you can still run out of time, or pour punch that you regret. Even a short delay can change which seams
-Lucian picks, and then the hints don't always win.
+they spend at least two hours in waiting or keeping watch. It isn't proved that the dealer always finds a
+night. A seed whose 10,000 draws all failed would get the night of seed 0, which is tested. The guarantee
+is from dusk: you can still run out of time, or pour punch that you regret. Even a short delay can change
+which seams Lucian picks, and then the hints don't always win.
 
 ## What's only tested
 
@@ -84,6 +99,9 @@ Lucian picks, and then the hints don't always win.
   04:10.
 - How secrets, the flask and the rival work, which nights count as puzzles, and the rest of parsing and
   printing.
+- That lookouts walk, arrive and rejoin their rounds as a plain model does, and that nothing is reported
+  twice. Who can be posted, and where.
+- That a watch is the same as waiting a turn at a time until there's news, or it's 05:00 or sunrise.
 - That a time of day, typed as four digits, never costs any time.
 - That punch lands only where you stand, or on a square that you gave by its direction or its label.
 - That nobody who thinks that they're alone with their stone calls you "you".
