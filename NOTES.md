@@ -1,7 +1,12 @@
 # Notes
 
 ## Open questions about the spec
-None.
+WHEN's ticket asks for the very time that an order would end, and in two cases that would break rule 8.
+The rule is kept in both. Is that what's wanted?
+- Work is dropped if its seam turns out to have changed, so its true time would give away unseen ice. WHEN
+  goes by the notebook, and counts the whole job.
+- A watch stops for the weather, so its true time would give away an unread mast, or when the ice is to
+  change. If such weather could come first, WHEN says that there's no telling.
 
 ## Rules that must always hold
 1. Stones locked in the same sheet travel together.
@@ -22,6 +27,7 @@ None.
 12. Lucian never changes a seam while a lookout is on watch on either side of it.
 13. A lookout tells me the truth about the seams of their post, and nothing about other ice.
 14. Apart from Lucian, anyone whom I never post keeps to their round, whatever I do.
+15. Asking WHEN takes no time and changes nothing. The rest of the night reads just as if I hadn't asked.
 
 ## Other rules that a player would notice
 - A night runs from 20:00 to 06:00, in turns of ten minutes. A wait is rounded up to a whole turn.
@@ -82,5 +88,11 @@ None.
   overhear. Each lookout looks and then catches in the same way. Comings and goings are last. Where
   several could report a thing, I come first, and then the roster decides.
 - PEOPLE ends with the lookouts and their posts, in roster order, if there are any.
+- WHEN times a watch unless, before its last turn, there's one that on some night has a veer that I haven't
+  read of, or a frost. Those are 21:20 to 23:00, 00:00 to 01:40 and 02:40 to 04:20 for the veers, and 00:00
+  to 02:00 for the frost. Each stops counting once I've noticed its veer or its frost.
+- WHEN counts what Lucian will choose to do, in a chase of him or in a watch, as rule 8 allows.
+- Touching a stone isn't an order, so after WHEN it gets "When what?". So does WHEN with only commas or
+  hyphens after it. A typing mistake gets its own reply, even within SUPPOSE or a second WHEN.
 - A seed is any 64-bit signed integer. There's no saving or undoing. The end of input ends the game
   quietly, with exit code 0.
