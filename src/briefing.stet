@@ -44,6 +44,7 @@ const help_rows: List<(Text, Text)> = [
   ("notes", "Who hopes for whom, as far as I know."),
   ("forecast", "The tracks and the couples, if nothing else changes."),
   ("suppose saw B2-C2", "The same, with some work penciled in. Several can be listed."),
+  ("when talk to Mei", "When I'd be done with any order, and where, without doing it."),
   ("hint", "What I ought to do next, going only by my notes."),
   ("rules, help, quit", "How stones sail, this page, and the way out."),
 ]

@@ -8,6 +8,7 @@ import ./lake { Direction, Seam, Square, urn_square }
 // Only an order takes any time.
 pub type Command =
   | order(Order)
+  | when(Order)
   | look
   | examine_stone(owner: Person)
   | examine_person(Person)
@@ -33,6 +34,7 @@ pub table Confusion | reply: Str {
   which_person      | "Who? PEOPLE lists the camp."
   post_whom         | "Post whom, and where? As in POST MEI AT B2."
   suppose_what      | "Suppose what? List some work, as in SUPPOSE SAW B2-C2, POUR A1."
+  when_what         | "When what? Give an order, as in WHEN TALK TO MEI."
   how_long          | "For how long? Give a number of minutes, as in WAIT 30."
 }
 
@@ -86,6 +88,22 @@ fn without_implied(words: [Text], verb: Str) -> List<Text> {
 // Directions and lengths of time are taken from `here` and `now`.
 pub fn parse(line: Str, here: Square, now: Turn) -> Command {
   typed = words_of(line)
+
+  // All the WHENs in front are taken off at once, since a line may have any number of them.
+  lead =
+    typed.find_where(word => word is not "when" | "," and not fillers.has(word)) else typed.size
+  last_when =
+    typed[..lead].find_last_where(word => word == "when") else return parse_words(typed, here, now)
+
+  asked = typed[last_when + 1..]
+  if asked.all(word => word == ",") { fail Confusion.when_what }
+  :order(order) = parse_words(asked, here, now) else fail Confusion.when_what
+  if typed[..last_when].has("when") { fail Confusion.when_what }
+  :when(order)
+}
+
+// Reads a line that doesn't begin with WHEN.
+fn parse_words(typed: [Text], here: Square, now: Turn) -> Command {
   words = without_fillers(typed)
   verb = words.first() else fail Confusion.unknown_verb
   rest = without_implied(words[1..], verb)

@@ -21,6 +21,16 @@ expect read(each("wait 0", "wait soon", "wait 2 hours", "wait 922337203685477580
 expect read(each("watch", "WATCH")) == :order(:watch)
 expect read(each("watch Lucian", "watch here", "watch for", "watch 30")) fails :stray_words
 
+expect read(each("when north", "WHEN, go to C3", "and when n", "when to c3")) == :when(:walk(:c3))
+
+expect read(
+  each("when", "when,", "when - ", "when push gerald", "when when", "when the when n")
+) fails :when_what
+
+expect read(each("when the", "when dance", "when when dance", "whence n")) fails :unknown_verb
+expect read("when suppose") fails :suppose_what
+expect read("go when") fails :which_place
+
 // Every string of up to `size` digits, but the empty one.
 fn numerals(size: Int) -> List<Text> {
   var found = List<Text>()

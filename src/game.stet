@@ -1,5 +1,5 @@
 // A night in progress: what you can do, and what happens while you do it.
-part news, observed
+part news, observed, timing
 
 import ./cast { Person, cast_size, colleagues }
 import ./clock { Turn, sunrise }

@@ -2,7 +2,7 @@
 import ./advice
 import ./briefing
 import ./chart
-import ./clock { time_of }
+import ./clock { minutes_per_turn, sunrise, time_of }
 import ./commands
 import ./entries
 import ./finale
@@ -39,6 +39,7 @@ pub fn Session.answer(edit self, line: Str) -> Page {
   match respond(line, @game.notebook()) {
     :reply(page) => page
     :order(order) => @play(order)
+    :when(order) => timing_page(@game, order)
     :quit(page) => {
       @has_quit = true
       page
@@ -46,7 +47,7 @@ pub fn Session.answer(edit self, line: Str) -> Page {
   }
 }
 
-type Response = reply(Page) | order(Order) | quit(Page)
+type Response = reply(Page) | order(Order) | when(Order) | quit(Page)
 
 // This has only the notebook, so it can neither change the game nor give any of it away.
 fn respond(line: Str, notebook: Notebook) -> Response {
@@ -63,6 +64,7 @@ fn respond(line: Str, notebook: Notebook) -> Response {
 
   match command {
     :order(order) => return :order(order)
+    :when(order) => return :when(order)
     :look => {
       scenery.describe_place(edit page, notebook)
       write_status(edit page, notebook)
@@ -113,6 +115,19 @@ fn Session.play(edit self, order: Order) -> Page {
   page
 }
 
+fn timing_page(game: Game, order: Order) -> Page {
+  ending = game.ending_of(order) catch refusal { return refusal_page(refusal) }
+  saying(match ending {
+    none => "There's no telling. A watch lasts until something happens."
+    some(end) if end.at == sunrise => "That would take until sunrise."
+    some(end) if end.at == game.now => "That would take no time."
+    some(end) => {
+      minutes = (end.at - game.now) * minutes_per_turn
+      "That would take {minutes} minutes, and leave me at {end.square.label()} at {time_of(end.at)}."
+    }
+  })
+}
+
 fn refusal_page(refusal: Refusal) -> Page { saying(entries.refusal_text(refusal)) }
 
 fn saying(text: Str) -> Page {
@@ -133,11 +148,11 @@ fn write_status(edit page: Page, notebook: Notebook) {
   page.line("[{facts.join(" | ")}]")
 }
 
-// The reply to any line but an order that's carried out.
+// The reply to any line but an order that's carried out or timed.
 fn idle_reply(game: Game, line: Str) -> Page? {
   match respond(line, game.notebook()) {
     :reply(page) | :quit(page) => page
-    :order(order) => refusal_page(try game.refusal(order))
+    :order(order) | :when(order) => refusal_page(try game.refusal(order))
   }
 }
 

@@ -1,0 +1,152 @@
+import ./deal { deal }
+import ./player { unwrapped }
+import ./session { Session }
+
+// Night 5, after these lines.
+fn night_five(lines: [Str]) -> Session {
+  var session = Session(deal(5))
+  for line in lines { _ = session.answer(line) }
+  session
+}
+
+// The reply is this one line, and nothing has changed.
+fn Session.expect_told(edit self, line: Str, reply: Str) {
+  before = copy self
+  expect (line, @answer(line).lines) == (line, [Text(reply)])
+  expect self == before
+}
+
+const no_time = "That would take no time."
+const until_sunrise = "That would take until sunrise."
+const no_telling = "There's no telling. A watch lasts until something happens."
+
+test "WHEN counts the walk and the job" {
+  var session = night_five([])
+  for (line, reply) in [
+    ("when go A1", "That would take 50 minutes, and leave me at A1 at 20:50."),
+    ("when north", "That would take 10 minutes, and leave me at C3 at 20:10."),
+    ("when read mast", "That would take 30 minutes, and leave me at C2 at 20:30."),
+    ("when saw A1-B1", "That would take 60 minutes, and leave me at B1 at 21:00."),
+    ("when freeze east", "That would take 10 minutes, and leave me at C4 at 20:10."),
+    ("when pour B2", "That would take 40 minutes, and leave me at B2 at 20:40."),
+    ("when offer Mei punch", "That would take 10 minutes, and leave me at C4 at 20:10."),
+    ("when pour", "That would take 10 minutes, and leave me at C4 at 20:10."),
+    ("when douse", no_time),
+  ] {
+    session.expect_told(line, reply)
+  }
+
+  expect unwrapped(session.answer("saw A1-B1")).contains("[21:00 | B1 |")
+}
+
+test "WHEN counts a chase" {
+  var session = night_five(["read mast"])
+  for (line, reply) in [
+    ("when talk to Odile", "That would take 30 minutes, and leave me at C4 at 21:00."),
+    ("when talk to Juno", "That would take 50 minutes, and leave me at C2 at 21:20."),
+    ("when find Gus", "That would take 30 minutes, and leave me at D4 at 21:00."),
+    ("When offer Tully some punch", "That would take 50 minutes, and leave me at E4 at 21:20."),
+  ] {
+    session.expect_told(line, reply)
+  }
+
+  expect unwrapped(session.answer("talk to Juno")).contains("[21:20 | C2 |")
+}
+
+test "WHEN neither posts nor dismisses a lookout" {
+  var session = night_five(["offer Mei punch"])
+  session.expect_told(
+    "when post Mei at A1",
+    "That would take 10 minutes, and leave me at C4 at 20:20.",
+  )
+  _ = session.answer("post Mei at A1")
+  session.expect_told("when find Mei", "That would take 50 minutes, and leave me at A1 at 21:10.")
+  session.expect_told("when dismiss Mei", no_time)
+  _ = session.answer("find Mei")
+  session.expect_told("when fill", "That would take 60 minutes, and leave me at C4 at 22:10.")
+}
+
+test "a mistake or a refusal after WHEN gets its own reply" {
+  var session = night_five([])
+  for (line, reply) in [
+    ("when fill", "The flask is full."),
+    ("when go C4", "Already there."),
+    ("when saw north", "By my survey that seam is open water, which saws badly."),
+    ("when talk to me", "I am right here, and have nothing to declare."),
+    ("when post Mei at B2", "Only someone who has confided would stand in the cold for me."),
+    ("when south", "The survey grid ends there, and so does the ice."),
+    ("when dance", "Not a recognized field procedure. HELP lists them."),
+    ("when wait 2300", "For how long? Give a number of minutes, as in WAIT 30."),
+    (
+      "when pour punch on the floor",
+      "Pour where? Give a direction or a square such as B2. POUR alone means here.",
+    ),
+  ] {
+    session.expect_told(line, reply)
+  }
+
+  _ = session.answer("douse")
+  session.expect_told("when read mast", "Not in the dark. I should LIGHT the lantern.")
+  session.expect_told("when light", no_time)
+}
+
+test "WHEN takes only an order" {
+  var session = night_five([])
+  for line in [
+    "when",
+    "when map",
+    "when hint",
+    "when suppose pour B2",
+    "when when north",
+    "when quit",
+  ] {
+    session.expect_told(line, "When what? Give an order, as in WHEN TALK TO MEI.")
+  }
+}
+
+test "an order that sunrise ends or cuts short takes until sunrise" {
+  var session = night_five([])
+  for (line, reply) in [
+    ("when wait", "That would take 10 minutes, and leave me at C4 at 20:10."),
+    ("when wait 25", "That would take 30 minutes, and leave me at C4 at 20:30."),
+    ("when wait 590", "That would take 590 minutes, and leave me at C4 at 05:50."),
+    ("when wait 591", until_sunrise),
+    ("when sleep", until_sunrise),
+  ] {
+    session.expect_told(line, reply)
+  }
+
+  _ = session.answer("wait 570")
+  for (line, reply) in [
+    ("when go C2", "That would take 20 minutes, and leave me at C2 at 05:50."),
+    ("when read mast", until_sunrise),
+    ("when go A1", until_sunrise),
+    ("when pour C2", until_sunrise),
+    ("when freeze north", "That would take 10 minutes, and leave me at C4 at 05:40."),
+    ("when freeze C2-C3", "There isn't time for that before sunrise."),
+  ] {
+    session.expect_told(line, reply)
+  }
+}
+
+test "WHEN doesn't say which seam has cracked, or is about to" {
+  // The gust comes from D2 at 21:50.
+  for (wait, reply) in [
+    ("wait 100", "That would take 50 minutes, and leave me at D2 at 22:30."),
+    ("wait 110", "That would take 50 minutes, and leave me at D2 at 22:40."),
+  ] {
+    var session = night_five([wait])
+    session.expect_told("when saw D2-E2", reply)
+    expect unwrapped(session.answer("saw D2-E2")).contains("Thought again.")
+  }
+}
+
+test "WHEN doesn't say when the wind will veer" {
+  var session = night_five([])
+  session.expect_told("when watch", no_telling)
+}
+
+test "HELP covers WHEN" {
+  var session = night_five([])
+  expect unwrapped(session.answer("help")).contains("when talk to Mei When I'd be done")
+}
