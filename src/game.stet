@@ -14,7 +14,7 @@ import ./rival { Mischief, Rival }
 import ./sailing { Breakup }
 import ./secrets { Reply, Secrets }
 import ./survey { Survey }
-import ./weather { SnapKind }
+import ./weather { SnapKind, Spell, Weather, frost_spell, veer_spells }
 
 // In a wait of more turns than this, passers-by would crowd the real news out of the notebook.
 const longest_attentive_wait = 3

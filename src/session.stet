@@ -118,7 +118,7 @@ fn Session.play(edit self, order: Order) -> Page {
 fn timing_page(game: Game, order: Order) -> Page {
   ending = game.ending_of(order) catch refusal { return refusal_page(refusal) }
   saying(match ending {
-    none => "There's no telling. A watch lasts until something happens."
+    none => "There's no telling. That would depend on the weather."
     some(end) if end.at == sunrise => "That would take until sunrise."
     some(end) if end.at == game.now => "That would take no time."
     some(end) => {

@@ -14,8 +14,11 @@ pub fn Game.ending_of(self, order: Order) -> Ending? {
       site = deed.worksite(@square)
       Ending { square: site, at: @now + @square.steps_to(site) + deed.turns() }
     }
-    // A rehearsal would stop for the next veer, which is for the mast to tell.
-    :watch => none
+    // A watch stops for the weather, so it's timed only if none that's hidden could come first.
+    :watch => {
+      ending = rehearsed(@without_hidden_weather(), order)
+      if @open_spells().any(spell => spell.falls_between(@now, ending.at)) { none } else { ending }
+    }
     else => rehearsed(self, order)
   }
 }
@@ -23,4 +26,24 @@ pub fn Game.ending_of(self, order: Order) -> Ending? {
 fn rehearsed(take game: Game, order: Order) -> Ending {
   game.perform(order)
   Ending { square: game.square, at: game.now }
+}
+
+// The game with no more gusts or frosts, and no more veers unless you've read the mast.
+fn Game.without_hidden_weather(self) -> Game {
+  weather = Weather { dusk_wind: @night.weather.dusk_wind, veers: @known_veers() }
+  Game { ..self, night: Night { ..@night, weather } }
+}
+
+fn Game.known_veers(self) -> List<Turn> {
+  @night.weather.veers.filter(turn => @has_read_mast or turn <= @now)
+}
+
+// When weather may still come, for all that you know.
+fn Game.open_spells(self) -> List<Spell> {
+  var spells = veer_spells.filter(spell => {
+    not @has_read_mast and not @known_veers().any(turn => spell.has(turn))
+  })
+
+  if not @entries.any(entry => entry.event is :heard_snap(:frost, _)) { spells.push(frost_spell) }
+  spells
 }

@@ -18,7 +18,7 @@ fn Session.expect_told(edit self, line: Str, reply: Str) {
 
 const no_time = "That would take no time."
 const until_sunrise = "That would take until sunrise."
-const no_telling = "There's no telling. A watch lasts until something happens."
+const no_telling = "There's no telling. That would depend on the weather."
 
 test "WHEN counts the walk and the job" {
   var session = night_five([])
@@ -141,9 +141,31 @@ test "WHEN doesn't say which seam has cracked, or is about to" {
   }
 }
 
-test "WHEN doesn't say when the wind will veer" {
+test "WHEN doesn't say when the wind will veer, until I've read the mast" {
   var session = night_five([])
   session.expect_told("when watch", no_telling)
+  _ = session.answer("read mast")
+  session.expect_told("when watch", "That would take 80 minutes, and leave me at C2 at 21:50.")
+}
+
+test "even the mast doesn't tell when the frost will come" {
+  // It comes at 01:40, and Lucian sets out at 02:10.
+  var session = night_five(["read mast", "wait 290"])
+  session.expect_told("when watch", no_telling)
+  _ = session.answer("wait 20")
+  session.expect_told("when watch", "That would take 30 minutes, and leave me at C2 at 02:10.")
+}
+
+test "a watch is timed if no weather could end it sooner" {
+  for (lines, reply) in [
+    ("offer Mei;post Mei at A1", "That would take 40 minutes, and leave me at C4 at 21:00."),
+    ("wait 110", "That would take 40 minutes, and leave me at C4 at 22:30."),
+    ("wait 460", "That would take 80 minutes, and leave me at C4 at 05:00."),
+    ("wait 540", until_sunrise),
+  ] {
+    var session = night_five(lines.split(';').list())
+    session.expect_told("when watch", reply)
+  }
 }
 
 test "HELP covers WHEN" {
