@@ -7,10 +7,24 @@ import ./night { Night }
 import ./player { drawn_night, typed }
 import ./sailing { Point }
 import ./session { Session }
-import ./weather { Snap }
+import ./weather { Snap, Weather }
 
 const readings: List<Text> = [
-  "look", "map", "notes", "forecast", "suppose pour a1", "hint", "people", "x mei", "x gerald", "i",
+  "look",
+  "map",
+  "notes",
+  "forecast",
+  "suppose pour a1",
+  "hint",
+  "people",
+  "x mei",
+  "x gerald",
+  "i",
+  "when watch",
+  "when saw a1-b1",
+  "when saw a1-a2",
+  "when offer odile punch",
+  "when read mast",
 ]
 
 type Twins { one: Session, other: Session }
@@ -124,6 +138,32 @@ test "no reply depends on the weather to come, if you never read the mast" (
 
   var twins = Twins(quiet_night(seed), stormy)
   twins.expect_alike(orders.filter(order => order != :read_mast).map(typed))
+}
+
+test "WHEN doesn't tell two nights' weather apart, before any of it shows a difference" (
+  seed: Int,
+  other_seed: Int,
+  reads_mast: Bool,
+) {
+  night = quiet_night(seed)
+  var weather = Weather { ..drawn_night(other_seed).weather, dusk_wind: night.weather.dusk_wind }
+  if reads_mast {
+    // Only the frost differs.
+    weather = Weather { ..night.weather, snaps: [night.weather.snaps[0], weather.snaps[1]] }
+  }
+
+  var twins = Twins(night, Night { ..night, weather })
+  if reads_mast { expect twins.agree("read mast") }
+  while not twins.one.is_over() {
+    expect twins.agree("when watch") and twins.agree("when find gus")
+    for snap in night.weather.snaps + weather.snaps {
+      expect twins.agree(
+        "when {if snap.kind == :gust { "saw" } else { "freeze" }} {snap.seam.label()}"
+      )
+    }
+
+    if not twins.agree("wait") { return }
+  }
 }
 
 test "asking does tell the twins apart" {

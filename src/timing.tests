@@ -1,5 +1,6 @@
+import ./clock { time_of }
 import ./deal { deal }
-import ./player { unwrapped }
+import ./player { drawn_night, entries_on, typed, unwrapped }
 import ./session { Session }
 
 // Night 5, after these lines.
@@ -171,4 +172,55 @@ test "a watch is timed if no weather could end it sooner" {
 test "HELP covers WHEN" {
   var session = night_five([])
   expect unwrapped(session.answer("help")).contains("when talk to Mei When I'd be done")
+}
+
+// What WHEN should have said of this line, going by the page that it gets when it's typed alone.
+fn told_by_doing(take session: Session, line: Str) -> Text {
+  began = session.game.now
+  page = session.answer(line)
+  if entries_on(page).is_empty() { return unwrapped(page) }
+  if session.is_over() { return until_sunrise }
+
+  // Work that's dropped, because the seam turns out to have changed, is still counted.
+  is_dropped = unwrapped(page).contains("Thought again. By my survey")
+  ended =
+    session.game.now + (if not is_dropped { 0 } else if line.starts_with("saw") { 2 } else { 1 })
+  if ended == 60 { return until_sunrise }
+  if ended == began { return no_time }
+  "That would take {10 * (ended - began)} minutes, and leave me at {session.game.square.label()} at {time_of(ended)}."
+}
+
+test "WHEN tells what then happens, and the night goes on as if I hadn't asked" (
+  seed: Int,
+  start: Turn,
+  orders: List<Order>,
+) {
+  var asker = Session(drawn_night(seed)), other = copy asker
+  for line in ["wait {start * 10}"][..] + orders.map(typed) {
+    if asker.is_over() { return }
+    for asked in [line, "talk to lucian", "watch"] {
+      told = unwrapped(asker.answer("when {asked}"))
+      if asked != "watch" or told != no_telling {
+        expect (asked, told) == (asked, told_by_doing(other, asked))
+      }
+    }
+
+    expect asker.answer(line) == other.answer(line) and asker == other
+  }
+}
+
+test "at every turn of a night, a watch that's timed ends just then" (seed: Int, reads_mast: Bool) {
+  var session = Session(drawn_night(seed))
+  if reads_mast { _ = session.answer("read mast") }
+  while not session.is_over() {
+    told = unwrapped(session.answer("when watch"))
+    if told == no_telling {
+      // The last veer is by 04:20, and the last frost by 02:00.
+      expect session.game.now < (if reads_mast { 36 } else { 50 })
+    } else {
+      expect told == told_by_doing(session, "watch")
+    }
+
+    _ = session.answer("wait")
+  }
 }

@@ -21,5 +21,13 @@ grep -q '^Post whom, and where?' out
 grep -q '^Who? PEOPLE' out
 grep -q '^I followed the verb' out
 
+for word in when to; do
+  printf 'when'
+  yes " $word" | head -n 1000000 | tr -d '\n'
+  echo ' north'
+done | "$PROGRAM" --seed 5 > out
+grep -q '^When what?' out
+grep -q '^That would take 10 minutes' out
+
 "$PROGRAM" < /dev/null > out
 grep -q 'Night no\. [0-9]' out
