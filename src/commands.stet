@@ -85,8 +85,12 @@ fn without_implied(words: [Text], verb: Str) -> List<Text> {
   words.filter(word => not implied_by(verb).words().has(word))
 }
 
+pub spec fn begins_with_when(line: Str) -> Bool { words_of(line).first() == "when" }
+
 // Directions and lengths of time are taken from `here` and `now`.
 pub fn parse(line: Str, here: Square, now: Turn) -> Command {
+  claim if succeeds and begins_with_when(line) { result is :when(_) }
+
   typed = words_of(line)
 
   // All the WHENs in front are taken off at once, since a line may have any number of them.

@@ -48,3 +48,29 @@ pub proof fn forecast_comes_true(earlier: Game, dawn: Game) {
     Finish(notes.breakup(), notes.stones) == dawn.finish()
   }
 }
+
+// How long work is said to take tells you nothing of whether its seam has changed.
+pub proof fn work_is_timed_by_what_was_observed(a: Game, b: Game, deed: Deed) {
+  require a.looks_like(b)
+
+  claim if a.ending_of(:work(deed)) returns one and b.ending_of(:work(deed)) returns other {
+    one == other
+  }
+}
+
+// Nor does a watch's time, or that it has none, tell you of a veer that you haven't read of, or of
+// a gust or a frost to come.
+pub proof fn watch_is_timed_without_the_weather(a: Game, b: Game) {
+  require identical(b, Game { ..a, night: Night { ..a.night, weather: b.night.weather } })
+
+  spec (mine, theirs) = (a.night.weather, b.night.weather)
+
+  require mine.dusk_wind == theirs.dusk_wind
+  require if a.has_read_mast {
+    mine.veers == theirs.veers
+  } else {
+    mine.veers.filter(turn => turn <= a.now) == theirs.veers.filter(turn => turn <= a.now)
+  }
+
+  claim if a.ending_of(:watch) returns one and b.ending_of(:watch) returns other { one == other }
+}

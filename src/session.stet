@@ -33,6 +33,11 @@ pub fn Session.answer(edit self, line: Str) -> Page {
     result == page and identical(@game, old @game)
   }
 
+  // Asking WHEN changes nothing at all, whatever follows it.
+  claim if commands.begins_with_when(line) or respond(line, (old @game).notebook()) is :when(_) {
+    identical(self, old self)
+  }
+
   // No line moves a stone, or changes anything else that was settled at dusk.
   claim identical(@game.night, old @game.night)
 
@@ -54,6 +59,8 @@ fn respond(line: Str, notebook: Notebook) -> Response {
   claim if result is :order(order) {
     commands.parse(line, notebook.here(), notebook.now) == :order(order)
   }
+
+  claim if commands.begins_with_when(line) { result is :reply(_) | :when(_) }
 
   var page = Page()
   if line.is_blank() { return :reply(page) }
@@ -116,6 +123,8 @@ fn Session.play(edit self, order: Order) -> Page {
 }
 
 fn timing_page(game: Game, order: Order) -> Page {
+  claim if game.refusal(order) is some(refusal) { result == refusal_page(refusal) }
+
   ending = game.ending_of(order) catch refusal { return refusal_page(refusal) }
   saying(match ending {
     none => "There's no telling. That would depend on the weather."
