@@ -27,6 +27,13 @@ squares to its right, less one for each cup of punch in it. So sawing and freezi
 punch steers the other. `forecast` and `suppose` do the arithmetic from what you've observed, and take
 no game time. `hint` suggests the next step, and `sleep` skips to sunrise.
 
+`when`, before any order, says when you'd be done and where, without doing it. So `when talk to Juno` may
+get `That would take 50 minutes, and leave me at C2 at 21:20.` That counts the walk, any chase and the job.
+It may also say that the order would take no time, or until sunrise. A typing mistake or a refusal gets its
+usual reply. Asking is free, and is no way to peek. Work is timed by your notes, so it ends sooner if you
+find that its seam has changed. `when watch` says that there's no telling, if a frost or a veer that you
+haven't read of could end the watch first.
+
 A wait is 1 to 999 minutes, in digits alone and with no 0 in front. So a time of day, as in `wait 2300`
 or `wait 0300`, is a typing mistake, and costs nothing.
 
@@ -69,6 +76,11 @@ The proofs are about calls that return. That the game never crashes is only test
   on no hope but the speaker's. The rest of the reply to an order that's carried out is only tested.
 - **Time.** Only a line that's read as an order, and isn't refused on the spot, changes the game or takes
   any time. Which lines are read as orders, and that none of their words is ignored, is only tested.
+- **Asking when.** A line whose first word is `when` changes nothing at all, whatever follows. If the order
+  would be refused on the spot, it gets that refusal. The time that's worked out for sawing, freezing or
+  pouring depends only on what you've observed. A watch's time, or that it has none, doesn't depend on a veer
+  that you haven't read of, or on a gust or a frost to come. That the times are right, that those of other
+  orders give nothing away, and the wording are only tested.
 - **Lucian.** Once he has reached his seam, he never keeps at it while your lantern is lit on either side,
   or a lookout is on watch there. He never changes such a seam, even in the turn that the lookout arrives.
 - **Lookouts.** At the end of each turn, your notes are right about the seams of every post that has its
