@@ -529,6 +529,8 @@ fn Game.observe(edit self) {
   if not @is_lit { @eavesdrop() }
   for done, person in observers {
     invariant @is_accounted_for_since(old self) and @has_true_corrections_since(old self)
+
+    // Whoever has looked has put Lucian off, if he was in their light.
     invariant every earlier in observers[..done] { not @lets_rival_meddle_before(earlier) }
 
     @look_around(person)
