@@ -30,9 +30,10 @@ no game time. `hint` suggests the next step, and `sleep` skips to sunrise.
 `when`, before any order, says when you'd be done and where, without doing it. So `when talk to Juno` may
 get `That would take 50 minutes, and leave me at C2 at 21:20.` That counts the walk, any chase and the job.
 It may also say that the order would take no time, or until sunrise. A typing mistake or a refusal gets its
-usual reply. Asking is free, and is no way to peek. Work is timed by your notes, so it ends sooner if you
-find that its seam has changed. `when watch` says that there's no telling, if a frost or a veer that you
-haven't read of could end the watch first.
+usual reply. Asking is free. Work is timed by your notes, so it ends sooner if you find that its seam has
+changed. `when watch` says that there's no telling, if a frost or a veer that you haven't read of could end
+the watch first. The time of a watch, or of a chase of Lucian, counts what he's going to do, so it can be a
+clue to his plans.
 
 A wait is 1 to 999 minutes, in digits alone and with no 0 in front. So a time of day, as in `wait 2300`
 or `wait 0300`, is a typing mistake, and costs nothing.
@@ -53,39 +54,39 @@ same goes for a pour within `suppose`.
 
 ## What's proved
 
-The proofs are about calls that return. That the game never crashes is only tested.
+These rules are proved of the game's workings. Three things around them are only tested: that a line is
+read as you meant it, that entries, maps and answers are worded and printed rightly, and that the game never
+crashes.
 
-- **Sheets.** Squares that firm seams join, by however long a path, are one sheet, and separate floes
-  never are. Stones in one sheet finish just as they lay to each other, in the finish that decides the
-  dance. A sheet's run and swerve follow from its size and its punch, as above, and carry its stones
-  just that far, downwind and then to the right.
+- **Sheets.** Squares that frozen seams join, by however long a path, are one sheet, and separate floes
+  never are. Stones in one sheet finish just as they lay to each other. A sheet's run and swerve follow
+  from its size and its punch, as above, and carry its stones just that far, downwind and then to the right.
 - **The dance.** Everyone gets exactly one partner, and no two people finish closer to each other than
   both do to their partners.
-- **Sunrise.** Its tracks, chart and gaps are written from the ice as it is, whatever the notebook
-  says. Turning them into words is only tested.
+- **Sunrise.** Its tracks, chart and gaps come from the ice as it is, whatever the notebook says.
 - **Hearing where.** Wherever the ice is different after an order, that order has an entry for it. That's
-  either your own work, or a noise whose words name a square beside the seam. That each entry is then
-  printed is only tested.
-- **The notebook.** Its ice is right, except at squares that it marks as in doubt. Once you've read the
-  mast and no doubt is left, the stones finish where it puts them, unless the ice changes again. The
-  last veer is by 04:20, and the last gust or frost by 02:00.
-- **Only what you've observed.** Reading, a hint, a typing mistake or an order that's refused on the spot
-  gets the same reply, whatever the unseen ice, the unconfided hopes and the weather to come may be. A
-  seam, a hope or the mast's reading gets into your notes only with an entry that tells how. A look by
-  lantern, yours or a lookout's, corrects only the seams of its own square, and an entry's words depend
-  on no hope but the speaker's. The rest of the reply to an order that's carried out is only tested.
-- **Time.** Only a line that's read as an order, and isn't refused on the spot, changes the game or takes
-  any time. Which lines are read as orders, and that none of their words is ignored, is only tested.
+  either your own work, or a noise from a square beside the seam.
+- **The notebook.** Its ice is right, except for the seams around squares that it marks as in doubt. Once
+  you've read the mast and no doubt is left, the stones finish where it puts them, unless the ice changes
+  again. The last veer is by 04:20, and the last gust or frost by 02:00.
+- **What gets into your notes.** A changed seam, a confided hope or the mast's reading gets in only with an
+  entry that tells how. A look by lantern, yours or a lookout's, corrects only the seams of its own square.
+- **Nothing given away.** Looking, reading your notes, a hint, a typing mistake or an order that's refused on
+  the spot tells you nothing of unseen ice, unconfided hopes or weather that you haven't read of. An entry's
+  words depend on no hope but the speaker's. That an order gives nothing else away is only tested. Lucian is
+  the exception to all this: he acts on what you don't know, so where he goes can be a clue.
+- **Time.** Only an order that isn't refused on the spot changes the game or takes any time.
 - **Asking when.** A line whose first word is `when` changes nothing at all, whatever follows. If the order
-  would be refused on the spot, it gets that refusal. The time that's worked out for sawing, freezing or
-  pouring depends only on what you've observed. A watch's time, or that it has none, doesn't depend on a veer
-  that you haven't read of, or on a gust or a frost to come. That the times are right, that those of other
-  orders give nothing away, and the wording are only tested.
+  would be refused on the spot, it gets that refusal. That the times are right is only tested.
+- **What asking hides.** The time given for sawing, freezing or pouring depends only on what you've observed.
+  The answer to `when watch` doesn't depend on a veer that you haven't read of, or on a gust or a frost to
+  come. That answers give nothing else away, apart from Lucian's plans, is only tested.
 - **Lucian.** Once he has reached his seam, he never keeps at it while your lantern is lit on either side,
   or a lookout is on watch there. He never changes such a seam, even in the turn that the lookout arrives.
 - **Lookouts.** At the end of each turn, your notes are right about the seams of every post that has its
-  lookout on watch. A call is always true, and is about a seam of the caller's post. Turning it into words
-  is only tested. So are the walks to a post and back, which decide when a lookout is on watch.
+  lookout on watch. A call is about a seam of the caller's post, and is right that it's open or closed. But
+  it may be no news: "has closed" is sometimes said of a seam that was closed already, in your own
+  corrections too (see REVIEWS.md). The walks that decide when a lookout is on watch are only tested.
 - **The night.** No line moves a stone, or changes the hopes, the rounds or the weather that were settled
   at dusk. The wind depends only on the time. So does where each colleague but Lucian is, until an entry
   says that you've posted them. That only `post` makes such an entry is only tested.
@@ -111,9 +112,10 @@ which seams Lucian picks, and then the hints don't always win.
   04:10.
 - How secrets, the flask and the rival work, which nights count as puzzles, and the rest of parsing and
   printing.
-- That lookouts walk, arrive and rejoin their rounds as a plain model does, and that nothing is reported
-  twice. Who can be posted, and where.
+- That lookouts walk, arrive and rejoin their rounds as a plain model does, and that two people never
+  report the same thing. Who can be posted, and where.
 - That a watch is the same as waiting a turn at a time until there's news, or it's 05:00 or sunrise.
+- That no order is carried out with one of its words ignored.
 - That a time of day, typed as four digits, never costs any time.
 - That punch lands only where you stand, or on a square that you gave by its direction or its label.
 - That nobody who thinks that they're alone with their stone calls you "you".
