@@ -45,3 +45,45 @@ I found one, which is small. It spoils no map, forecast or dance.
 5. **Is it still all right that one idle turn can defeat the hints?** On night 32, `wait 10` and then the
    hints: they give up at 23:10, and sleeping from there pleases nobody. That's 2 of 600 seeds. You've
    already accepted that hints are only guaranteed from dusk.
+
+## 2027-01-06, at 8e95396
+
+### What I tried
+I looked where the review above didn't, all through the built program. Its bug and questions still stand.
+- 1,500 nights of random play that then went over to the hints, 43,443 orders in all. Before each, I checked
+  NOTES, the flask, and the couples, gaps and verdicts of a FORECAST or of a SUPPOSE of up to seven deeds,
+  against a model of my own. They all agreed.
+- 163 hints that gave up or promised fewer than four couples, against every plan of up to three deeds that
+  there was time for. None had missed a better plan.
+- Dealing and sleeping through 3,998 seeds, small, negative and 64-bit. No two nights were alike, and the
+  slowest took 0.2 s. Sleeping from dusk won none of 4,500 nights.
+- Talking in the dark, and sawing after an unseen crack, on 1,000 nights. Everyday wordings, by hand.
+- A SUPPOSE of 200,000 deeds (0.2 s), and dousing and lighting 10,000 times (0.5 s).
+- A real terminal, with a suspend and Ctrl-D, and an unseeded night dealt again from its number. Odd flags,
+  CRLF, a byte order mark, bytes that aren't UTF-8, no last newline, unreadable input and unwritable output.
+
+### Bugs
+I found one, which is small.
+
+**A pour that names "here" and a second place is carried out, with "here" ignored.**
+- Input: on night 5, as the first line, at C4: `pour here and at B2`.
+- The right answer: "Pour where? …", at no cost, which is what `pour C4 and at B2` gets. README.md says that
+  POUR takes a direction, a square or no place, and that no order is carried out with one of its words
+  ignored.
+- What the program did: it walked to B2 and poured there alone, which took 40 minutes and a cup, and can't be
+  undone. C4 got no punch.
+- `pour here and east` does the like, and `suppose pour here and at B2` forecasts one cup, not two. The tests
+  count "here" as going without saying in any pour, so they accept this.
+
+### For the owner to decide
+1. **Should someone whom I've just talked to think that they're alone?** On night 13, `douse`,
+   `talk to Tully` gets `20:30  Interviewed Tully, …`, and then `20:40  Tully has not seen me, and is confiding
+   in Exhibit A.` and "Tully is here, and has not noticed me." So one talk gets the secret, even Lucian's on
+   night 5. It follows the rule for overhearing in NOTES.md, but reads as a contradiction. It works as a first
+   move on 78 of 1,000 nights.
+2. **Should "The sheet is still in one piece" say that it goes by my survey?** On night 35, `wait 130`,
+   `saw C2-C3` gets that entry, with "It's joined by another way around." But the gust at 22:10 had opened
+   D3-E3, as `go D3` shows, so the cut did split the sheet. Rule 8 forbids telling me that. Refusals that go by
+   the notebook begin "By my survey", while this is stated as a fact.
+3. **May Lucian do half of my work?** On night 399, `sleep` as the only line makes two happy couples. That's 7
+   of the first 3,000 seeds. NOTES.md rules out such a night only when the weather alone would bring it about.
