@@ -121,6 +121,34 @@ test "a walk still takes a landmark, and a pour a direction, a square or no plac
   }
 }
 
+const which_seam =
+  "Which seam? Give a side of this square, as in SAW EAST, or two neighbors, as in SAW B2-C2."
+
+test "work that says here, and names somewhere else, is a typing mistake" {
+  var session = Session(deal(5))
+  before = copy session
+  for (line, mistake) in [
+    ("pour here and at B2", pour_where),
+    ("pour here and east", pour_where),
+    ("weaken B2 here", pour_where),
+    ("suppose saw A1-A2, pour here and at B2", pour_where),
+    ("when pour here and at B2", pour_where),
+    ("saw here and A1-A2", which_seam),
+    ("freeze here and at B2-C2", which_seam),
+    ("suppose saw here and A1-A2, pour B2", which_seam),
+  ] {
+    expect unwrapped(session.answer(line)) == mistake and session == before
+  }
+
+  for (line, start) in [
+    ("pour here at C4", "20:00 Spilled one cup of hot punch on C4,"),
+    ("freeze the ice here to the north", "20:10 Coaxed the floes at C3-C4 together,"),
+    ("suppose pour here and pour B2", "In pencil, supposing that I pour C4 and pour B2:"),
+  ] {
+    expect unwrapped(session.answer(line)).starts_with(start)
+  }
+}
+
 test "the map shows slush and punch" {
   var session = Session(plain_night())
   for line in ["pour", "freeze west"] { _ = session.answer(line) }
