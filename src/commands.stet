@@ -86,10 +86,14 @@ fn without_implied(words: [Text], verb: Str) -> List<Text> {
 }
 
 pub spec fn begins_with_when(line: Str) -> Bool { words_of(line).first() == "when" }
+pub spec fn says_here(line: Str) -> Bool { words_of(line).has("here") }
 
 // Directions and lengths of time are taken from `here` and `now`.
 pub fn parse(line: Str, here: Square, now: Turn) -> Command {
   claim if succeeds and begins_with_when(line) { result is :when(_) }
+  claim if succeeds and says_here(line) and result is :order(:work(deed)) {
+    deed.worksite(here) == here
+  }
 
   typed = words_of(line)
 

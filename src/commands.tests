@@ -135,8 +135,9 @@ fn words_meaning(command: Command) -> Text? {
     :order(:watch) => "watch"
     :order(:work(:saw(seam))) => "saw {words_for_seam(seam)}"
     :order(:work(:freeze(seam))) => "freeze {words_for_seam(seam)}"
-    :order(:work(:pour(square))) =>
-      "pour cup punch ice here {square.name} {if square == :c3 { "north" } else { "" }}"
+    :order(:work(:pour(:c4))) => "pour cup punch ice here c4"
+    :order(:work(:pour(:c3))) => "pour cup punch ice north c3"
+    :order(:work(:pour(square))) => "pour cup punch ice {square.name}"
     :order(:fill_flask) => "fill flask cup punch urn"
     :order(:read_mast) => "read mast"
     :order(:talk(person)) => "talk {person.name}"
@@ -159,7 +160,9 @@ fn words_for_square(square: Square) -> Text {
   }
 }
 
-fn words_for_seam(seam: Seam) -> Text { "ice seam here north {seam.near.name} {seam.far.name}" }
+fn words_for_seam(seam: Seam) -> Text {
+  "ice seam north {seam.near.name} {seam.far.name} {if seam.touches(:c4) { "here" } else { "" }}"
+}
 
 // A small word may lead up to another, but a line that ends in one has been cut short.
 fn expect_no_word_ignored(words: [Text]) {
@@ -219,6 +222,10 @@ fn squares_given(phrase: Str, here: Square) -> List<Square> {
     .filter(word => not small_words.has(word))
     .filter(word => word is not "cup" | "punch" | "ice" | "here")
   if said.is_empty() { return [here] }
+  if phrase.words().has("here") {
+    return if said == [here.name] { [here] } else { [] }
+  }
+
   Square.all.filter(square => {
     (short, long) = match (square.column() - here.column(), square.row() - here.row()) {
       (0, -1) => ("n", "north")
@@ -253,11 +260,11 @@ test "punch is poured just where I stand, or where I said by a direction or a la
   }
 }
 
-// The deeds that the line does or supposes, or else why it's a typing mistake.
-fn deeds_read(line: Str) -> (List<Deed>, Confusion?) {
-  command = read(line) catch confusion { return ([], confusion) }
+// The deeds that the line does, times or supposes, or else why it's a typing mistake.
+fn deeds_read(line: Str, here: Square = :c4) -> (List<Deed>, Confusion?) {
+  command = parse(line, here, 6) catch confusion { return ([], confusion) }
   match command {
-    :order(:work(deed)) => ([deed], none)
+    :order(:work(deed)) | :when(:work(deed)) => ([deed], none)
     :suppose(deeds) => (deeds, none)
     else => panic("work is read as nothing else")
   }
@@ -284,6 +291,48 @@ test "a pour within SUPPOSE is read just as it would be on a line of its own" {
       alone = if second == "and" and after is not "" | "," { "{verb} {first}" } else { pour }
       expect (pour, (deeds.filter(deed => deed is :pour(_)), confusion))
         == (pour, deeds_read(alone))
+    }
+  }
+}
+
+// Every way to give the place of a pour or a seam, and many that give none.
+fn work_places() -> List<Text> {
+  sides = Direction.all.map(side => Text(side.name))
+  labels = Square.all.map(square => Text(square.name))
+  [Text("")][..]
+    + sides
+    + labels
+    + labels.flat_map(label => sides.map(side => "{label} {side}"))
+    + lake.all_seams.map(seam => seam.label())
+}
+
+test "work that says here is read as usual if it's at my square, and is otherwise a mistake" (
+  here: Square,
+) {
+  (verb, mistake) = each(
+    ("pour", Confusion.pour_where),
+    ("saw", Confusion.which_seam),
+    ("freeze", Confusion.which_seam),
+  )
+  for place in work_places() {
+    is_here = match deeds_read("{verb} {place}", here).0 {
+      [:pour(square)] => square == here
+      [:saw(seam) | :freeze(seam)] => seam.touches(here)
+      else => false
+    }
+
+    // The # stands for the word. One deed's "here" says nothing about another's place.
+    for form in [
+      "{verb} # {place}",
+      "{verb} {place} #",
+      "when {verb} # {place}",
+      "suppose # {verb} {place}, pour e1",
+      "suppose {verb} {place} #, saw a1-a2",
+      "suppose pour a1 and {verb} # {place}",
+    ] {
+      line = form.replace("#", "here")
+      meant = if is_here { deeds_read(form.replace("#", ""), here) } else { ([], mistake) }
+      expect (line, deeds_read(line, here)) == (line, meant)
     }
   }
 }

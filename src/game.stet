@@ -267,6 +267,11 @@ pub fn Game.perform(edit self, order: Order) {
   // No order moves a stone, or changes anything else that was settled at dusk.
   claim identical(@night, old @night)
 
+  // Work that can be done from where you stand is done from there.
+  claim if order is :work(deed) and deed.worksite(old @square) == old @square {
+    @square == old @square
+  }
+
   claim @is_accounted_for_since(old self)
   claim if @lets_rival_meddle_in_the_light() { (old self).lets_rival_meddle_in_the_light() }
 

@@ -38,6 +38,11 @@ pub fn Session.answer(edit self, line: Str) -> Page {
     identical(self, old self)
   }
 
+  // Work that says "here" never walks you anywhere.
+  claim if commands.says_here(line) and respond(line, (old @game).notebook()) is :order(:work(_)) {
+    @game.square == old @game.square
+  }
+
   // No line moves a stone, or changes anything else that was settled at dusk.
   claim identical(@game.night, old @game.night)
 
@@ -101,6 +106,9 @@ fn Session.play(edit self, order: Order) -> Page {
   }
 
   claim identical(@game.night, old @game.night)
+  claim if order is :work(deed) and deed.worksite(old @game.square) == old @game.square {
+    @game.square == old @game.square
+  }
 
   entries_before = @game.entries.size
   square_before = @game.square
