@@ -28,6 +28,7 @@ The rule is kept in both. Is that what's wanted?
 13. A lookout tells me the truth about the seams of their post, and nothing about other ice.
 14. Apart from Lucian, anyone whom I never post keeps to their round, whatever I do.
 15. Asking WHEN takes no time and changes nothing. The rest of the night reads just as if I hadn't asked.
+16. Work that says "here" never walks me anywhere.
 
 ## Other rules that a player would notice
 - A night runs from 20:00 to 06:00, in turns of ten minutes. A wait is rounded up to a whole turn.
@@ -36,6 +37,8 @@ The rule is kept in both. Is that what's wanted?
   comma that ends a pour within SUPPOSE.
 - A pour within SUPPOSE ends at the comma or "and" before the next deed, and is read just as on a line
   of its own. So `suppose pour a, cut east` is a typing mistake, and `suppose pour, a cut east` isn't.
+- Work that says "here" and points off the grid gets "Pour where?" or "Which seam?", like any other that
+  isn't at my square. Within SUPPOSE, a "here" belongs to the verb before it, or else to the first deed.
 - The closest two stones of all pair off first, then the closest two of the rest, and so on. A tie goes
   by the roster.
 - Punch shortens the swerve of a whole sheet, and never splits it.

@@ -52,6 +52,10 @@ sunrise, unless you post her elsewhere or `dismiss Mei`, which works from anywhe
 they never take a landmark, so `pour punch on the floor` is a typing mistake, and you keep your cup. The
 same goes for a pour within `suppose`.
 
+Work that says `here` has to be a pour on your own square, or on a seam that touches it. So `freeze the
+ice here to the north` works, and `pour here and at B2` is a typing mistake. The same goes for each deed
+of a `suppose`, and after `when`.
+
 ## What's proved
 
 These rules are proved of the game's workings. Three things around them are only tested: that a line is
@@ -76,6 +80,8 @@ crashes.
   words depend on no hope but the speaker's. That an order gives nothing else away is only tested. Lucian is
   the exception to all this: he acts on what you don't know, so where he goes can be a clue.
 - **Time.** Only an order that isn't refused on the spot changes the game or takes any time.
+- **Here.** A line that has the word `here`, and is read as an order to saw, freeze or pour, leaves you on
+  your square. Which reply it gets, and `here` within `suppose` or after `when`, are only tested.
 - **Asking when.** A line whose first word is `when` changes nothing at all, whatever follows. If the order
   would be refused on the spot, it gets that refusal. That the times are right is only tested.
 - **What asking hides.** The time given for sawing, freezing or pouring depends only on what you've observed.

@@ -112,10 +112,17 @@ pub fn parse(line: Str, here: Square, now: Turn) -> Command {
 
 // Reads a line that doesn't begin with WHEN.
 fn parse_words(typed: [Text], here: Square, now: Turn) -> Command {
+  claim if succeeds and typed.has("here") and result is :order(:work(deed)) {
+    deed.worksite(here) == here
+  }
+
   words = without_fillers(typed)
   verb = words.first() else fail Confusion.unknown_verb
   rest = without_implied(words[1..], verb)
-  if work_of(verb) is some(work) { return :order(:work(parse_deed(work, rest, here))) }
+  if work_of(verb) is some(work) {
+    return :order(:work(parse_deed(work, rest, here, must_be_here: typed.has("here"))))
+  }
+
   match verb[..] {
     "move" if stone_owner(rest) is not none or rest == ["stone"] => :touch_stone
     "go" | "walk" | "move" => :order(
@@ -171,7 +178,11 @@ fn alone(take command: Command, rest: [Text]) -> Command {
   command
 }
 
-type Work = saw | freeze | pour
+table Work | bad_place: Confusion {
+  saw      | :which_seam
+  freeze   | :which_seam
+  pour     | :pour_where
+}
 
 table work_of(verb: Str) -> Work? {
   "saw" or "cut"     => :saw
@@ -180,12 +191,18 @@ table work_of(verb: Str) -> Work? {
   else               => none
 }
 
-fn parse_deed(work: Work, words: [Text], here: Square) -> Deed {
-  match work {
+// The words are those that give the place, without any "here".
+fn parse_deed(work: Work, words: [Text], here: Square, must_be_here: Bool) -> Deed {
+  deed: Deed = match work {
     :saw => :saw(parse_seam(words, here))
     :freeze => :freeze(parse_seam(words, here))
     :pour => :pour(parse_pour(words, here))
+  } catch confusion {
+    fail if must_be_here { work.bad_place } else { confusion }
   }
+
+  if must_be_here and deed.worksite(here) != here { fail work.bad_place }
+  deed
 }
 
 // Punch can't be undone, so this takes no landmark: "on the floor" needn't mean the Dance Floor.
@@ -198,7 +215,12 @@ fn parse_deeds(typed: [Text], here: Square) -> List<Deed> {
   var deeds = List<Deed>()
   for at, word in typed {
     work = work_of(word) else continue
-    deeds.push(parse_deed(work, supposed_place(work, typed[at + 1..]), here))
+    words = supposed_words(work, typed[at + 1..])
+    place = without_implied(words, if work == :pour { "pour" } else { "suppose" })
+
+    // A "here" in front of the first verb can only be meant for that deed.
+    must_be_here = words.has("here") or (deeds.is_empty() and typed[..at].has("here"))
+    deeds.push(parse_deed(work, place, here, must_be_here))
   }
 
   deeds
@@ -206,7 +228,7 @@ fn parse_deeds(typed: [Text], here: Square) -> List<Deed> {
 
 // A deed runs from its verb to the fillers that lead up to the next one. But a pour keeps those
 // before a comma or an "and": "pour a, cut east" is cut short, and "pour, a cut east" isn't.
-fn supposed_place(work: Work, after_verb: [Text]) -> List<Text> {
+fn supposed_words(work: Work, after_verb: [Text]) -> List<Text> {
   var end = after_verb.size
   if after_verb.find_where(word => work_of(word) is not none) is some(next_verb) {
     end = next_verb
@@ -216,10 +238,7 @@ fn supposed_place(work: Work, after_verb: [Text]) -> List<Text> {
     }
   }
 
-  without_implied(
-    without_fillers(after_verb[..end]),
-    if work == :pour { "pour" } else { "suppose" },
-  )
+  without_fillers(after_verb[..end])
 }
 
 // Takes "east", "b2 east" or "b2 c2". A square alone is a neighbor of this one.

@@ -403,6 +403,7 @@ fn Game.work(edit self, deed: Deed) {
 }
 
 fn Game.walk_for(edit self, order: Order) {
+  claim if (old self).destination(order) == old @square { @square == old @square }
   claim @is_accounted_for_since(old self)
   claim if @lets_rival_meddle_in_the_light() { (old self).lets_rival_meddle_in_the_light() }
 
