@@ -1,6 +1,10 @@
 // These play orders that walk me to a person.
+import ./cast { Person, colleagues }
+import ./clock { time_of }
 import ./deal { deal }
-import ./player { entries_on, unwrapped }
+import ./game { Game, Order }
+import ./lake { Square }
+import ./player { drawn_night, entries_on, typed, unwrapped }
 import ./session { Session }
 
 test "a chase is given up after two hours, and no cup is spent" {
@@ -29,4 +33,69 @@ test "catching up in the last turn counts, and a chase can be taken up again" {
   expect entries_on(session.answer("find Lucian")).last_items(2)
     == ["02:10 Proceeded to D3.", "02:10 Gave up following Lucian, for now."]
   expect entries_on(session.answer("find Lucian")).last() == "02:20 Proceeded to D2."
+}
+
+// A plain model of a chase, in which I order each step myself, twelve times at most.
+fn followed(take game: Game, person: Person) -> Game {
+  for _ in 0..12 {
+    if game.is_over() or game.square_of(person) == game.square { break }
+    game.perform(:walk(game.square.step_toward(game.square_of(person))))
+  }
+
+  game
+}
+
+// Tries each order that would walk me to this person.
+fn expect_chases_as_modeled(session: Session, person: Person) {
+  model = followed(session.game, person)
+  is_behind = model.square_of(person) != model.square and not model.is_over()
+  for order in [Order.find(person), :talk(person), :offer_punch(person), :post(person, :a1)] {
+    if session.game.refusal(order) is not none { continue }
+
+    var chaser = copy session
+    told = unwrapped(chaser.answer("when {typed(order)}"))
+    entries = entries_on(chaser.answer(typed(order)))
+    game = chaser.game
+    job_turns = if is_behind or model.is_over() or order is :find(_) { 0 } else { 1 }
+    expect (game.square, game.now) == (model.square, model.now + job_turns)
+    expect told.ends_with("still behind.") == is_behind
+    expect entries.any(entry => entry.contains("Gave up")) == is_behind
+    if job_turns == 0 {
+      expect (game.flask, game.secrets, game.duty_of(person))
+        == (model.flask, model.secrets, model.duty_of(person))
+    }
+
+    if is_behind {
+      expect entries.last_items(2) == [
+        "{time_of(model.now)} Proceeded to {model.square.label()}.",
+        "{time_of(model.now)} Gave up following {person.title}, for now.",
+      ]
+    }
+  }
+}
+
+fn expect_chases_all_night(take session: Session, person: Person) {
+  while not session.is_over() {
+    expect_chases_as_modeled(session, person)
+    _ = session.answer("wait")
+  }
+}
+
+test "a chase of anyone, begun at any time, goes as a plain model does" (
+  seed: Int,
+  square: Square,
+  person: Person,
+) {
+  var session = Session(drawn_night(seed))
+  _ = session.answer("go {square.name}")
+  expect_chases_all_night(session, person)
+}
+
+// Few chases are long. On night 829, the twelfth turn of one for Lucian ends at sunrise. On night
+// 276, Kwame can't be caught even on his round, and once he has confided I can try to post him.
+test "so does a long one" {
+  (seed, lines) = each((214, ""), (829, ""), (276, ""), (276, "offer kwame;fill"))
+  var session = Session(deal(seed))
+  for line in lines.split(';') { _ = session.answer(line) }
+  for person in colleagues { expect_chases_all_night(session, person) }
 }

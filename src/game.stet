@@ -254,6 +254,15 @@ pub fn Game.notebook(self) -> Notebook {
   }
 }
 
+// The turns that an order other than a wait or a watch takes once you've got there.
+spec fn Order.job_turns(self) -> Int {
+  match self {
+    :work(:saw(_)) => 2
+    :work(_) | :fill_flask | :read_mast | :talk(_) | :offer_punch(_) | :post(_, _) => 1
+    else => 0
+  }
+}
+
 pub fn Game.perform(edit self, order: Order) {
   // An order fails just when it's refused, and then changes nothing, not even the time.
   claim if (old self).refusal(order) is some(reason) {
@@ -266,6 +275,13 @@ pub fn Game.perform(edit self, order: Order) {
 
   // No order moves a stone, or changes anything else that was settled at dusk.
   claim identical(@night, old @night)
+
+  // No order walks you for more than two hours.
+  claim if order is :wait(_) | :watch {
+    @square == old @square
+  } else {
+    @now <= old @now + 12 + order.job_turns()
+  }
 
   // Work that can be done from where you stand is done from there.
   claim if order is :work(deed) and deed.worksite(old @square) == old @square {
@@ -404,6 +420,7 @@ fn Game.work(edit self, deed: Deed) {
 
 fn Game.walk_for(edit self, order: Order) {
   claim if (old self).destination(order) == old @square { @square == old @square }
+  claim @now <= old @now + 12
   claim @is_accounted_for_since(old self)
   claim if @lets_rival_meddle_in_the_light() { (old self).lets_rival_meddle_in_the_light() }
 
