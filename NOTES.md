@@ -29,6 +29,7 @@ The rule is kept in both. Is that what's wanted?
 14. Apart from Lucian, anyone whom I never post keeps to their round, whatever I do.
 15. Asking WHEN takes no time and changes nothing. The rest of the night reads just as if I hadn't asked.
 16. Work that says "here" never walks me anywhere.
+17. No order walks me for more than two hours.
 
 ## Other rules that a player would notice
 - A night runs from 20:00 to 06:00, in turns of ten minutes. A wait is rounded up to a whole turn.
@@ -47,6 +48,8 @@ The rule is kept in both. Is that what's wanted?
   square.
 - An order includes the walk to where it's done. If the ice changes on the way and the work has become
   pointless, the work is dropped, but the walk has still taken its time.
+- A chase that's given up has no effect on the person, so a lookout keeps her old post. If sunrise ends
+  its last turn, there's no entry for giving up, and WHEN says "until sunrise".
 - Work that couldn't be finished by sunrise is refused. Frozen-together floes need 30 minutes to hold.
 - Whether work is pointless is judged by the notebook, so look at a seam that has changed before you
   undo the change.

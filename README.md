@@ -35,6 +35,9 @@ changed. `when watch` says that there's no telling, if a frost or a veer that yo
 the watch first. The time of a watch, or of a chase of Lucian, counts what he's going to do, so it can be a
 clue to his plans.
 
+`find`, `talk`, `offer` and `post` follow someone for 120 minutes at most. If you haven't caught up by the
+end of that, you give up: the job isn't done, and no cup is spent. `when` warns of it with `still behind`.
+
 A wait is 1 to 999 minutes, in digits alone and with no 0 in front. So a time of day, as in `wait 2300`
 or `wait 0300`, is a typing mistake, and costs nothing.
 
@@ -80,6 +83,8 @@ crashes.
   words depend on no hope but the speaker's. That an order gives nothing else away is only tested. Lucian is
   the exception to all this: he acts on what you don't know, so where he goes can be a clue.
 - **Time.** Only an order that isn't refused on the spot changes the game or takes any time.
+- **Walks.** No order but a wait or a watch takes more than two hours plus the time of its job. Those two
+  never move you. That a chase lasts the full two hours, and what giving up leaves undone, are only tested.
 - **Here.** A line that has the word `here`, and is read as an order to saw, freeze or pour, leaves you on
   your square. Which reply it gets, and `here` within `suppose` or after `when`, are only tested.
 - **Asking when.** A line whose first word is `when` changes nothing at all, whatever follows. If the order

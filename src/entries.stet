@@ -20,6 +20,7 @@ fn event_text(event: Event, hopes: Pairing) -> Text {
 
   match event {
     :walked(square) => "Proceeded to {square.label()}."
+    :gave_up_following(person) => "Gave up following {person.title}, for now."
     :waited => "Waited."
     :kept_watch => "Kept watch."
     :came_by(person) => "{person.title} came by."

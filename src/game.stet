@@ -19,6 +19,9 @@ import ./weather { SnapKind, Spell, Weather, frost_spell, veer_spells }
 // In a wait of more turns than this, passers-by would crowd the real news out of the notebook.
 const longest_attentive_wait = 3
 
+// Two hours. That's enough to cross the grid, so it only ever cuts a chase short.
+const longest_walk = 12
+
 // A watch that's begun before 05:00 stops then, to leave time for any last work.
 const last_call: Turn = 54
 
@@ -43,6 +46,14 @@ pub type Order =
   | dismiss(Person)
   | set_lantern(is_lit: Bool)
 
+// The person whom the order walks you to.
+fn Order.quarry(self) -> Person? {
+  match self {
+    :find(person) | :talk(person) | :offer_punch(person) | :post(person, _) => person
+    else => none
+  }
+}
+
 pub type Refusal =
   | night_is_over
   | already_there
@@ -60,6 +71,7 @@ pub type Refusal =
 
 pub type Event =
   | walked(Square)
+  | gave_up_following(Person)
   | waited
   | kept_watch
   | came_by(Person)
@@ -292,8 +304,15 @@ pub fn Game.perform(edit self, order: Order) {
   claim if @lets_rival_meddle_in_the_light() { (old self).lets_rival_meddle_in_the_light() }
 
   if @refusal(order) is some(refusal) { fail refusal }
-  @walk_for(order)
-  if @is_over() { return }
+  if @walk_for(order) { @do_job(order) }
+}
+
+// What's left of an order once you've got there.
+fn Game.do_job(edit self, order: Order) {
+  claim @square == old @square
+  claim order is :wait(_) | :watch or @now <= old @now + order.job_turns()
+  claim @is_accounted_for_since(old self)
+  claim if @lets_rival_meddle_in_the_light() { (old self).lets_rival_meddle_in_the_light() }
 
   if order is not :walk(_) | :find(_) and @refusal(order) is some(refusal) {
     @note(:thwarted(refusal))
@@ -401,6 +420,7 @@ fn Game.watch(edit self) {
 }
 
 fn Game.work(edit self, deed: Deed) {
+  claim @now == old @now + deed.turns()
   claim @is_accounted_for_since(old self)
   claim if @lets_rival_meddle_in_the_light() { (old self).lets_rival_meddle_in_the_light() }
 
@@ -418,23 +438,33 @@ fn Game.work(edit self, deed: Deed) {
   }
 }
 
-fn Game.walk_for(edit self, order: Order) {
+// Returns false if the sun rises on the way, or if you give up a chase.
+fn Game.walk_for(edit self, order: Order) -> Bool {
   claim if (old self).destination(order) == old @square { @square == old @square }
   claim @now <= old @now + 12
   claim @is_accounted_for_since(old self)
   claim if @lets_rival_meddle_in_the_light() { (old self).lets_rival_meddle_in_the_light() }
 
   set_out = @now
-  while not @is_over() and @destination(order) != @square {
+  while not @is_over() and @destination(order) != @square and @now - set_out < longest_walk {
     @square = @square.step_toward(@destination(order))
     @pass_turn()
   }
 
   if @now > set_out { @note(:walked(@square)) }
+  if @is_over() { return false }
+
+  if order.quarry() is some(person) and @square_of(person) != @square {
+    @note(:gave_up_following(person))
+    return false
+  }
+
+  true
 }
 
 // When you stand still, you notice who comes and goes.
 fn Game.stay_a_turn(edit self) {
+  claim @now == old @now + 1
   claim @is_accounted_for_since(old self)
   claim not @lets_rival_meddle_in_the_light()
 

@@ -140,7 +140,8 @@ fn timing_page(game: Game, order: Order) -> Page {
     some(end) if end.at == game.now => "That would take no time."
     some(end) => {
       minutes = (end.at - game.now) * minutes_per_turn
-      "That would take {minutes} minutes, and leave me at {end.square.label()} at {time_of(end.at)}."
+      warning = if end.is_behind { ", still behind" } else { "" }
+      "That would take {minutes} minutes, and leave me at {end.square.label()} at {time_of(end.at)}{warning}."
     }
   })
 }

@@ -1,8 +1,8 @@
 // When an order would be done, as far as that can be told without giving anything away.
 part of game
 
-// Where and when an order ends.
-pub data Ending { square: Square, at: Turn }
+// Where and when an order ends, and whether that's by giving up a chase.
+pub data Ending { square: Square, at: Turn, is_behind: Bool = false }
 
 // Fails just as the order would. Returns none if there's no telling.
 pub fn Game.ending_of(self, order: Order) -> Ending? {
@@ -24,8 +24,10 @@ pub fn Game.ending_of(self, order: Order) -> Ending? {
 }
 
 fn rehearsed(take game: Game, order: Order) -> Ending {
+  entries_before = game.entries.size
   game.perform(order)
-  Ending { square: game.square, at: game.now }
+  is_behind = game.entries[entries_before..].any(entry => entry.event is :gave_up_following(_))
+  Ending { square: game.square, at: game.now, is_behind }
 }
 
 // The game with no more gusts or frosts, and no more veers unless you've read the mast.

@@ -187,7 +187,8 @@ fn told_by_doing(take session: Session, line: Str) -> Text {
     session.game.now + (if not is_dropped { 0 } else if line.starts_with("saw") { 2 } else { 1 })
   if ended == 60 { return until_sunrise }
   if ended == began { return no_time }
-  "That would take {10 * (ended - began)} minutes, and leave me at {session.game.square.label()} at {time_of(ended)}."
+  warning = if unwrapped(page).contains("Gave up following") { ", still behind" } else { "" }
+  "That would take {10 * (ended - began)} minutes, and leave me at {session.game.square.label()} at {time_of(ended)}{warning}."
 }
 
 test "WHEN tells what then happens, and the night goes on as if I hadn't asked" (
