@@ -57,7 +57,11 @@ The rule is kept in both. Is that what's wanted?
   most two cups, and punch can't be undone.
 - People hint at the first talk, and confide at a later one if nobody else is there. Lucian never
   confides by talk. Anyone confides for a cup of punch, or is overheard when alone with their own stone
-  if the lantern is out. With it out you can't work, read the mast or see the seams.
+  if the lantern is out and they don't know that I'm there. With it out you can't work, read the mast or
+  see the seams.
+- Someone whom I talk to, give punch or post knows that I'm there, lit or dark, until a turn ends with us
+  in different squares. In the dark their line says so, unless they're on watch. Nobody else knows, even
+  if I've found them, dismissed them or doused the lantern in front of them.
 - Someone who hopes for me calls me "the one with the notebook" when they're overheard, and "you" to my
   face, by talk or for punch.
 - One person's word settles both halves of a couple in the notes, and the forecast infers the last

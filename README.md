@@ -129,6 +129,8 @@ which seams Lucian picks, and then the hints don't always win.
 - That no order is carried out with one of its words ignored.
 - That a time of day, typed as four digits, never costs any time.
 - That punch lands only where you stand, or on a square that you gave by its direction or its label.
+- That someone whom you've talked to, given punch or posted knows that you're there until you part, and isn't
+  overheard before then.
 - That nobody who thinks that they're alone with their stone calls you "you".
 - That a hint is never refused, that its words give the order that the dealer rehearsed, and that typing
   the hints into the built program wins, on 203 seeds.

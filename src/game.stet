@@ -105,6 +105,7 @@ pub type Game {
   pub readonly flask: Flask = flask_size,
   pub readonly is_lit: Bool = true,
   pub readonly secrets: Secrets = Secrets(),
+  aware: [Bool; cast_size] = [false; cast_size],  // who knows that you're with them
   has_read_mast: Bool = false,
   pub readonly entries: List<Entry> = [],
 }
@@ -254,6 +255,7 @@ pub fn Game.notebook(self) -> Notebook {
     now: @now,
     whereabouts: @whereabouts(),
     duties: @duties,
+    aware: @aware,
     flask: @flask,
     is_lit: @is_lit,
     present_wind: @wind(),
@@ -342,17 +344,20 @@ fn Game.do_job(edit self, order: Order) {
       @stay_a_turn()
     }
     :talk(person) => {
+      @aware[Int(person)] = true
       bystander = @company().first_where(other => other != person)
       @note(:talked(person, @secrets.ask(person, bystander)))
       @stay_a_turn()
     }
     :offer_punch(person) => {
+      @aware[Int(person)] = true
       @flask -= 1
       @secrets.learn(person)
       @note(:shared_punch(person))
       @stay_a_turn()
     }
     :post(person, post) => {
+      @aware[Int(person)] = true
       @flask -= 1
       @duties[Int(person)] = :on_the_way(@square, post)
       @note(:posted(person, post))
@@ -497,7 +502,15 @@ fn Game.pass_turn(edit self) {
   @move_lookouts()
   @run_weather()
   @run_rival()
+  @part_company()
   @observe()
+}
+
+// Whoever ends a turn in another square no longer knows where you are.
+fn Game.part_company(edit self) {
+  for person in colleagues {
+    if @aware[Int(person)] and @square_of(person) != @square { @aware[Int(person)] = false }
+  }
 }
 
 fn Game.move_lookouts(edit self) {
@@ -621,6 +634,7 @@ fn Game.look_around(edit self, person: Person) {
 // Someone who thinks that they're alone with their stone tells it everything.
 fn Game.eavesdrop(edit self) {
   [person] = @company() else return
+  if @aware[Int(person)] { return }
   if @night.stones.of(person) == @square and not @secrets.knows(person) {
     @secrets.learn(person)
     @note(:overheard(person))

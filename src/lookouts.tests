@@ -143,10 +143,17 @@ test "a lookout can be dismissed from afar and on the way, which frees the post"
 }
 
 test "a lookout spoils my eavesdropping until they've been dismissed and have gone" {
-  var session = night_five("douse; go C3; watch; post Gus at A2; go A2; talk Juno; talk Juno")
+  var session = night_five("douse; go C3; watch; post Gus at A2; go A2; wait 20")
   expect session.entries("dismiss Gus") == ["22:30 Waved Gus off watch."]
   expect not session.game.secrets.knows(:juno)
   expect session.entries("watch")[1].starts_with("22:40 Juno has not seen me")
+}
+
+test "someone whom I've talked to isn't overheard, even once the lookout has gone" {
+  var session = night_five("douse; go C3; watch; post Gus at A2; go A2; talk Juno; talk Juno")
+  expect session.entries("dismiss Gus") == ["22:30 Waved Gus off watch."]
+  expect session.entries("watch")
+    == ["22:30 Kept watch.", "23:00 The noise at D2 has stopped. A smug cough."]
 }
 
 const first_alarms: List<Text> = [

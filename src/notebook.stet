@@ -13,6 +13,7 @@ pub data Notebook {
   now: Turn,
   whereabouts: [Square; cast_size],  // The lake is so flat that every lantern can be seen.
   duties: [Duty; cast_size],
+  aware: [Bool; cast_size],  // who knows that you're with them
   flask: Int,
   is_lit: Bool,
   present_wind: Direction,
@@ -28,6 +29,7 @@ pub fn Notebook.square_of(self, person: Person) -> Square { @whereabouts[Int(per
 pub fn Notebook.here(self) -> Square { @square_of(:you) }
 
 pub fn Notebook.duty_of(self, person: Person) -> Duty { @duties[Int(person)] }
+pub fn Notebook.is_aware(self, person: Person) -> Bool { @aware[Int(person)] }
 
 pub fn Notebook.company(self) -> List<Person> {
   colleagues.filter(person => @square_of(person) == @here())

@@ -12,6 +12,7 @@ pub spec fn Game.looks_like(self, other: Game) -> Bool {
     and @square == other.square
     and every person: Person { @square_of(person) == other.square_of(person) }
     and @duties == other.duties
+    and @aware == other.aware
     and @survey.noted == other.survey.noted
     and @survey.doubted() == other.survey.doubted()
     and @secrets == other.secrets

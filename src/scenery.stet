@@ -95,6 +95,8 @@ fn describe_company(edit page: Page, notebook: Notebook) {
       "is here, on watch."
     } else if notebook.is_lit {
       pastimes(person)[notebook.now / 4 % 3]
+    } else if notebook.is_aware(person) {
+      "is here, and knows that I am too."
     } else {
       "is here, and has not noticed me."
     }

@@ -1,6 +1,7 @@
 // These play whole lines, to see who knows that I'm there, and who can be overheard.
 import ./cast { colleagues }
 import ./deal { deal }
+import ./fixtures { plain_night }
 import ./lake { Direction }
 import ./notebook { Notebook }
 import ./player { drawn_night, entries_on, unwrapped }
@@ -106,4 +107,12 @@ test "whoever I've dealt with knows that I'm there until we part, and anyone els
         }
     }
   }
+}
+
+test "someone who leaves and comes back during one long wait has forgotten me" {
+  // Gus is at his stone from turn 15 to turn 20, and is back at turn 40.
+  var session = Session(plain_night())
+  for line in ["go E1", "wait 110", "talk to Gus", "douse"] { _ = session.answer(line) }
+  heard = entries_on(session.answer("wait 240")).filter(entry => entry.contains("Gus has not seen"))
+  expect heard.map(entry => Text(entry[..5])) == ["02:40"]
 }
