@@ -155,6 +155,18 @@ test "the map shows slush and punch" {
   expect session.answer("map").lines[7] == "4   [ L   ]   [     ]~~~[@ *  ]===[ K   ]===[ Y   ]"
 }
 
+test "a cut that splits a sheet, after a crack that I haven't seen, isn't said to leave it whole" {
+  var session = Session(deal(35))
+  _ = session.answer("wait 130")
+  expect entries_on(session.answer("saw C2-C3"))[1..3] == [
+    "22:20 Sawed along C2-C3. Purpose: sampling.",
+    "22:20 By my survey the sheet is still in one piece. It's joined by another way around.",
+  ]
+  expect not session.game.survey.actual.sheets(sunrise).joins(:c2, :c3)
+  expect entries_on(session.answer("go D3"))[0]
+    == "22:50 D3-E3 is open water now. Survey corrected."
+}
+
 test "sunrise reports each sheet's track, and who is happy" {
   ending = reply(["sleep"])
   expect ending.contains("Tenure and Exhibit A observed to proceed 2 squares east, all of a piece.")
