@@ -5,6 +5,7 @@ import ./fixtures { plain_night }
 import ./game { Order }
 import ./ice { Ice }
 import ./lake { Direction, Seam, Square, all_seams }
+import ./night { Night }
 import ./player { drawn_night, entries_on, typed, unwrapped }
 import ./sailing { Point }
 import ./session { Session }
@@ -29,6 +30,32 @@ test "a gust or a frost is heard from a square where you can see what it did" {
 
   _ = session.answer("go {seam.near.label()}")
   expect unwrapped(session.answer("light")).contains("{seam.label()} {finding}. Survey corrected.")
+}
+
+// The four seams that join this square to those east, southeast and south of it.
+fn ring_at(corner: Square) -> List<Seam>? {
+  (east, south) = (try corner.neighbor(:east), try corner.neighbor(:south))
+  [try corner.seam(:east), try corner.seam(:south), try east.seam(:south), try south.seam(:east)]
+}
+
+test "an entry says that a sheet is whole just when my survey does, and never as a false fact" {
+  ring = each(Square.all.filter_map(ring_at))
+  cut = each(ring)
+  cracked = each(all_seams.filter(seam => seam != cut))
+  var night = Night { ..plain_night(), dusk_ice: Ice {} }
+  for frozen in ring { night.dusk_ice.set_joint(frozen, :closed(0)) }
+  night.weather.snaps.push(Snap { at: 1, seam: cracked, kind: :gust })
+
+  // Whether I see the crack depends on which way I come.
+  var session = Session(night)
+  _ = session.answer("wait")
+  entries = entries_on(session.answer("saw {cut.label()}"))
+  survey = session.game.survey
+  said = entries.filter(entry => entry.contains("one piece"))
+  expect said.size == if survey.noted.sheets(60).joins(cut.near, cut.far) { 1 } else { 0 }
+  for entry in said {
+    expect survey.actual.sheets(60).joins(cut.near, cut.far) or entry.contains("By my survey")
+  }
 }
 
 test "Lucian's work is heard to start and to stop at the square that it leaves in doubt" (
