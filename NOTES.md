@@ -53,6 +53,8 @@ The rule is kept in both. Is that what's wanted?
 - Work that couldn't be finished by sunrise is refused. Frozen-together floes need 30 minutes to hold.
 - Whether work is pointless is judged by the notebook, so look at a seam that has changed before you
   undo the change.
+- A cut gets "By my survey the sheet is still in one piece" if the notebook has its two sides still joined,
+  whatever the real ice is like.
 - The flask holds three cups, for the ice or for people, and the urn never runs out. A square takes at
   most two cups, and punch can't be undone.
 - People hint at the first talk, and confide at a later one if nobody else is there. Lucian never

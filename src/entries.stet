@@ -34,7 +34,8 @@ fn event_text(event: Event, hopes: Pairing) -> Text {
       Spilled one cup of hot punch on {square.label()}, evenly, from a measured height. The whole
       sheet ticks and softens. Smell of cloves.
       """
-    :sheet_still_whole => "The sheet is still in one piece. It's joined by another way around."
+    :sheet_still_whole =>
+      "By my survey the sheet is still in one piece. It's joined by another way around."
     :filled_flask => "Refilled the flask. Signed for it as \"reagent\"."
     :read_mast(veers, wind) => {
       outlook = if veers.is_empty() {

@@ -77,7 +77,7 @@ pub type Event =
   | came_by(Person)
   | moved_on(Person, toward: Square)
   | worked(Deed)
-  | sheet_still_whole  // other seams still join the two sides of a cut
+  | sheet_still_whole  // by your survey, other seams still join the two sides of a cut
   | filled_flask
   | read_mast(veers_to_come: List<Turn>, sunrise_wind: Direction)
   | talked(Person, Reply)
