@@ -224,6 +224,20 @@ test "a lookout calls a seam that has closed" {
   expect session.reply("wait 80").contains("Gus calls: D2-E2 has closed. Survey corrected.")
 }
 
+test "a lookout doesn't call a seam that my survey has right" {
+  var session = Session(deal(3))
+  for line in ["offer Tully punch", "go C2", "wait 80", "freeze C2-C3", "go C4", "wait 60"] {
+    _ = session.answer(line)
+  }
+
+  expect session.entries("post Tully at C3") == [
+    "23:20 Posted Tully at C3, with a cup of punch against the cold.",
+    "23:30 Tully is on watch at C3.",
+    "23:30 Tully moved on, to C3.",
+    "23:30 Lucian came by.",
+  ]
+}
+
 test "a dismissed lookout neither looks nor catches" {
   var session = night_five("offer Juno punch; post Juno at E2; wait 80; dismiss Juno")
   expect session.entries("watch")[1..] == first_alarms

@@ -167,6 +167,23 @@ test "a cut that splits a sheet, after a crack that I haven't seen, isn't said t
     == "22:50 D3-E3 is open water now. Survey corrected."
 }
 
+test "a seam that's as my survey has it isn't corrected, whatever happened to it meanwhile" {
+  var session = Session(deal(3))
+  for line in ["go C2", "wait 90", "freeze C2-C3", "go C4", "wait 60"] { _ = session.answer(line) }
+  expect entries_on(session.answer("north")) == ["23:30 Proceeded to C3."]
+  expect session.answer("map").lines[3..6] == [
+    "2   [ L   ]   [     ]===[ Y?  ]   [     ]===[ G   ]",
+    "      ||        ||        ||                  ||",
+    "3   [  ?  ]===[     ]   [@K   ]   [     ]   [     ]",
+  ]
+
+  session = Session(deal(1700))
+  _ = session.answer("wait 200")
+  expect session.game.survey.is_in_doubt(:e3)
+  expect not unwrapped(session.answer("go E3")).contains("E3-E4")
+  expect not session.game.survey.is_in_doubt(:e3)
+}
+
 test "sunrise reports each sheet's track, and who is happy" {
   ending = reply(["sleep"])
   expect ending.contains("Tenure and Exhibit A observed to proceed 2 squares east, all of a piece.")
