@@ -128,6 +128,10 @@ fn closed_seams(ice: Ice) -> Set<Seam> {
 fn Reader.read(edit self, entry: Str) {
   for seam in all_seams {
     if not entry.contains(seam.label()) { continue }
+    if entry.contains("Survey corrected.") {
+      expect (entry, @closed.has(seam)) == (entry, entry.contains("is open water"))
+    }
+
     if entry.contains("Sawed") or entry.contains("is open water") { _ = @closed.swap_remove(seam) }
     if entry.contains("Coaxed") or entry.contains("has closed") { @closed.add(seam) }
   }
@@ -180,4 +184,30 @@ test "the entries tell of every change to the ice, and the map shows just what t
       expect map.noises.has(seam.near) or map.closed.has(seam) == (ice.joint(seam) is :closed(_))
     }
   }
+}
+
+test "whatever a seam has been through, a look corrects it just if that changes it on my map" (
+  seam: Seam,
+  is_closed_at_dusk: Bool,
+  kinds: List<SnapKind>,
+  by_lookout: Bool,
+) {
+  var night = Night { ..plain_night(), dusk_ice: Ice {} }
+  if is_closed_at_dusk { night.dusk_ice.set_joint(seam, :closed(0)) }
+  for earlier, kind in kinds.first_items(5) {
+    night.weather.snaps.push(Snap { at: earlier + 1, seam, kind })
+  }
+
+  var session = Session(night)
+  for line in ["douse", "offer Gus punch", "wait 40"] { _ = session.answer(line) }
+  before = mapped(session.answer("map"))
+
+  post = seam.near.label()
+  lines = if by_lookout { ["post Gus at {post}", "wait 60"] } else { ["go {post}", "light"] }
+  entries = lines.flat_map(line => entries_on(session.answer(line)))
+  after = mapped(session.answer("map"))
+
+  expect entries.count(entry => entry.ends_with("Survey corrected."))
+    == if after.closed == before.closed { 0 } else { 1 }
+  expect after.closed == closed_seams(session.game.survey.actual) and after.noises.is_empty()
 }

@@ -375,7 +375,7 @@ test "a lookout's calls are all news, all of their own post, and keep my notes o
       }
       :rival(:finished(errand)) => actual.set_joint(errand.seam, errand.joint)
       :found_changed(seam, joint, finder) => {
-        expect joint == actual.joint(seam) and joint != noted.joint(seam)
+        expect joint == actual.joint(seam) and (joint is :open) != (noted.joint(seam) is :open)
         if walks[entry.at].get(finder) is some(lookout) {
           expect lookout.is_on_watch and seam.touches(lookout.square)
         }

@@ -80,11 +80,14 @@ spec fn Game.has_seen_just_what_is_watched_since(self, before: Game) -> Bool {
   }
 }
 
-// Whoever reports a correction has a light on that seam, and tells it as it is.
+// Whoever reports a correction has a light on that seam, and tells it as it is. Your notes had it
+// open and it's closed, or the other way about.
 spec fn Game.has_true_corrections_since(self, before: Game) -> Bool {
   every at in before.entries.size..@entries.size {
     if @entries[at].event is :found_changed(seam, joint, finder) {
-      @has_light_on(seam, finder) and joint == @survey.actual.joint(seam)
+      @has_light_on(seam, finder)
+        and joint == @survey.actual.joint(seam)
+        and (joint is :open) != (before.survey.noted.joint(seam) is :open)
     }
   }
 }
