@@ -30,6 +30,7 @@ The rule is kept in both. Is that what's wanted?
 15. Asking WHEN takes no time and changes nothing. The rest of the night reads just as if I hadn't asked.
 16. Work that says "here" never walks me anywhere.
 17. No order walks me for more than two hours.
+18. Every "Survey corrected." changes that seam on my map.
 
 ## Other rules that a player would notice
 - A night runs from 20:00 to 06:00, in turns of ten minutes. A wait is rounded up to a whole turn.
@@ -53,6 +54,8 @@ The rule is kept in both. Is that what's wanted?
 - Work that couldn't be finished by sunrise is refused. Frozen-together floes need 30 minutes to hold.
 - Whether work is pointless is judged by the notebook, so look at a seam that has changed before you
   undo the change.
+- A correction, mine or a lookout's, is made only if the survey had an open seam as closed, or a closed one
+  as open. Otherwise there's no entry, whatever happened meanwhile, and the look still settles the doubt.
 - A cut gets "By my survey the sheet is still in one piece" if the notebook has its two sides still joined,
   whatever the real ice is like.
 - The flask holds three cups, for the ice or for people, and the urn never runs out. A square takes at

@@ -76,8 +76,9 @@ crashes.
 - **The notebook.** Its ice is right, except for the seams around squares that it marks as in doubt. Once
   you've read the mast and no doubt is left, the stones finish where it puts them, unless the ice changes
   again. The last veer is by 04:20, and the last gust or frost by 02:00.
-- **What gets into your notes.** A changed seam, a confided hope or the mast's reading gets in only with an
-  entry that tells how. A look by lantern, yours or a lookout's, corrects only the seams of its own square.
+- **What gets into your notes.** A seam's opening or closing, a confided hope or the mast's reading gets in
+  only with an entry that tells how. A look by lantern, yours or a lookout's, corrects only the seams of its
+  own square.
 - **Nothing given away.** Looking, reading your notes, a hint, a typing mistake or an order that's refused on
   the spot tells you nothing of unseen ice, unconfided hopes or weather that you haven't read of. An entry's
   words depend on no hope but the speaker's. That an order gives nothing else away is only tested. Lucian is
@@ -95,9 +96,10 @@ crashes.
 - **Lucian.** Once he has reached his seam, he never keeps at it while your lantern is lit on either side,
   or a lookout is on watch there. He never changes such a seam, even in the turn that the lookout arrives.
 - **Lookouts.** At the end of each turn, your notes are right about the seams of every post that has its
-  lookout on watch. A call is about a seam of the caller's post, and is right that it's open or closed. But
-  it may be no news: "has closed" is sometimes said of a seam that was closed already, in your own
-  corrections too (see REVIEWS.md). The walks that decide when a lookout is on watch are only tested.
+  lookout on watch. A call is about a seam of the caller's post, and is right that it's open or closed. The
+  walks that decide when a lookout is on watch are only tested.
+- **Corrections.** A correction, yours or a lookout's, is of a seam that your notes had as open and now have
+  as closed, or the other way about. That a turn never has the same one twice is only tested.
 - **The night.** No line moves a stone, or changes the hopes, the rounds or the weather that were settled
   at dusk. The wind depends only on the time. So does where each colleague but Lucian is, until an entry
   says that you've posted them. That only `post` makes such an entry is only tested.

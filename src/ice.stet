@@ -16,6 +16,7 @@ pub data Ice {
 }
 
 pub fn Ice.joint(self, seam: Seam) -> Joint { @joints[seam.slot()] }
+pub fn Ice.is_open(self, seam: Seam) -> Bool { @joint(seam) is :open }
 pub fn Ice.set_joint(edit self, seam: Seam, joint: Joint) { @joints[seam.slot()] = joint }
 pub fn Ice.cups_in(self, square: Square) -> Cups { @cups[Int(square)] }
 

@@ -207,7 +207,6 @@ test "a lookout who is only passing neither looks nor catches" {
 test "a lookout can be posted elsewhere, and I report before they do" {
   var session = night_five("offer Gus punch; wait 140; post Gus at D1; watch; watch")
   expect session.entries("post Gus at D2") == [
-    "23:40 D2-E2 has closed. Survey corrected.",
     "23:50 Proceeded to D1.",
     "23:50 Posted Gus at D2, with a cup of punch against the cold.",
     "00:00 Gus is on watch at D2.",
@@ -220,8 +219,15 @@ test "a lookout can be posted elsewhere, and I report before they do" {
 }
 
 test "a lookout calls a seam that has closed" {
-  var session = night_five("offer Gus punch; wait 170; post Gus at E2")
-  expect session.reply("wait 80").contains("Gus calls: D2-E2 has closed. Survey corrected.")
+  var session = night_five("offer Gus punch; wait 170; post Gus at E3")
+  expect session.reply("wait 250").contains("01:40 Gus calls: E3-E4 has closed. Survey corrected.")
+}
+
+test "a lookout says nothing of a seam that has cracked and closed again, but settles the doubt" {
+  var session = night_five("offer Gus punch; wait 170")
+  expect session.doubted() == [:d2]
+  expect not (session.reply("post Gus at D2") + session.reply("wait 80")).contains("D2-E2")
+  expect not session.doubted().has(:d2)
 }
 
 test "a lookout doesn't call a seam that my survey has right" {
@@ -386,5 +392,10 @@ test "a lookout's calls are all news, all of their own post, and keep my notes o
     }
   }
 
-  expect actual == game.survey.actual and noted == game.survey.noted
+  // No entry tells when a seam that closed again became firm.
+  expect actual == game.survey.actual and noted.cups == game.survey.noted.cups
+  for seam in all_seams {
+    expect noted.is_open(seam) == game.survey.noted.is_open(seam)
+      and noted.is_firm(seam, game.now) == game.survey.noted.is_firm(seam, game.now)
+  }
 }

@@ -46,10 +46,11 @@ spec fn Event.locates(self, seam: Seam) -> Bool {
   }
 }
 
-// Nothing gets into your notes without an entry that says how you came by it.
+// Nothing gets into your notes without an entry that says how you came by it, but for when a seam
+// that you had as closed became firm.
 spec fn Game.has_learned_only_by_entries_since(self, before: Game) -> Bool {
   every seam: Seam {
-    @survey.noted.joint(seam) == before.survey.noted.joint(seam)
+    (@survey.noted.joint(seam) is :open) == (before.survey.noted.joint(seam) is :open)
       or any at in before.entries.size..@entries.size { @entries[at].event.shows(seam) }
   }
     and every person: Person {

@@ -38,7 +38,8 @@ pub fn Survey.disturb(edit self, seam: Seam, joint: Joint) {
   @doubts[Int(seam.near)] = true
 }
 
-// Looks at the seams around a square, and returns those that the notebook had wrong.
+// Notes the seams around a square as they are, and returns those that have opened or closed. One
+// that has only closed again, at another time, is no news.
 pub fn Survey.inspect(edit self, square: Square) -> List<Seam> {
   claim @actual == old @actual and not @is_in_doubt(square)
   claim every seam: Seam {
@@ -47,19 +48,19 @@ pub fn Survey.inspect(edit self, square: Square) -> List<Seam> {
   }
 
   claim every seam: Seam {
-    @noted.joint(seam) == (old @noted).joint(seam) or result.has(seam)
+    result.has(seam) == (@noted.is_open(seam) != (old @noted).is_open(seam))
   }
 
   claim every seam in result { seam.touches(square) }
 
-  corrected =
-    all_seams.filter(seam => seam.touches(square) and @noted.joint(seam) != @actual.joint(seam))
-  for done, seam in corrected {
+  seen = all_seams.filter(seam => seam.touches(square))
+  corrected = seen.filter(seam => @noted.is_open(seam) != @actual.is_open(seam))
+  for done, seam in seen {
     invariant every other: Seam {
-      @noted.joint(other) == (old @noted).joint(other) or corrected.has(other)
+      @noted.joint(other) == (old @noted).joint(other) or seen.has(other)
     }
 
-    invariant every earlier in corrected[..done] { @noted.joint(earlier) == @actual.joint(earlier) }
+    invariant every earlier in seen[..done] { @noted.joint(earlier) == @actual.joint(earlier) }
 
     @noted.set_joint(seam, @actual.joint(seam))
   }
