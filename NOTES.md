@@ -1,12 +1,7 @@
 # Notes
 
 ## Open questions about the spec
-WHEN's ticket asks for the very time that an order would end, and in two cases that would break rule 8.
-The rule is kept in both. Is that what's wanted?
-- Work is dropped if its seam turns out to have changed, so its true time would give away unseen ice. WHEN
-  goes by the notebook, and counts the whole job.
-- A watch stops for the weather, so its true time would give away an unread mast, or when the ice is to
-  change. If such weather could come first, WHEN says that there's no telling.
+None.
 
 ## Rules that must always hold
 1. Stones locked in the same sheet travel together.
@@ -78,7 +73,8 @@ The rule is kept in both. Is that what's wanted?
   whether mine or that of a lookout on watch.
 - Lucian may act on the true ice, everyone's hopes and the sunrise wind, so where he goes can be a clue.
 - No night is dealt in which the ice, with only the weather's changes, would please two couples, or
-  could be made to please all four by two pieces of work.
+  could be made to please all four by two pieces of work. Lucian's work isn't counted, and may help me by
+  accident.
 - A hint looks three pieces of work ahead, and suggests only a plan that there's time to finish,
   counting the walks and any trip to the urn. Hints are only guaranteed to win from dusk: after a delay,
   and Lucian's work, they may give up with hours left.
@@ -103,9 +99,13 @@ The rule is kept in both. Is that what's wanted?
   overhear. Each lookout looks and then catches in the same way. Comings and goings are last. Where
   several could report a thing, I come first, and then the roster decides.
 - PEOPLE ends with the lookouts and their posts, in roster order, if there are any.
-- WHEN times a watch unless, before its last turn, there's one that on some night has a veer that I haven't
-  read of, or a frost. Those are 21:20 to 23:00, 00:00 to 01:40 and 02:40 to 04:20 for the veers, and 00:00
-  to 02:00 for the frost. Each stops counting once I've noticed its veer or its frost.
+- WHEN times work by the notebook, and counts the whole job. The work is dropped if its seam turns out to
+  have changed, but its true time would give away unseen ice.
+- WHEN says that there's no telling how long a watch would take, if hidden weather could end it first. Its
+  true time would give away an unread mast, or when the ice is to change.
+- Weather could end a watch first if, before its last turn, there's one that on some night has a veer that I
+  haven't read of, or a frost. Those are 21:20 to 23:00, 00:00 to 01:40 and 02:40 to 04:20 for the veers,
+  and 00:00 to 02:00 for the frost. Each stops counting once I've noticed its veer or its frost.
 - WHEN counts what Lucian will choose to do, in a chase of him or in a watch, as rule 8 allows.
 - Touching a stone isn't an order, so after WHEN it gets "When what?". So does WHEN with only commas or
   hyphens after it. A typing mistake gets its own reply, even within SUPPOSE or a second WHEN.
