@@ -7,8 +7,7 @@ import ./fixtures { plain_night }
 import ./game { Flask, Game }
 import ./lake { all_seams }
 import ./night { Night }
-import ./player { drawn_night, typed }
-import ./session { Session }
+import ./player { drawn_night, playing, typed }
 
 const all_deeds: List<Deed> = all_seams.flat_map(seam => [Deed.saw(seam), Deed.freeze(seam)])
   + Square.all.map(square => Deed.pour(square))
@@ -64,10 +63,7 @@ test "each hint's words give the order that the rehearsal would" {
 }
 
 test "whatever you've done, following a hint is never refused" (seed: Int, orders: List<Order>) {
-  var session = Session(drawn_night(seed))
-  for order in orders { _ = session.answer(typed(order)) }
-
-  var game = copy session.game
+  var game = playing(drawn_night(seed), orders.map(typed)).game
   for _ in 0..8 {
     if game.is_over() { return }
     order = advise(game.notebook()).order() else return

@@ -4,12 +4,11 @@ import ./clock { time_of }
 import ./deal { deal }
 import ./game { Game, Order }
 import ./lake { Square }
-import ./player { drawn_night, entries_on, typed, unwrapped }
+import ./player { drawn_night, entries_on, playing, typed, unwrapped }
 import ./session { Session }
 
 test "a chase is given up after two hours, and no cup is spent" {
-  var session = Session(deal(214))
-  _ = session.answer("wait 290")
+  var session = playing(deal(214), ["wait 290"])
   expect session.answer("when offer Lucian punch").lines
     == ["That would take 120 minutes, and leave me at A2 at 02:50, still behind."]
 
@@ -22,8 +21,7 @@ test "a chase is given up after two hours, and no cup is spent" {
 }
 
 test "catching up in the last turn counts, and a chase can be taken up again" {
-  var session = Session(deal(41))
-  _ = session.answer("wait 240")
+  var session = playing(deal(41), ["wait 240"])
   expect session.answer("when talk to Lucian").lines
     == ["That would take 130 minutes, and leave me at D3 at 02:10."]
 
@@ -86,16 +84,15 @@ test "a chase of anyone, begun at any time, goes as a plain model does" (
   square: Square,
   person: Person,
 ) {
-  var session = Session(drawn_night(seed))
-  _ = session.answer("go {square.name}")
+  session = playing(drawn_night(seed), ["go {square.name}"])
   expect_chases_all_night(session, person)
 }
 
 // Few chases are long. On night 829, the twelfth turn of one for Lucian ends at sunrise. On night
 // 276, Kwame can't be caught even on his round, and once he has confided I can try to post him.
 test "so does a long one" {
-  (seed, lines) = each((214, ""), (829, ""), (276, ""), (276, "offer kwame;fill"))
-  var session = Session(deal(seed))
-  for line in lines.split(';') { _ = session.answer(line) }
+  (seed, lines): (Int, List<Text>) =
+    each((214, []), (829, []), (276, []), (276, ["offer kwame", "fill"]))
+  session = playing(deal(seed), lines)
   for person in colleagues { expect_chases_all_night(session, person) }
 }

@@ -6,7 +6,7 @@ import ./game { Order }
 import ./ice { Ice }
 import ./lake { Direction, Seam, Square, all_seams }
 import ./night { Night }
-import ./player { drawn_night, entries_on, typed, unwrapped }
+import ./player { drawn_night, entries_on, playing, typed, unwrapped }
 import ./sailing { Point }
 import ./session { Session }
 import ./weather { Snap, SnapKind }
@@ -23,8 +23,7 @@ test "a gust or a frost is heard from a square where you can see what it did" {
     ("Sharply colder. Creaking and knitting noises", "has closed")
   }
 
-  var session = Session(night)
-  _ = session.answer("douse")
+  var session = playing(night, ["douse"])
   expect entries_on(session.answer("wait"))
     == ["20:00 Waited.", "20:10 {noise} from {seam.near.label()}."]
 
@@ -47,8 +46,7 @@ test "an entry says that a sheet is whole just when my survey does, and never as
   night.weather.snaps.push(Snap { at: 1, seam: cracked, kind: :gust })
 
   // Whether I see the crack depends on which way I come.
-  var session = Session(night)
-  _ = session.answer("wait")
+  var session = playing(night, ["wait"])
   entries = entries_on(session.answer("saw {cut.label()}"))
   survey = session.game.survey
   said = entries.filter(entry => entry.contains("one piece"))
@@ -63,8 +61,7 @@ test "Lucian's work is heard to start and to stop at the square that it leaves i
 ) {
   var night = drawn_night(seed)
   night.weather.snaps.clear()
-  var session = Session(night)
-  _ = session.answer("douse")
+  var session = playing(night, ["douse"])
 
   // His first sortie is over, and no other has begun.
   heard = unwrapped(session.answer("wait 220"))
@@ -198,8 +195,7 @@ test "whatever a seam has been through, a look corrects it just if that changes 
     night.weather.snaps.push(Snap { at: earlier + 1, seam, kind })
   }
 
-  var session = Session(night)
-  for line in ["douse", "offer Gus punch", "wait 40"] { _ = session.answer(line) }
+  var session = playing(night, ["douse", "offer Gus punch", "wait 40"])
   before = mapped(session.answer("map"))
 
   post = seam.near.label()

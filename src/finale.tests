@@ -5,7 +5,7 @@ import ./fixtures { plain_night, seam }
 import ./game { Order }
 import ./ice { Ice }
 import ./lake { Square, all_seams }
-import ./player { charted, drawn_night, typed, unwrapped }
+import ./player { charted, drawn_night, type_in, typed, unwrapped }
 import ./session { Session }
 import ./weather { Snap }
 
@@ -135,8 +135,7 @@ test "a forecast with nothing in doubt prints the tracks and couples that sunris
 ) {
   var session = Session(drawn_night(seed))
   for square in cups { _ = session.answer("pour {square.name}") }
-  _ = session.answer("read mast")
-  _ = session.answer("douse")
+  type_in(edit session, ["read mast", "douse"])
   _ = session.answer("wait {(49 - session.game.now) * 10}")  // Lucian is done by 04:10.
   _ = session.answer("light")
   while session.game.notebook().doubted.min_by(square => session.game.square.steps_to(square))

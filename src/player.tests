@@ -1,14 +1,37 @@
 // A player for tests, who types whole lines and reads the replies.
 import random
 import ./clock { minutes_per_turn }
+import ./deal { deal }
 import ./game { Order }
 import ./night { Night }
 import ./page { Page }
+import ./session { Session }
 
 // Any night that could be drawn, with all its weather and meddling.
 pub fn drawn_night(seed: Int) -> Night {
   var rng = random.new(seed)
   Night.draw(edit rng)
+}
+
+// A sitting at this night, after these lines.
+pub fn playing(take night: Night, lines: [Text] = []) -> Session {
+  var session = Session(night)
+  type_in(edit session, lines)
+  session
+}
+
+// Most examples are of night 5.
+pub fn night_five(lines: [Text] = []) -> Session { playing(deal(5), lines) }
+
+pub fn type_in(edit session: Session, lines: [Text]) {
+  for line in lines { _ = session.answer(line) }
+}
+
+// The reply is just this, line breaks and all, and nothing has changed.
+pub fn expect_told(take session: Session, line: Str, reply: Str) {
+  before = copy session
+  expect (line, session.answer(line).lines.join("\n")) == (line, Text(reply))
+  expect session == before
 }
 
 // The line that gives this order. A generated wait would usually use up most of the night, so waits

@@ -4,12 +4,11 @@ import ./deal { deal }
 import ./fixtures { plain_night }
 import ./lake { Direction }
 import ./notebook { Notebook }
-import ./player { drawn_night, entries_on, unwrapped }
+import ./player { drawn_night, entries_on, playing, unwrapped }
 import ./session { Session }
 
 test "someone whom I interview in the dark knows that I'm there, even if we move on together" {
-  var session = Session(deal(13))
-  _ = session.answer("douse")
+  var session = playing(deal(13), ["douse"])
   interview = unwrapped(session.answer("talk to Tully"))
   expect interview.contains("There may be more. 20:40 Kwame moved on, to C2. C1, the Old Tracks.")
   expect interview.contains("Tully is here, and knows that I am too. [20:40 |")
@@ -21,8 +20,7 @@ test "someone whom I interview in the dark knows that I'm there, even if we move
 }
 
 test "dousing the lantern doesn't make them forget me, but leaving does" {
-  var session = Session(deal(9))
-  for line in ["talk to Mei", "douse"] { _ = session.answer(line) }
+  var session = playing(deal(9), ["talk to Mei", "douse"])
   expect entries_on(session.answer("wait")) == ["20:40 Waited."]
   expect unwrapped(session.answer("look")).contains("Mei is here, and knows that I am too.")
 
@@ -111,8 +109,7 @@ test "whoever I've dealt with knows that I'm there until we part, and anyone els
 
 test "someone who leaves and comes back during one long wait has forgotten me" {
   // Gus is at his stone from turn 15 to turn 20, and is back at turn 40.
-  var session = Session(plain_night())
-  for line in ["go E1", "wait 110", "talk to Gus", "douse"] { _ = session.answer(line) }
+  var session = playing(plain_night(), ["go E1", "wait 110", "talk to Gus", "douse"])
   heard = entries_on(session.answer("wait 240")).filter(entry => entry.contains("Gus has not seen"))
   expect heard.map(entry => Text(entry[..5])) == ["02:40"]
 }

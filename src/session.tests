@@ -1,14 +1,13 @@
 import ./deal { deal }
 import ./fixtures { plain_night, seam }
 import ./page { page_width }
-import ./player { entries_on, unwrapped }
+import ./player { entries_on, expect_told, night_five, playing, unwrapped }
 import ./weather { Snap }
 
 // Plays the lines on the plain night, and returns the last reply with its wrapping undone.
-fn reply(lines: [Str]) -> Text {
-  var session = Session(plain_night()), page = Page()
-  for line in lines { page = session.answer(line) }
-  unwrapped(page)
+fn reply(lines: [Text]) -> Text {
+  var session = playing(plain_night(), lines[..lines.size - 1])
+  unwrapped(session.answer(lines[lines.size - 1]))
 }
 
 test "a walk is entered in the notebook, and ends with a look around" {
@@ -51,8 +50,7 @@ test "reading, mistakes and refusals cost nothing" {
 }
 
 test "a line that's cut short, or that asks for something else, isn't carried out" {
-  var session = Session(plain_night())
-  for line in ["pour", "go e2"] { _ = session.answer(line) }
+  var session = playing(plain_night(), ["pour", "go e2"])
   before = copy session
   _ = session.answer(
     each(
@@ -72,7 +70,7 @@ test "a line that's cut short, or that asks for something else, isn't carried ou
 
 test "a clock time isn't taken for minutes" {
   how_long = "For how long? Give a number of minutes, as in WAIT 30."
-  var session = Session(deal(5))
+  var session = night_five()
   expect unwrapped(session.answer("wait 2300")) == how_long and session.game.now == 0
 
   _ = session.answer("wait 360")
@@ -84,7 +82,7 @@ test "a clock time isn't taken for minutes" {
 }
 
 test "three digits are still minutes" {
-  var session = Session(deal(5))
+  var session = night_five()
   expect unwrapped(session.answer("wait 300")).contains("[01:00 | C4 |")
   expect unwrapped(session.answer("wait 999")).ends_with("Happy couples: 0 of 4.")
 }
@@ -92,8 +90,7 @@ test "three digits are still minutes" {
 const pour_where = "Pour where? Give a direction or a square such as B2. POUR alone means here."
 
 test "punch isn't poured on a landmark" {
-  var session = Session(deal(5))
-  before = copy session
+  session = night_five()
   for line in [
     "pour punch on the floor",
     "pour punch in the urn",
@@ -102,15 +99,14 @@ test "punch isn't poured on a landmark" {
     "pour a",
     "suppose saw A1-A2, pour floor",
   ] {
-    expect unwrapped(session.answer(line)) == pour_where and session == before
+    expect_told(session, line, pour_where)
   }
 
-  expect unwrapped(session.answer("pour south"))
-    == "The survey grid ends there, and so does the ice."
+  expect_told(session, "pour south", "The survey grid ends there, and so does the ice.")
 }
 
 test "a walk still takes a landmark, and a pour a direction, a square or no place" {
-  var session = Session(deal(5))
+  var session = night_five()
   expect unwrapped(session.answer("go floor")).starts_with("20:10 Proceeded to D4.")
   for (line, entry) in [
     ("pour north", "20:20 Spilled one cup of hot punch on D3"),
@@ -122,11 +118,10 @@ test "a walk still takes a landmark, and a pour a direction, a square or no plac
 }
 
 const which_seam =
-  "Which seam? Give a side of this square, as in SAW EAST, or two neighbors, as in SAW B2-C2."
+  "Which seam? Give a side of this square, as in SAW EAST, or two neighbors, as\nin SAW B2-C2."
 
 test "work that says here, and names somewhere else, is a typing mistake" {
-  var session = Session(deal(5))
-  before = copy session
+  var session = night_five()
   for (line, mistake) in [
     ("pour here and at B2", pour_where),
     ("pour here and east", pour_where),
@@ -137,7 +132,7 @@ test "work that says here, and names somewhere else, is a typing mistake" {
     ("freeze here and at B2-C2", which_seam),
     ("suppose saw here and A1-A2, pour B2", which_seam),
   ] {
-    expect unwrapped(session.answer(line)) == mistake and session == before
+    expect_told(session, line, mistake)
   }
 
   for (line, start) in [
@@ -150,14 +145,12 @@ test "work that says here, and names somewhere else, is a typing mistake" {
 }
 
 test "the map shows slush and punch" {
-  var session = Session(plain_night())
-  for line in ["pour", "freeze west"] { _ = session.answer(line) }
+  var session = playing(plain_night(), ["pour", "freeze west"])
   expect session.answer("map").lines[7] == "4   [ L   ]   [     ]~~~[@ *  ]===[ K   ]===[ Y   ]"
 }
 
 test "a cut that splits a sheet, after a crack that I haven't seen, isn't said to leave it whole" {
-  var session = Session(deal(35))
-  _ = session.answer("wait 130")
+  var session = playing(deal(35), ["wait 130"])
   expect entries_on(session.answer("saw C2-C3"))[1..3] == [
     "22:20 Sawed along C2-C3. Purpose: sampling.",
     "22:20 By my survey the sheet is still in one piece. It's joined by another way around.",
@@ -168,8 +161,7 @@ test "a cut that splits a sheet, after a crack that I haven't seen, isn't said t
 }
 
 test "a seam that's as my survey has it isn't corrected, whatever happened to it meanwhile" {
-  var session = Session(deal(3))
-  for line in ["go C2", "wait 90", "freeze C2-C3", "go C4", "wait 60"] { _ = session.answer(line) }
+  var session = playing(deal(3), ["go C2", "wait 90", "freeze C2-C3", "go C4", "wait 60"])
   expect entries_on(session.answer("north")) == ["23:30 Proceeded to C3."]
   expect session.answer("map").lines[3..6] == [
     "2   [ L   ]   [     ]===[ Y?  ]   [     ]===[ G   ]",
@@ -177,8 +169,7 @@ test "a seam that's as my survey has it isn't corrected, whatever happened to it
     "3   [  ?  ]===[     ]   [@K   ]   [     ]   [     ]",
   ]
 
-  session = Session(deal(1700))
-  _ = session.answer("wait 200")
+  session = playing(deal(1700), ["wait 200"])
   expect session.game.survey.is_in_doubt(:e3)
   expect not unwrapped(session.answer("go E3")).contains("E3-E4")
   expect not session.game.survey.is_in_doubt(:e3)
@@ -217,22 +208,20 @@ test "a hint describes the one hoped for, and a confession names them" {
 }
 
 test "my admirer doesn't declare their love to a stone" {
-  var session = Session(deal(5))
-  for line in ["douse", "go c3"] { _ = session.answer(line) }
+  var session = night_five(["douse", "go c3"])
   expect unwrapped(session.answer("wait 90")).contains(
     `21:30 Gus has not seen me, and is confiding in Dumpling. "Who do you think gets the middle of the lasagna? Every time? It's the one with the notebook. It has always been the one with the notebook." Pencil broke. Cause unknown.`
   )
   expect unwrapped(session.answer("notes")).contains("Gus me Juno no data")
 
-  session = Session(deal(60))
-  _ = session.answer("douse")
+  session = playing(deal(60), ["douse"])
   heard = unwrapped(session.answer("go e2"))
   expect heard.contains(`it's mostly Tully." Noted.`)
   expect heard.contains(`I wish I could, with the one with the notebook." Pencil broke.`)
 }
 
 test "to my face, my admirer still calls me you" {
-  var session = Session(deal(5))
+  var session = night_five()
   expect unwrapped(session.answer("offer Gus punch"))
     .contains(`It's you. It has always been you." Pencil broke. Cause unknown.`)
 }
@@ -303,16 +292,14 @@ test "the notes and the forecast warn of a noise until you've looked into it" {
 }
 
 test "a watch in the dark stops for an overheard secret" {
-  var session = Session(deal(5))
-  for line in ["douse", "go C3"] { _ = session.answer(line) }
+  var session = night_five(["douse", "go C3"])
   [kept, heard] = entries_on(session.answer("watch")) else panic("there are two entries")
   expect kept == "20:10 Kept watch." and heard.starts_with("21:30 Gus has not seen me")
   expect time_of(session.game.now) == "21:30"
 }
 
 test "once the work is done, the hint is to keep watch, and that wins in time" {
-  var session = Session(deal(5))
-  for line in [
+  var session = night_five([
     "offer Odile punch",
     "offer Juno punch",
     "read mast",
@@ -322,9 +309,7 @@ test "once the work is done, the hint is to keep watch, and that wins in time" {
     "saw D2-D3",
     "freeze D1-D2",
     "saw A1-A2",
-  ] {
-    _ = session.answer(line)
-  }
+  ])
 
   expect session.answer("hint").lines
     == ["As things stand, everyone will be happy. I should keep an ear on the ice.", "Try: watch"]

@@ -1,28 +1,13 @@
 import ./clock { time_of }
-import ./deal { deal }
-import ./player { drawn_night, entries_on, typed, unwrapped }
+import ./player { drawn_night, entries_on, expect_told, night_five, typed, unwrapped }
 import ./session { Session }
-
-// Night 5, after these lines.
-fn night_five(lines: [Str]) -> Session {
-  var session = Session(deal(5))
-  for line in lines { _ = session.answer(line) }
-  session
-}
-
-// The reply is this one line, and nothing has changed.
-fn Session.expect_told(edit self, line: Str, reply: Str) {
-  before = copy self
-  expect (line, @answer(line).lines) == (line, [Text(reply)])
-  expect self == before
-}
 
 const no_time = "That would take no time."
 const until_sunrise = "That would take until sunrise."
 const no_telling = "There's no telling. That would depend on the weather."
 
 test "WHEN counts the walk and the job" {
-  var session = night_five([])
+  var session = night_five()
   for (line, reply) in [
     ("when go A1", "That would take 50 minutes, and leave me at A1 at 20:50."),
     ("when north", "That would take 10 minutes, and leave me at C3 at 20:10."),
@@ -34,7 +19,7 @@ test "WHEN counts the walk and the job" {
     ("when pour", "That would take 10 minutes, and leave me at C4 at 20:10."),
     ("when douse", no_time),
   ] {
-    session.expect_told(line, reply)
+    expect_told(session, line, reply)
   }
 
   expect unwrapped(session.answer("saw A1-B1")).contains("[21:00 | B1 |")
@@ -48,7 +33,7 @@ test "WHEN counts a chase" {
     ("when find Gus", "That would take 30 minutes, and leave me at D4 at 21:00."),
     ("When offer Tully some punch", "That would take 50 minutes, and leave me at E4 at 21:20."),
   ] {
-    session.expect_told(line, reply)
+    expect_told(session, line, reply)
   }
 
   expect unwrapped(session.answer("talk to Juno")).contains("[21:20 | C2 |")
@@ -56,19 +41,20 @@ test "WHEN counts a chase" {
 
 test "WHEN neither posts nor dismisses a lookout" {
   var session = night_five(["offer Mei punch"])
-  session.expect_told(
+  expect_told(
+    session,
     "when post Mei at A1",
     "That would take 10 minutes, and leave me at C4 at 20:20.",
   )
   _ = session.answer("post Mei at A1")
-  session.expect_told("when find Mei", "That would take 50 minutes, and leave me at A1 at 21:10.")
-  session.expect_told("when dismiss Mei", no_time)
+  expect_told(session, "when find Mei", "That would take 50 minutes, and leave me at A1 at 21:10.")
+  expect_told(session, "when dismiss Mei", no_time)
   _ = session.answer("find Mei")
-  session.expect_told("when fill", "That would take 60 minutes, and leave me at C4 at 22:10.")
+  expect_told(session, "when fill", "That would take 60 minutes, and leave me at C4 at 22:10.")
 }
 
 test "a mistake or a refusal after WHEN gets its own reply" {
-  var session = night_five([])
+  var session = night_five()
   for (line, reply) in [
     ("when fill", "The flask is full."),
     ("when go C4", "Already there."),
@@ -83,16 +69,16 @@ test "a mistake or a refusal after WHEN gets its own reply" {
       "Pour where? Give a direction or a square such as B2. POUR alone means here.",
     ),
   ] {
-    session.expect_told(line, reply)
+    expect_told(session, line, reply)
   }
 
   _ = session.answer("douse")
-  session.expect_told("when read mast", "Not in the dark. I should LIGHT the lantern.")
-  session.expect_told("when light", no_time)
+  expect_told(session, "when read mast", "Not in the dark. I should LIGHT the lantern.")
+  expect_told(session, "when light", no_time)
 }
 
 test "WHEN takes only an order" {
-  var session = night_five([])
+  session = night_five()
   for line in [
     "when",
     "when map",
@@ -101,12 +87,12 @@ test "WHEN takes only an order" {
     "when when north",
     "when quit",
   ] {
-    session.expect_told(line, "When what? Give an order, as in WHEN TALK TO MEI.")
+    expect_told(session, line, "When what? Give an order, as in WHEN TALK TO MEI.")
   }
 }
 
 test "an order that sunrise ends or cuts short takes until sunrise" {
-  var session = night_five([])
+  var session = night_five()
   for (line, reply) in [
     ("when wait", "That would take 10 minutes, and leave me at C4 at 20:10."),
     ("when wait 25", "That would take 30 minutes, and leave me at C4 at 20:30."),
@@ -114,7 +100,7 @@ test "an order that sunrise ends or cuts short takes until sunrise" {
     ("when wait 591", until_sunrise),
     ("when sleep", until_sunrise),
   ] {
-    session.expect_told(line, reply)
+    expect_told(session, line, reply)
   }
 
   _ = session.answer("wait 570")
@@ -126,7 +112,7 @@ test "an order that sunrise ends or cuts short takes until sunrise" {
     ("when freeze north", "That would take 10 minutes, and leave me at C4 at 05:40."),
     ("when freeze C2-C3", "There isn't time for that before sunrise."),
   ] {
-    session.expect_told(line, reply)
+    expect_told(session, line, reply)
   }
 }
 
@@ -137,40 +123,43 @@ test "WHEN doesn't say which seam has cracked, or is about to" {
     ("wait 110", "That would take 50 minutes, and leave me at D2 at 22:40."),
   ] {
     var session = night_five([wait])
-    session.expect_told("when saw D2-E2", reply)
+    expect_told(session, "when saw D2-E2", reply)
     expect unwrapped(session.answer("saw D2-E2")).contains("Thought again.")
   }
 }
 
 test "WHEN doesn't say when the wind will veer, until I've read the mast" {
-  var session = night_five([])
-  session.expect_told("when watch", no_telling)
+  var session = night_five()
+  expect_told(session, "when watch", no_telling)
   _ = session.answer("read mast")
-  session.expect_told("when watch", "That would take 80 minutes, and leave me at C2 at 21:50.")
+  expect_told(session, "when watch", "That would take 80 minutes, and leave me at C2 at 21:50.")
 }
 
 test "even the mast doesn't tell when the frost will come" {
   // It comes at 01:40, and Lucian sets out at 02:10.
   var session = night_five(["read mast", "wait 290"])
-  session.expect_told("when watch", no_telling)
+  expect_told(session, "when watch", no_telling)
   _ = session.answer("wait 20")
-  session.expect_told("when watch", "That would take 30 minutes, and leave me at C2 at 02:10.")
+  expect_told(session, "when watch", "That would take 30 minutes, and leave me at C2 at 02:10.")
 }
 
 test "a watch is timed if no weather could end it sooner" {
-  for (lines, reply) in [
-    ("offer Mei;post Mei at A1", "That would take 40 minutes, and leave me at C4 at 21:00."),
+  expect_told(
+    night_five(["offer Mei", "post Mei at A1"]),
+    "when watch",
+    "That would take 40 minutes, and leave me at C4 at 21:00.",
+  )
+  for (wait, reply) in [
     ("wait 110", "That would take 40 minutes, and leave me at C4 at 22:30."),
     ("wait 460", "That would take 80 minutes, and leave me at C4 at 05:00."),
     ("wait 540", until_sunrise),
   ] {
-    var session = night_five(lines.split(';').list())
-    session.expect_told("when watch", reply)
+    expect_told(night_five([wait]), "when watch", reply)
   }
 }
 
 test "HELP covers WHEN" {
-  var session = night_five([])
+  var session = night_five()
   expect unwrapped(session.answer("help")).contains("when talk to Mei When I'd be done")
 }
 
