@@ -2,15 +2,11 @@ import ./cast { colleagues }
 import ./clock { Turn, sunrise }
 import ./commands
 import ./dance { outcome }
-import ./deeds { Deed }
-import ./fixtures { plain_night }
+import ./fixtures { all_deeds, happy_couples, plain_night }
 import ./game { Flask, Game }
 import ./lake { all_seams }
 import ./night { Night }
 import ./player { drawn_night, playing, typed }
-
-const all_deeds: List<Deed> = all_seams.flat_map(seam => [Deed.saw(seam), Deed.freeze(seam)])
-  + Square.all.map(square => Deed.pour(square))
 
 fn follow(edit game: Game) -> Advice {
   advice = advise(game.notebook())
@@ -70,8 +66,6 @@ test "whatever you've done, following a hint is never refused" (seed: Int, order
     expect game.perform(order) succeeds
   }
 }
-
-fn happy_couples(game: Game) -> Int { game.dance().couples_shared_with(game.night.hopes) }
 
 // You know the hopes and the wind, and nothing but your own work will change the ice.
 fn informed_game(seed: Int) -> Game {

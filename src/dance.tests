@@ -1,11 +1,4 @@
-import ./sailing { Offset }
-
-// Stones along one line, in the order of the roster.
-fn in_a_row(xs: [Offset; cast_size]) -> Finish {
-  var points = [Point { x: 0, y: 0 }; cast_size]
-  for owner, x in xs { points[owner].x = x }
-  Finish { points }
-}
+import ./fixtures { in_a_row }
 
 fn initials(pairing: Pairing) -> Text {
   pairing.couples().map(couple => couple.first.initial() + couple.second.initial()).join(" ")

@@ -1,7 +1,5 @@
 import ./dance { outcome }
-import ./deeds { Deed }
-import ./fixtures { plain_night }
-import ./lake { Square, all_seams }
+import ./fixtures { all_deeds, happy_couples, plain_night }
 import ./player { drawn_night }
 
 test "the reserve seed has a night of its own" {
@@ -35,12 +33,10 @@ test "a dealt night pleases one couple at most if left alone, and two pieces of 
   night = deal(each(0..10))
   var weathered = Game(Night { ..night, sorties: [] })
   weathered.perform(:wait(sunrise))
-  expect weathered.dance().couples_shared_with(night.hopes) <= 1
+  expect happy_couples(weathered) <= 1
 
-  deeds = all_seams.flat_map(seam => [Deed.saw(seam), Deed.freeze(seam)])
-    + Square.all.map(square => Deed.pour(square))
-  for at, first in deeds {
-    for second in deeds[at..] {
+  for at, first in all_deeds {
+    for second in all_deeds[at..] {
       var ice = copy weathered.survey.actual
       for deed in [first, second] {
         if deed.obstacle(ice, 0) is none { deed.apply(edit ice, 0) }
@@ -57,9 +53,7 @@ test "a night that pleases two couples if left alone is no puzzle" {
   for seed in List.filled_by(200, at => at) + [1134, 2198, 2949] {
     var game = Game(Night { ..drawn_night(seed), sorties: [] })
     game.perform(:wait(sunrise))
-    if game.dance().couples_shared_with(game.night.hopes) == 2 {
-      expect not is_a_puzzle(game.night)
-    }
+    if happy_couples(game) == 2 { expect not is_a_puzzle(game.night) }
   }
 }
 

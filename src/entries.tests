@@ -1,13 +1,11 @@
 // These check the words that a player reads, and not the events behind them.
 import ./cast { cast_size, colleagues }
-import ./dance { Finish, pair_off }
-import ./fixtures { plain_night }
+import ./fixtures { hopes_joining, plain_night }
 import ./game { Order }
 import ./ice { Ice }
 import ./lake { Direction, Seam, Square, all_seams }
 import ./night { Night }
 import ./player { drawn_night, entries_on, playing, typed, unwrapped }
-import ./sailing { Point }
 import ./session { Session }
 import ./weather { Snap, SnapKind }
 
@@ -82,13 +80,6 @@ test "every entry is printed, however long you sleep" (seed: Int, orders: List<O
   }
 
   expect times == session.game.entries.map(entry => time_of(entry.at))
-}
-
-// Hopes in which these two are a couple.
-fn hopes_joining(one: Person, other: Person) -> Pairing {
-  var points = [Point { x: 0, y: 0 }; cast_size]
-  for person in [one, other] { points[Int(person)].x = 1 }
-  pair_off(Finish { points })
 }
 
 test "nobody who is alone with their stone calls anyone you" {

@@ -1,13 +1,20 @@
-// A night that's laid out by hand, for tests that need to know where everything is.
-import ./cast { Stones, colleagues }
-import ./dance { outcome }
+// Nights, hopes and other values that are laid out by hand, for tests that need to know where
+// everything is.
+import ./cast { Person, Stones, cast_size, colleagues }
+import ./dance { Finish, Pairing, outcome, pair_off }
+import ./deeds { Deed }
+import ./game { Game }
 import ./ice { Ice }
-import ./lake { Seam, Square }
+import ./lake { Seam, Square, all_seams }
 import ./night { Night }
 import ./rounds { Round }
+import ./sailing { Offset, Point }
 import ./weather { Weather }
 
 pub fn seam(near: Square, far: Square) -> Seam { Seam { near, far } }
+
+pub const all_deeds: List<Deed> = all_seams.flat_map(seam => [Deed.saw(seam), Deed.freeze(seam)])
+  + Square.all.map(square => Deed.pour(square))
 
 // The wind ends in the west, and everyone hopes for what the ice would bring about if left alone:
 // Odile and Tully, Gus and Juno, Mei and Lucian, Kwame and you.
@@ -38,3 +45,19 @@ pub fn plain_night() -> Night {
     hopes: outcome(stones, dusk_ice, :west),
   }
 }
+
+// Stones along one line, in the order of the roster.
+pub fn in_a_row(xs: [Offset; cast_size]) -> Finish {
+  var points = [Point { x: 0, y: 0 }; cast_size]
+  for owner, x in xs { points[owner].x = x }
+  Finish { points }
+}
+
+// Hopes in which these two are a couple, and the rest pair off in the order of the roster.
+pub fn hopes_joining(one: Person, other: Person) -> Pairing {
+  var xs: [Offset; cast_size] = [0; cast_size]
+  for person in [one, other] { xs[Int(person)] = 1 }
+  pair_off(in_a_row(xs))
+}
+
+pub fn happy_couples(game: Game) -> Int { game.dance().couples_shared_with(game.night.hopes) }

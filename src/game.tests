@@ -1,5 +1,5 @@
 import ./deeds { freezing_turns }
-import ./fixtures { plain_night, seam }
+import ./fixtures { happy_couples, plain_night, seam }
 import ./ice { Joint }
 import ./player { drawn_night }
 import ./weather { Snap }
@@ -179,8 +179,6 @@ fn meddled_night() -> Night {
   night.dusk_ice.cups[Int(Square.a3)] = 2
   night
 }
-
-fn happy_couples(game: Game) -> Int { game.dance().couples_shared_with(game.night.hopes) }
 
 // Waits until Lucian can be heard at work, and returns the seam that he's working on.
 fn wait_for_meddling(edit game: Game) -> Seam {

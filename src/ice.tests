@@ -1,6 +1,5 @@
+import ./fixtures { seam }
 import ./lake { Direction }
-
-fn seam(near: Square, far: Square) -> Seam { Seam { near, far } }
 
 test "slush joins two floes only once it's firm" {
   var ice = Ice {}

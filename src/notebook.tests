@@ -1,11 +1,9 @@
 // Each of these plays the same lines in two nights that differ only in something that you haven't
 // observed, and expects every reply to be the same.
-import ./dance { Finish, Pairing, pair_off }
-import ./fixtures { plain_night, seam }
+import ./fixtures { hopes_joining, plain_night, seam }
 import ./game { Order }
 import ./night { Night }
 import ./player { drawn_night, typed }
-import ./sailing { Point }
 import ./session { Session }
 import ./weather { Snap, Weather }
 
@@ -102,21 +100,14 @@ test "a lookout tells the twins apart only from a post beside the crack" {
   expect twins.agree("map") == (post is not :c1 | :d1 | :c2)
 }
 
-// The people with the same number hope for each other.
-fn hopes_by_number(numbers: [Int; cast_size]) -> Pairing {
-  var points = [Point { x: 0, y: 0 }; cast_size]
-  for owner, number in numbers { points[owner].x = number }
-  pair_off(Finish { points })
-}
-
 test "no reply depends on the hopes of people that you neither ask nor overhear" (
   seed: Int,
   orders: List<Order>,
 ) {
   // Odile, Tully, Gus and Juno pair off differently.
   var twins = Twins(
-    Night { ..quiet_night(seed), hopes: hopes_by_number([0, 0, 1, 1, 2, 2, 3, 3]) },
-    Night { ..quiet_night(seed), hopes: hopes_by_number([0, 1, 0, 1, 2, 2, 3, 3]) },
+    Night { ..quiet_night(seed), hopes: hopes_joining(:odile, :tully) },
+    Night { ..quiet_night(seed), hopes: hopes_joining(:odile, :gus) },
   )
 
   discreet = orders.filter(order => match order {
@@ -167,7 +158,7 @@ test "WHEN doesn't tell two nights' weather apart, before any of it shows a diff
 }
 
 test "asking does tell the twins apart" {
-  var other = Night { ..plain_night(), hopes: hopes_by_number([0, 1, 0, 1, 2, 2, 3, 3]) }
+  var other = Night { ..plain_night(), hopes: hopes_joining(:odile, :gus) }
   other.weather.veers.push(59)
   var twins = Twins(plain_night(), other)
   expect not twins.agree(each("talk to gus", "offer gus punch", "read mast"))
