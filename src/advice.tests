@@ -6,7 +6,7 @@ import ./fixtures { all_deeds, happy_couples, plain_night }
 import ./game { Flask, Game }
 import ./lake { all_seams }
 import ./night { Night }
-import ./player { drawn_night, playing, typed }
+import ./player { drawn_night, play_at_random, playing, typed }
 
 fn follow(edit game: Game) -> Advice {
   advice = advise(game.notebook())
@@ -59,7 +59,7 @@ test "each hint's words give the order that the rehearsal would" {
 }
 
 test "whatever you've done, following a hint is never refused" (seed: Int, orders: List<Order>) {
-  var game = playing(drawn_night(seed), orders.map(typed)).game
+  var game = play_at_random(seed, orders)
   for _ in 0..8 {
     if game.is_over() { return }
     order = advise(game.notebook()).order() else return

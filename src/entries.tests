@@ -75,7 +75,7 @@ test "Lucian's work is heard to start and to stop at the square that it leaves i
 
 test "every entry is printed, however long you sleep" (seed: Int, orders: List<Order>) {
   var session = Session(drawn_night(seed)), times = List<Text>()
-  for line in orders.map(order => typed(order)) + ["sleep"] {
+  for line in orders.map(typed) + ["sleep"] {
     for entry in entries_on(session.answer(line)) { times.push(entry[..5]) }
   }
 
@@ -158,7 +158,7 @@ test "the entries tell of every change to the ice, and the map shows just what t
 ) {
   night = drawn_night(seed)
   var session = Session(night), reader = Reader { closed: closed_seams(night.dusk_ice) }
-  for line in orders.map(order => typed(order)) + List.filled(5, "wait 120") {
+  for line in orders.map(typed) + List.filled(5, "wait 120") {
     for entry in entries_on(session.answer(line)) { reader.read(entry) }
     if session.game.is_lit { _ = reader.noises.swap_remove(session.game.square) }
 

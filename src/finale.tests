@@ -118,7 +118,7 @@ test "the printed tracks, chart and couples follow from the ice as it is" (
   orders: List<Order>,
 ) {
   var session = Session(drawn_night(seed))
-  for line in orders.map(order => typed(order)) + ["sleep"] {
+  for line in orders.map(typed) + ["sleep"] {
     page = session.answer(line)
     if session.is_over() {
       expect_true_sunrise(page, session.game)

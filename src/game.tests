@@ -1,7 +1,7 @@
 import ./deeds { freezing_turns }
 import ./fixtures { happy_couples, plain_night, seam }
 import ./ice { Joint }
-import ./player { drawn_night }
+import ./player { drawn_night, play_at_random }
 import ./weather { Snap }
 
 test "a walk takes a turn for each square" {
@@ -240,18 +240,6 @@ test "Lucian is put off as he arrives, if the lantern is there first" {
   game.perform(:walk(:e4))
   game.perform(:wait(sunrise))
   expect happy_couples(game) == 4
-}
-
-// Plays any orders at all, on a night with all its weather and meddling.
-fn play_at_random(seed: Int, orders: [Order]) -> Game {
-  var game = Game(drawn_night(seed))
-  for order in orders {
-    // A generated wait would usually use up most of the night.
-    short = if order is :wait(until) { Order.wait(min(until, game.now + 3)) } else { order }
-    game.perform(short) catch _ {}
-  }
-
-  game
 }
 
 test "with the mast read and no noise left unexplained, the forecast comes true" (

@@ -2,7 +2,7 @@
 import random
 import ./clock { minutes_per_turn }
 import ./deal { deal }
-import ./game { Order }
+import ./game { Game, Order }
 import ./night { Night }
 import ./page { Page }
 import ./session { Session }
@@ -51,6 +51,11 @@ pub fn typed(order: Order) -> Text {
     :dismiss(person) => "dismiss {person.title}"
     :set_lantern(is_lit) => if is_lit { "light" } else { "douse" }
   }
+}
+
+// Types any orders at all, on a night with all its weather and meddling.
+pub fn play_at_random(seed: Int, orders: [Order]) -> Game {
+  playing(drawn_night(seed), orders.map(typed)).game
 }
 
 // The page's timed entries, each with its wrapping undone, as in "20:10 Proceeded to D4."
