@@ -1,9 +1,9 @@
 // What a careful matchmaker would do next, knowing only what you know.
 import ./cast { Person }
 import ./dance { couple_count }
-import ./game { Order }
 import ./lake { Square }
 import ./notebook { Notebook }
+import ./orders { Order }
 import ./page { Page, listed }
 import ./planner { Goal, Plan, best_plan, possible_deeds }
 import ./schedule { Worker }

@@ -2,8 +2,9 @@
 import ./cast { Person, colleagues }
 import ./clock { time_of }
 import ./deal { deal }
-import ./game { Game, Order }
+import ./game { Game }
 import ./lake { Square }
+import ./orders { Order }
 import ./player { drawn_night, entries_on, playing, typed, unwrapped }
 import ./session { Session }
 

@@ -2,8 +2,8 @@
 import ./cast { Person }
 import ./clock { Turn, minutes_per_turn, sunrise }
 import ./deeds { Deed }
-import ./game { Order }
 import ./lake { Direction, Seam, Square, urn_square }
+import ./orders { Order }
 
 // Only an order takes any time.
 pub type Command =

@@ -5,8 +5,9 @@ import ./advice { advise }
 import ./cast { Person }
 import ./clock { sunrise }
 import ./dance { couple_count }
-import ./game { Game, Order }
+import ./game { Game }
 import ./night { Night }
+import ./orders { Order }
 import ./planner { Goal, best_plan, possible_deeds }
 
 // The rehearsal wastes no time, so it has to win with this many turns left for a player to waste.

@@ -2,8 +2,9 @@
 import ./cast { Person }
 import ./clock { time_of }
 import ./dance { Pairing }
-import ./game { Entry, Event, Refusal }
+import ./events { Entry, Event }
 import ./gossip { Listener }
+import ./orders { Refusal }
 import ./page { Page, listed }
 import ./secrets { Reply }
 

@@ -1,10 +1,10 @@
 // These check the words that a player reads, and not the events behind them.
 import ./cast { cast_size, colleagues }
 import ./fixtures { hopes_joining, plain_night }
-import ./game { Order }
 import ./ice { Ice }
 import ./lake { Direction, Seam, Square, all_seams }
 import ./night { Night }
+import ./orders { Order }
 import ./player { drawn_night, entries_on, playing, typed, unwrapped }
 import ./session { Session }
 import ./weather { Snap, SnapKind }

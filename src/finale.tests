@@ -2,9 +2,9 @@
 // RULES page.
 import ./clock { sunrise }
 import ./fixtures { plain_night, seam }
-import ./game { Order }
 import ./ice { Ice }
 import ./lake { Square, all_seams }
+import ./orders { Order }
 import ./player { charted, drawn_night, type_in, typed, unwrapped }
 import ./session { Session }
 import ./weather { Snap }

@@ -5,11 +5,13 @@ import ./cast { Person, cast_size, colleagues }
 import ./clock { Turn, sunrise }
 import ./dance { Finish, Pairing, pair_off }
 import ./deeds { Deed, Obstacle }
+import ./events { Entry, Event }
 import ./ice { Joint }
 import ./lake { Direction, Seam, Square, all_seams, mast_square, urn_square }
 import ./lookouts { Duty }
 import ./night { Night }
 import ./notebook { Notebook }
+import ./orders { Order, Refusal }
 import ./rival { Mischief, Rival }
 import ./sailing { Breakup }
 import ./secrets { Reply, Secrets }
@@ -30,70 +32,6 @@ const observers: List<Person> = [Person.you][..] + colleagues
 
 pub const flask_size = 3
 pub type Flask = Int where 0 <= it <= flask_size  // in cups
-
-// An order that needs you to be somewhere else includes the walk there.
-pub type Order =
-  | walk(Square)
-  | find(Person)
-  | wait(until: Turn)
-  | watch
-  | work(Deed)
-  | fill_flask
-  | read_mast
-  | talk(Person)
-  | offer_punch(Person)
-  | post(Person, Square)
-  | dismiss(Person)
-  | set_lantern(is_lit: Bool)
-
-// The person whom the order walks you to.
-fn Order.quarry(self) -> Person? {
-  match self {
-    :find(person) | :talk(person) | :offer_punch(person) | :post(person, _) => person
-    else => none
-  }
-}
-
-pub type Refusal =
-  | night_is_over
-  | already_there
-  | only_myself
-  | pointless(Obstacle)
-  | flask_is_empty
-  | flask_is_full
-  | already_confided
-  | rival_as_lookout
-  | has_not_confided
-  | post_is_taken
-  | not_a_lookout
-  | too_dark
-  | lantern_is_already(is_lit: Bool)
-
-pub type Event =
-  | walked(Square)
-  | gave_up_following(Person)
-  | waited
-  | kept_watch
-  | came_by(Person)
-  | moved_on(Person, toward: Square)
-  | worked(Deed)
-  | sheet_still_whole  // by your survey, other seams still join the two sides of a cut
-  | filled_flask
-  | read_mast(veers_to_come: List<Turn>, sunrise_wind: Direction)
-  | talked(Person, Reply)
-  | shared_punch(Person)
-  | overheard(Person)
-  | posted(Person, Square)
-  | reached_post(Person, Square)
-  | dismissed(Person)
-  | set_lantern(is_lit: Bool)
-  | wind_veered(Direction)
-  | heard_snap(SnapKind, Square)
-  | rival(Mischief)
-  | found_changed(Seam, Joint, by: Person)
-  | thwarted(Refusal)  // by something that happened on the way
-
-pub data Entry { at: Turn, event: Event }
 
 pub type Game {
   pub readonly night: Night,
@@ -265,15 +203,6 @@ pub fn Game.notebook(self) -> Notebook {
     wind: @night.weather.wind_at(if @has_read_mast { sunrise } else { @now }),
     has_read_mast: @has_read_mast,
     hopes: @confided_hopes(),
-  }
-}
-
-// The turns that an order other than a wait or a watch takes once you've got there.
-spec fn Order.job_turns(self) -> Int {
-  match self {
-    :work(:saw(_)) => 2
-    :work(_) | :fill_flask | :read_mast | :talk(_) | :offer_punch(_) | :post(_, _) => 1
-    else => 0
   }
 }
 

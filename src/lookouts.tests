@@ -1,9 +1,11 @@
 // These play whole lines, on night 5 and then on generated nights.
 import ./cast { Person, colleagues }
 import ./deal { deal }
+import ./events { Entry }
 import ./fixtures { plain_night }
-import ./game { Entry, Game, Order }
+import ./game { Game }
 import ./lake { all_seams }
+import ./orders { Order }
 import ./player {
   drawn_night, entries_on, expect_told, night_five, playing, type_in, typed, unwrapped,
 }

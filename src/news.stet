@@ -17,10 +17,6 @@ spec fn Game.has_posted_whoever_left_since(self, before: Game) -> Bool {
   }
 }
 
-spec fn Event.recruit(self) -> Person? {
-  if self is :posted(person, _) { person } else { none }
-}
-
 // The ice never changes without your seeing it or hearing where.
 spec fn Game.has_told_changes_since(self, before: Game) -> Bool {
   every seam: Seam {
@@ -33,17 +29,6 @@ spec fn Game.has_told_changes_since(self, before: Game) -> Bool {
           @entries[at].event == :worked(:pour(square))
         }
     }
-}
-
-// The event is your own work on this seam, or a noise from the square that its change puts in
-// doubt.
-spec fn Event.locates(self, seam: Seam) -> Bool {
-  match self {
-    :worked(:saw(worked) | :freeze(worked)) => worked == seam
-    :heard_snap(_, square) => square == seam.near
-    :rival(:finished(errand)) => errand.seam == seam
-    else => false
-  }
 }
 
 // Nothing gets into your notes without an entry that says how you came by it, but for when a seam
@@ -59,13 +44,6 @@ spec fn Game.has_learned_only_by_entries_since(self, before: Game) -> Bool {
     }
     and (@has_read_mast == before.has_read_mast
       or any at in before.entries.size..@entries.size { @entries[at].event is :read_mast(_, _) })
-}
-
-spec fn Event.shows(self, seam: Seam) -> Bool {
-  match self {
-    :worked(:saw(seen) | :freeze(seen)) | :found_changed(seen, _, _) => seen == seam
-    else => false
-  }
 }
 
 // Your notes are now right about each seam that has a lantern on it, and are as they were
@@ -96,13 +74,5 @@ spec fn Game.has_true_corrections_since(self, before: Game) -> Bool {
 spec fn Game.has_no_corrections_since(self, before: Game) -> Bool {
   every at in before.entries.size..@entries.size {
     @entries[at].event is not :found_changed(_, _, _)
-  }
-}
-
-// Who gave up their secret in this event.
-pub spec fn Event.confessor(self) -> Person? {
-  match self {
-    :talked(person, :confides) | :shared_punch(person) | :overheard(person) => person
-    else => none
   }
 }

@@ -1,8 +1,8 @@
 // Each of these plays the same lines in two nights that differ only in something that you haven't
 // observed, and expects every reply to be the same.
 import ./fixtures { hopes_joining, plain_night, seam }
-import ./game { Order }
 import ./night { Night }
+import ./orders { Order }
 import ./player { drawn_night, typed }
 import ./session { Session }
 import ./weather { Snap, Weather }

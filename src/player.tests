@@ -2,8 +2,9 @@
 import random
 import ./clock { minutes_per_turn }
 import ./deal { deal }
-import ./game { Game, Order }
+import ./game { Game }
 import ./night { Night }
+import ./orders { Order }
 import ./page { Page }
 import ./session { Session }
 

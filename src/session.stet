@@ -7,9 +7,10 @@ import ./commands
 import ./entries
 import ./finale
 import ./forecast
-import ./game { Game, Order, Refusal }
+import ./game { Game }
 import ./night { Night }
 import ./notebook { Notebook }
+import ./orders { Order, Refusal }
 import ./page { Page }
 import ./scenery
 
