@@ -1,5 +1,6 @@
-// A night in progress: what you can do, and what happens while you do it.
-part actions, news, observed, timing, turn, waits
+// A night in progress. This file has its state, and how it would end. The parts do the rest.
+part actions, waits, turn, note_taking, timing
+part guarantees, lights, news, observed  // These hold only proofs, and the terms that claims use.
 
 import ./cast { Person, cast_size, colleagues }
 import ./clock { Turn, sunrise }
@@ -56,51 +57,12 @@ pub fn Game.square_of(self, person: Person) -> Square {
   }
 }
 
-// Whoever is on their round is where it has them, which holds for all but Lucian until they're
-// posted.
-pub proof fn rounds_are_kept(game: Game, person: Person) {
-  require person is not :you | :lucian and game.duty_of(person) == :on_round
+fn Game.whereabouts(self) -> [Square; cast_size] {
+  claim every at, person in Person.all { result[at] == @square_of(person) }
 
-  claim if game.square_of(person) returns square {
-    square == game.night.round_of(person).square_at(game.now)
-  }
-}
-
-// The wind, and everyone on their round but Lucian, go by the clock alone, whatever you've done.
-pub proof fn night_carries_on(a: Game, b: Game, person: Person) {
-  require identical(a.night, b.night) and a.now == b.now
-
-  claim a.wind() == b.wind()
-  claim if person is not :you | :lucian
-      and a.duty_of(person) == :on_round
-      and b.duty_of(person) == :on_round
-      and a.square_of(person) returns square {
-    b.square_of(person) == square
-  }
-}
-
-// This person has a lantern on one side of the seam: yours if it's lit, or a lookout's on watch.
-spec fn Game.has_light_on(self, seam: Seam, person: Person) -> Bool {
-  if person == :you {
-    @is_lit and seam.touches(@square)
-  } else {
-    @duty_of(person) is :on_watch(post) and seam.touches(post)
-  }
-}
-
-spec fn Game.is_watched(self, seam: Seam) -> Bool {
-  any person: Person { @has_light_on(seam, person) }
-}
-
-// Lucian has reached his seam and hasn't given up, though this person has a light on it.
-spec fn Game.lets_rival_meddle_before(self, person: Person) -> Bool {
-  @rival.errand is some(errand)
-    and @rival.square == errand.seam.near
-    and @has_light_on(errand.seam, person)
-}
-
-spec fn Game.lets_rival_meddle_in_the_light(self) -> Bool {
-  any person: Person { @lets_rival_meddle_before(person) }
+  var squares = [@square; cast_size]
+  for at, person in Person.all { squares[at] = @square_of(person) }
+  squares
 }
 
 // The colleagues who are in the same square as you.
@@ -125,73 +87,6 @@ pub fn Game.dance(self) -> Pairing {
   }
 
   pair_off(@finish())
-}
-
-// Two stones that firm ice joins, by however long a path, finish just as they lay to each other.
-pub proof fn sheets_keep_their_shape(game: Game, path: [Square], a: Person, b: Person) {
-  require game.survey.actual.is_firm_path(path, sunrise)
-  require path.first() == game.night.stones.of(a) and path.last() == game.night.stones.of(b)
-
-  spec stones = game.night.stones
-  claim game.finish().of(a).x - game.finish().of(b).x
-    == stones.of(a).column() - stones.of(b).column()
-  claim game.finish().of(a).y - game.finish().of(b).y == stones.of(a).row() - stones.of(b).row()
-
-  ice.firm_path_is_one_sheet(game.survey.actual, path, sunrise)
-}
-
-fn Game.whereabouts(self) -> [Square; cast_size] {
-  claim every at, person in Person.all { result[at] == @square_of(person) }
-
-  var squares = [@square; cast_size]
-  for at, person in Person.all { squares[at] = @square_of(person) }
-  squares
-}
-
-fn Game.confided_hopes(self) -> [Person?; cast_size] {
-  claim every at, person in Person.all {
-    if @secrets.knows(person) {
-      result[at] == @night.hopes.partner(person)
-    } else {
-      result[at] is none
-    }
-  }
-
-  var hopes: [Person?; cast_size] = [none; cast_size]
-  for at, person in Person.all {
-    if @secrets.knows(person) { hopes[at] = @night.hopes.partner(person) }
-  }
-
-  hopes
-}
-
-pub fn Game.notebook(self) -> Notebook {
-  // Once you've read the mast and looked into every noise, your notes have all that sunrise depends
-  // on.
-  claim result.stones == @night.stones and result.ice.cups == @survey.actual.cups
-  claim if result.has_read_mast { result.wind == @night.weather.wind_at(sunrise) }
-  claim if result.doubted.is_empty() { result.ice == @survey.actual }
-
-  // Until then, they're wrong only where they say that they may be.
-  claim every seam in all_seams {
-    result.doubted.has(seam.near) or result.ice.joint(seam) == @survey.actual.joint(seam)
-  }
-
-  Notebook {
-    now: @now,
-    whereabouts: @whereabouts(),
-    duties: @duties,
-    aware: @aware,
-    flask: @flask,
-    is_lit: @is_lit,
-    present_wind: @wind(),
-    stones: @night.stones,
-    ice: @survey.noted,
-    doubted: @survey.doubted(),
-    wind: @night.weather.wind_at(if @has_read_mast { sunrise } else { @now }),
-    has_read_mast: @has_read_mast,
-    hopes: @confided_hopes(),
-  }
 }
 
 fn Game.note(edit self, take event: Event) { @entries.push(Entry { at: @now, event }) }
