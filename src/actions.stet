@@ -33,7 +33,7 @@ pub fn Game.perform(edit self, order: Order) {
   claim if @lets_rival_meddle_in_the_light() { (old self).lets_rival_meddle_in_the_light() }
 
   if @refusal(order) is some(refusal) { fail refusal }
-  if @walk_for(order) { @do_job(order) }
+  if @walk_to(order.destination(@square)) { @do_job(order) }
 }
 
 pub fn Game.refusal(self, order: Order) -> Refusal? {
@@ -58,35 +58,31 @@ pub fn Game.refusal(self, order: Order) -> Refusal? {
   }
 }
 
-// Where you have to stand to carry out the order.
-fn Game.destination(self, order: Order) -> Square {
-  match order {
-    :walk(square) => square
-    :find(person) | :talk(person) | :offer_punch(person) | :post(person, _) => @square_of(person)
-    :wait(_) | :watch | :dismiss(_) | :set_lantern(_) => @square
-    :work(deed) => deed.worksite(@square)
-    :fill_flask => urn_square
-    :read_mast => mast_square
+// Where you'd have to stand to be at the destination now.
+fn Game.locate(self, destination: Destination) -> Square {
+  match destination {
+    :square(square) => square
+    :person(person) => @square_of(person)
   }
 }
 
 // Returns false if the sun rises on the way, or if you give up a chase.
-fn Game.walk_for(edit self, order: Order) -> Bool {
-  claim if (old self).destination(order) == old @square { @square == old @square }
+fn Game.walk_to(edit self, destination: Destination) -> Bool {
+  claim if (old self).locate(destination) == old @square { @square == old @square }
   claim @now <= old @now + 12
   claim @is_accounted_for_since(old self)
   claim if @lets_rival_meddle_in_the_light() { (old self).lets_rival_meddle_in_the_light() }
 
   set_out = @now
-  while not @is_over() and @destination(order) != @square and @now - set_out < longest_walk {
-    @square = @square.step_toward(@destination(order))
+  while not @is_over() and @locate(destination) != @square and @now - set_out < longest_walk {
+    @square = @square.step_toward(@locate(destination))
     @pass_turn()
   }
 
   if @now > set_out { @note(:walked(@square)) }
   if @is_over() { return false }
 
-  if order.quarry() is some(person) and @square_of(person) != @square {
+  if destination is :person(person) and @square_of(person) != @square {
     @note(:gave_up_following(person))
     return false
   }
@@ -101,10 +97,14 @@ fn Game.do_job(edit self, order: Order) {
   claim @is_accounted_for_since(old self)
   claim if @lets_rival_meddle_in_the_light() { (old self).lets_rival_meddle_in_the_light() }
 
-  if order is not :walk(_) | :find(_) and @refusal(order) is some(refusal) {
+  if order is :walk(_) | :find(_) { return }
+  if @refusal(order) is some(refusal) {
     @note(:thwarted(refusal))
     return
   }
+
+  // Whoever you have business with knows that you're there. Just finding them isn't enough.
+  if order.destination(@square) is :person(person) { @aware[Int(person)] = true }
 
   match order {
     :walk(_) | :find(_) => {}
@@ -123,20 +123,17 @@ fn Game.do_job(edit self, order: Order) {
       @stay_a_turn()
     }
     :talk(person) => {
-      @aware[Int(person)] = true
       bystander = @company().first_where(other => other != person)
       @note(:talked(person, @secrets.ask(person, bystander)))
       @stay_a_turn()
     }
     :offer_punch(person) => {
-      @aware[Int(person)] = true
       @flask -= 1
       @secrets.learn(person)
       @note(:shared_punch(person))
       @stay_a_turn()
     }
     :post(person, post) => {
-      @aware[Int(person)] = true
       @flask -= 1
       @duties[Int(person)] = :on_the_way(@square, post)
       @note(:posted(person, post))

@@ -5,19 +5,19 @@ part guarantees, lights, news, observed  // These hold only proofs, and the term
 import ./cast { Person, cast_size, colleagues }
 import ./clock { Turn, sunrise }
 import ./dance { Finish, Pairing, pair_off }
-import ./deeds { Deed, Obstacle }
+import ./deeds { Deed }
 import ./events { Entry, Event }
-import ./ice { Joint }
-import ./lake { Direction, Seam, Square, all_seams, mast_square, urn_square }
+import ./ice
+import ./lake { Direction, Seam, Square, all_seams, urn_square }
 import ./lookouts { Duty }
 import ./night { Night }
 import ./notebook { Notebook }
-import ./orders { Order, Refusal }
-import ./rival { Mischief, Rival }
+import ./orders { Destination, Order, Refusal }
+import ./rival { Rival }
 import ./sailing { Breakup }
-import ./secrets { Reply, Secrets }
+import ./secrets { Secrets }
 import ./survey { Survey }
-import ./weather { SnapKind, Spell, Weather, frost_spell, veer_spells }
+import ./weather { Spell, Weather, frost_spell, veer_spells }
 
 pub const flask_size = 3
 pub type Flask = Int where 0 <= it <= flask_size  // in cups

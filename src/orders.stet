@@ -2,7 +2,7 @@
 import ./cast { Person }
 import ./clock { Turn }
 import ./deeds { Deed, Obstacle }
-import ./lake { Square }
+import ./lake { Square, mast_square, urn_square }
 
 // An order that needs you to be somewhere else includes the walk there.
 pub type Order =
@@ -19,11 +19,17 @@ pub type Order =
   | dismiss(Person)
   | set_lantern(is_lit: Bool)
 
-// The person whom the order walks you to.
-pub fn Order.quarry(self) -> Person? {
+// Where an order is carried out: at a square, or wherever a person has got to.
+pub type Destination = square(Square) | person(Person)
+
+pub fn Order.destination(self, from: Square) -> Destination {
   match self {
-    :find(person) | :talk(person) | :offer_punch(person) | :post(person, _) => person
-    else => none
+    :find(person) | :talk(person) | :offer_punch(person) | :post(person, _) => :person(person)
+    :walk(square) => :square(square)
+    :work(deed) => :square(deed.worksite(from))
+    :fill_flask => :square(urn_square)
+    :read_mast => :square(mast_square)
+    :wait(_) | :watch | :dismiss(_) | :set_lantern(_) => :square(from)
   }
 }
 
