@@ -4,6 +4,14 @@ part of game
 // Two hours. That's enough to cross the grid, so it only ever cuts a chase short.
 const longest_walk = 12
 
+// What every order has to keep to, and so each step of one. There's an entry for every change, and
+// Lucian isn't left at work in a lantern's light unless he was before. He isn't in a new game, so
+// this shows that no run of orders ever leaves him there.
+spec fn Game.has_played_fair_since(self, before: Game) -> Bool {
+  @is_accounted_for_since(before)
+    and if @lets_rival_meddle_in_the_light() { before.lets_rival_meddle_in_the_light() }
+}
+
 pub fn Game.perform(edit self, order: Order) {
   // An order fails just when it's refused, and then changes nothing, not even the time.
   claim if (old self).refusal(order) is some(reason) {
@@ -29,8 +37,8 @@ pub fn Game.perform(edit self, order: Order) {
     @square == old @square
   }
 
-  claim @is_accounted_for_since(old self)
-  claim if @lets_rival_meddle_in_the_light() { (old self).lets_rival_meddle_in_the_light() }
+  // Every change has its entry, and a lantern always puts Lucian off.
+  claim @has_played_fair_since(old self)
 
   if @refusal(order) is some(refusal) { fail refusal }
   if @walk_to(order.destination(@square)) { @do_job(order) }
@@ -70,8 +78,7 @@ fn Game.locate(self, destination: Destination) -> Square {
 fn Game.walk_to(edit self, destination: Destination) -> Bool {
   claim if (old self).locate(destination) == old @square { @square == old @square }
   claim @now <= old @now + 12
-  claim @is_accounted_for_since(old self)
-  claim if @lets_rival_meddle_in_the_light() { (old self).lets_rival_meddle_in_the_light() }
+  claim @has_played_fair_since(old self)
 
   set_out = @now
   while not @is_over() and @locate(destination) != @square and @now - set_out < longest_walk {
@@ -94,8 +101,7 @@ fn Game.walk_to(edit self, destination: Destination) -> Bool {
 fn Game.do_job(edit self, order: Order) {
   claim @square == old @square
   claim order is :wait(_) | :watch or @now <= old @now + order.job_turns()
-  claim @is_accounted_for_since(old self)
-  claim if @lets_rival_meddle_in_the_light() { (old self).lets_rival_meddle_in_the_light() }
+  claim @has_played_fair_since(old self)
 
   if order is :walk(_) | :find(_) { return }
   if @refusal(order) is some(refusal) {
@@ -153,8 +159,7 @@ fn Game.do_job(edit self, order: Order) {
 
 fn Game.work(edit self, deed: Deed) {
   claim @now == old @now + deed.turns()
-  claim @is_accounted_for_since(old self)
-  claim if @lets_rival_meddle_in_the_light() { (old self).lets_rival_meddle_in_the_light() }
+  claim @has_played_fair_since(old self)
 
   @survey.work(deed, @now)
   if deed is :pour(_) { @flask -= 1 }

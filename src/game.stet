@@ -38,6 +38,7 @@ pub type Game {
 }
 
 pub fn Game.new(take night: Night) -> Game {
+  // The claims on `perform` carry these on from dusk, one order at a time.
   claim not result.lets_rival_meddle_in_the_light()
   claim every person: Person { result.duty_of(person) == :on_round }
 

@@ -1,6 +1,7 @@
 // What the notebook's entries have to tell you, as the night goes on. Only claims use this.
 part of game
 
+// Entries are only ever added, and the new ones tell of each change that has to be told.
 spec fn Game.is_accounted_for_since(self, before: Game) -> Bool {
   before.entries.is_prefix_of(@entries)
     and @has_told_changes_since(before)

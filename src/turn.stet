@@ -22,8 +22,10 @@ fn Game.stay_a_turn(edit self) {
 // The world moves on only here, and does so wherever you are.
 fn Game.pass_turn(edit self) {
   claim @now == old @now + 1
-  claim not @lets_rival_meddle_in_the_light()
   claim @is_accounted_for_since(old self)
+
+  // No turn ends with Lucian at work in a lantern's light.
+  claim not @lets_rival_meddle_in_the_light()
 
   // Only the weather changes a seam that's watched, even by a lookout who has just arrived.
   claim every seam: Seam {

@@ -17,8 +17,7 @@ fn Game.wait(edit self, until: Turn) {
 
 // Waits for news. Comings and goings aren't noted, so they don't count.
 fn Game.watch(edit self) {
-  claim @is_accounted_for_since(old self)
-  claim if @lets_rival_meddle_in_the_light() { (old self).lets_rival_meddle_in_the_light() }
+  claim @has_played_fair_since(old self)
 
   @note(:kept_watch)
   until = if @now < last_call { last_call } else { sunrise }
