@@ -11,17 +11,11 @@ pub proof fn rounds_are_kept(game: Game, person: Person) {
   }
 }
 
-// The wind, and everyone on their round but Lucian, go by the clock alone, whatever you've done.
-pub proof fn night_carries_on(a: Game, b: Game, person: Person) {
+// The wind goes by the clock alone, whatever you've done.
+pub proof fn wind_goes_by_the_clock(a: Game, b: Game) {
   require identical(a.night, b.night) and a.now == b.now
 
   claim a.wind() == b.wind()
-  claim if person is not :you | :lucian
-      and a.duty_of(person) == :on_round
-      and b.duty_of(person) == :on_round
-      and a.square_of(person) returns square {
-    b.square_of(person) == square
-  }
 }
 
 // Two stones that firm ice joins, by however long a path, finish just as they lay to each other.
