@@ -88,11 +88,11 @@ fn without_implied(words: [Text], verb: Str) -> List<Text> {
 pub spec fn begins_with_when(line: Str) -> Bool { words_of(line).first() == "when" }
 pub spec fn says_here(line: Str) -> Bool { words_of(line).has("here") }
 
-// Directions and lengths of time are taken from `here` and `now`.
-pub fn parse(line: Str, here: Square, now: Turn) -> Command {
+// Directions and lengths of time are taken from `my_square` and `now`.
+pub fn parse(line: Str, my_square: Square, now: Turn) -> Command {
   claim if succeeds and begins_with_when(line) { result is :when(_) }
   claim if succeeds and says_here(line) and result is :order(:work(deed)) {
-    deed.worksite(here) == here
+    deed.worksite(my_square) == my_square
   }
 
   typed = words_of(line)
@@ -100,33 +100,37 @@ pub fn parse(line: Str, here: Square, now: Turn) -> Command {
   // All the WHENs in front are taken off at once, since a line may have any number of them.
   lead =
     typed.find_where(word => word is not "when" | "," and not fillers.has(word)) else typed.size
-  last_when =
-    typed[..lead].find_last_where(word => word == "when") else return parse_words(typed, here, now)
+  last_when = typed[..lead].find_last_where(word => word == "when")
+    else return parse_words(typed, my_square, now)
 
   asked = typed[last_when + 1..]
   if asked.all(word => word == ",") { fail Confusion.when_what }
-  :order(order) = parse_words(asked, here, now) else fail Confusion.when_what
+  :order(order) = parse_words(asked, my_square, now) else fail Confusion.when_what
   if typed[..last_when].has("when") { fail Confusion.when_what }
   :when(order)
 }
 
 // Reads a line that doesn't begin with WHEN.
-fn parse_words(typed: [Text], here: Square, now: Turn) -> Command {
+fn parse_words(typed: [Text], my_square: Square, now: Turn) -> Command {
   claim if succeeds and typed.has("here") and result is :order(:work(deed)) {
-    deed.worksite(here) == here
+    deed.worksite(my_square) == my_square
   }
 
   words = without_fillers(typed)
   verb = words.first() else fail Confusion.unknown_verb
   rest = without_implied(words[1..], verb)
   if work_of(verb) is some(work) {
-    return :order(:work(parse_deed(work, rest, here, must_be_here: typed.has("here"))))
+    return :order(:work(parse_deed(work, rest, my_square, must_be_here: typed.has("here"))))
   }
 
   match verb[..] {
     "move" if stone_owner(rest) is not none or rest == ["stone"] => :touch_stone
     "go" | "walk" | "move" => :order(
-      if person_of(rest) is some(person) { :find(person) } else { :walk(parse_place(rest, here)) }
+      if person_of(rest) is some(person) {
+        :find(person)
+      } else {
+        :walk(parse_place(rest, my_square))
+      }
     )
     "find" | "follow" => :order(:find(parse_person(rest)))
     "talk" | "ask" | "t" => :order(:talk(parse_person(rest)))
@@ -148,7 +152,7 @@ fn parse_words(typed: [Text], here: Square, now: Turn) -> Command {
     "forecast" | "f" => :forecast
     "suppose" | "if" => {
       if work_of(rest.first() else "") is none { fail Confusion.suppose_what }
-      :suppose(parse_deeds(typed, here))
+      :suppose(parse_deeds(typed, my_square))
     }
     "look" | "l" | "examine" | "x" => {
       if stone_owner(rest) is some(owner) { return :examine_stone(owner) }
@@ -167,7 +171,7 @@ fn parse_words(typed: [Text], here: Square, now: Turn) -> Command {
         fail Confusion.unknown_verb
       }
 
-      :order(:walk(parse_place(words, here)))
+      :order(:walk(parse_place(words, my_square)))
     }
   }
 }
@@ -192,26 +196,26 @@ table work_of(verb: Str) -> Work? {
 }
 
 // The words are those that give the place, without any "here".
-fn parse_deed(work: Work, words: [Text], here: Square, must_be_here: Bool) -> Deed {
+fn parse_deed(work: Work, words: [Text], my_square: Square, must_be_here: Bool) -> Deed {
   deed: Deed = match work {
-    :saw => :saw(parse_seam(words, here))
-    :freeze => :freeze(parse_seam(words, here))
-    :pour => :pour(parse_pour(words, here))
+    :saw => :saw(parse_seam(words, my_square))
+    :freeze => :freeze(parse_seam(words, my_square))
+    :pour => :pour(parse_pour(words, my_square))
   } catch confusion {
     fail if must_be_here { work.bad_place } else { confusion }
   }
 
-  if must_be_here and deed.worksite(here) != here { fail work.bad_place }
+  if must_be_here and deed.worksite(my_square) != my_square { fail work.bad_place }
   deed
 }
 
 // Punch can't be undone, so this takes no landmark: "on the floor" needn't mean the Dance Floor.
-fn parse_pour(words: [Text], here: Square) -> Square {
-  if words.is_empty() { return here }
-  square_given(words, here) else fail Confusion.pour_where
+fn parse_pour(words: [Text], my_square: Square) -> Square {
+  if words.is_empty() { return my_square }
+  square_given(words, my_square) else fail Confusion.pour_where
 }
 
-fn parse_deeds(typed: [Text], here: Square) -> List<Deed> {
+fn parse_deeds(typed: [Text], my_square: Square) -> List<Deed> {
   var deeds = List<Deed>()
   for at, word in typed {
     work = work_of(word) else continue
@@ -220,7 +224,7 @@ fn parse_deeds(typed: [Text], here: Square) -> List<Deed> {
 
     // A "here" in front of the first verb can only be meant for that deed.
     must_be_here = words.has("here") or (deeds.is_empty() and typed[..at].has("here"))
-    deeds.push(parse_deed(work, place, here, must_be_here))
+    deeds.push(parse_deed(work, place, my_square, must_be_here))
   }
 
   deeds
@@ -242,9 +246,9 @@ fn supposed_words(work: Work, after_verb: [Text]) -> List<Text> {
 }
 
 // Takes "east", "b2 east" or "b2 c2". A square alone is a neighbor of this one.
-fn parse_seam(words: [Text], here: Square) -> Seam {
+fn parse_seam(words: [Text], my_square: Square) -> Seam {
   (from, toward) = match words {
-    [word] => (here, word)
+    [word] => (my_square, word)
     [first, second] => (Square.from_name(first) else fail Confusion.which_seam, second)
     else => fail Confusion.which_seam
   }
@@ -280,14 +284,14 @@ fn direction_of(word: Str) -> Direction? {
 }
 
 // Takes "east" or "b2".
-fn square_given(words: [Text], here: Square) -> Square? {
+fn square_given(words: [Text], my_square: Square) -> Square? {
   [word] = words else return none
   side = direction_of(word) else return Square.from_name(word)
-  here.neighbor(side) else fail Confusion.off_the_grid
+  my_square.neighbor(side) else fail Confusion.off_the_grid
 }
 
-fn parse_place(words: [Text], here: Square) -> Square {
-  if square_given(words, here) is some(square) { return square }
+fn parse_place(words: [Text], my_square: Square) -> Square {
+  if square_given(words, my_square) is some(square) { return square }
   if words is ["urn"] | ["punch", "urn"] { return urn_square }
   Square.all.first_where(square => is_called(square.title, words)) else fail Confusion.which_place
 }

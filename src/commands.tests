@@ -216,18 +216,19 @@ fn place_phrases() -> List<Text> {
     + small_words
 }
 
-// The squares that these words give by label or by direction. If they give no place, it's `here`.
-fn squares_given(phrase: Str, here: Square) -> List<Square> {
+// The squares that these words give by label or by direction. If they give no place, it's
+// `my_square`.
+fn squares_given(phrase: Str, my_square: Square) -> List<Square> {
   said = phrase.words()
     .filter(word => not small_words.has(word))
     .filter(word => word is not "cup" | "punch" | "ice" | "here")
-  if said.is_empty() { return [here] }
+  if said.is_empty() { return [my_square] }
   if phrase.words().has("here") {
-    return if said == [here.name] { [here] } else { [] }
+    return if said == [my_square.name] { [my_square] } else { [] }
   }
 
   Square.all.filter(square => {
-    (short, long) = match (square.column() - here.column(), square.row() - here.row()) {
+    (short, long) = match (square.column() - my_square.column(), square.row() - my_square.row()) {
       (0, -1) => ("n", "north")
       (1, 0) => ("e", "east")
       (0, 1) => ("s", "south")
@@ -239,14 +240,14 @@ fn squares_given(phrase: Str, here: Square) -> List<Square> {
   })
 }
 
-fn squares_poured(line: Str, here: Square) -> List<Square> {
-  command = parse(line, here, 6) catch _ { return [] }
+fn squares_poured(line: Str, my_square: Square) -> List<Square> {
+  command = parse(line, my_square, 6) catch _ { return [] }
   :order(:work(:pour(square))) = command else panic("a pour is read as nothing else")
   [square]
 }
 
 test "punch is poured just where I stand, or where I said by a direction or a label" (
-  here: Square,
+  my_square: Square,
 ) {
   verb = each("pour", "weaken")
   phrases = place_phrases()
@@ -254,15 +255,15 @@ test "punch is poured just where I stand, or where I said by a direction or a la
     for second in phrases {
       phrase = "{first} {second}"
       is_cut_short = small_words.has(second)
-      meant: List<Square> = if is_cut_short { [] } else { squares_given(phrase, here) }
-      expect (phrase, squares_poured("{verb} {phrase}", here)) == (phrase, meant)
+      meant: List<Square> = if is_cut_short { [] } else { squares_given(phrase, my_square) }
+      expect (phrase, squares_poured("{verb} {phrase}", my_square)) == (phrase, meant)
     }
   }
 }
 
 // The deeds that the line does, times or supposes, or else why it's a typing mistake.
-fn deeds_read(line: Str, here: Square = :c4) -> (List<Deed>, Confusion?) {
-  command = parse(line, here, 6) catch confusion { return ([], confusion) }
+fn deeds_read(line: Str, my_square: Square = :c4) -> (List<Deed>, Confusion?) {
+  command = parse(line, my_square, 6) catch confusion { return ([], confusion) }
   match command {
     :order(:work(deed)) | :when(:work(deed)) => ([deed], none)
     :suppose(deeds) => (deeds, none)
@@ -307,7 +308,7 @@ fn work_places() -> List<Text> {
 }
 
 test "work that says here is read as usual if it's at my square, and is otherwise a mistake" (
-  here: Square,
+  my_square: Square,
 ) {
   (verb, mistake) = each(
     ("pour", Confusion.pour_where),
@@ -315,9 +316,9 @@ test "work that says here is read as usual if it's at my square, and is otherwis
     ("freeze", Confusion.which_seam),
   )
   for place in work_places() {
-    is_here = match deeds_read("{verb} {place}", here).0 {
-      [:pour(square)] => square == here
-      [:saw(seam) | :freeze(seam)] => seam.touches(here)
+    is_here = match deeds_read("{verb} {place}", my_square).0 {
+      [:pour(square)] => square == my_square
+      [:saw(seam) | :freeze(seam)] => seam.touches(my_square)
       else => false
     }
 
@@ -331,8 +332,8 @@ test "work that says here is read as usual if it's at my square, and is otherwis
       "suppose pour a1 and {verb} # {place}",
     ] {
       line = form.replace("#", "here")
-      meant = if is_here { deeds_read(form.replace("#", ""), here) } else { ([], mistake) }
-      expect (line, deeds_read(line, here)) == (line, meant)
+      meant = if is_here { deeds_read(form.replace("#", ""), my_square) } else { ([], mistake) }
+      expect (line, deeds_read(line, my_square)) == (line, meant)
     }
   }
 }
