@@ -1,4 +1,6 @@
 // Turns a typed line into a command.
+part clauses
+
 import ./cast { Person }
 import ./clock { Turn, minutes_per_turn, sunrise }
 import ./deeds { Deed }
@@ -42,6 +44,9 @@ const fillers: List<Text> = [
   "the", "to", "at", "a", "of", "for", "with", "on", "in", "into", "some", "and", "between",
 ]
 
+// A link only leads up to another word, and says nothing by itself.
+fn is_link(word: Text) -> Bool { word == "," or fillers.has(word) }
+
 // A comma counts as a word, since it may end a deed within SUPPOSE.
 fn words_of(line: Str) -> List<Text> {
   var words = List<Text>()
@@ -68,21 +73,20 @@ fn without_fillers(typed: [Text]) -> List<Text> {
 }
 
 // The words that go without saying after this verb. After another, they'd ask for something else.
+// The table `Work` has them for work on the ice.
 table implied_by(verb: Str) -> Str {
-  "saw" or "cut" or "freeze" or "join" => "ice seam here"
-  "pour" or "weaken"                   => "some cup punch ice here"
-  "suppose" or "if"                    => "some cup punch ice seam here"
-  "offer" or "give"                    => "some cup punch"
-  "fill" or "refill"                   => "my flask it up hot cup punch from urn"
-  "light"                              => "my lantern lamp it up on here"
-  "douse" or "extinguish"              => "my lantern lamp light it here"
-  "wait" or "z" or "sleep"             => "here"
-  "quit" or "q"                        => "game"
-  else                                 => ""
+  "offer" or "give"        => "some cup punch"
+  "fill" or "refill"       => "my flask it up hot cup punch from urn"
+  "light"                  => "my lantern lamp it up on here"
+  "douse" or "extinguish"  => "my lantern lamp light it here"
+  "wait" or "z" or "sleep" => "here"
+  "quit" or "q"            => "game"
+  else                     => ""
 }
 
-fn without_implied(words: [Text], verb: Str) -> List<Text> {
-  words.filter(word => not implied_by(verb).words().has(word))
+// `unwanted` lists its words with spaces between them.
+fn without_words(words: [Text], unwanted: Str) -> List<Text> {
+  words.filter(word => not unwanted.words().has(word))
 }
 
 pub spec fn begins_with_when(line: Str) -> Bool { words_of(line).first() == "when" }
@@ -98,8 +102,7 @@ pub fn parse(line: Str, my_square: Square, now: Turn) -> Command {
   typed = words_of(line)
 
   // All the WHENs in front are taken off at once, since a line may have any number of them.
-  lead =
-    typed.find_where(word => word is not "when" | "," and not fillers.has(word)) else typed.size
+  lead = typed.find_where(word => word != "when" and not is_link(word)) else typed.size
   last_when = typed[..lead].find_last_where(word => word == "when")
     else return parse_words(typed, my_square, now)
 
@@ -116,14 +119,16 @@ fn parse_words(typed: [Text], my_square: Square, now: Turn) -> Command {
     deed.worksite(my_square) == my_square
   }
 
-  words = without_fillers(typed)
-  verb = words.first() else fail Confusion.unknown_verb
-  rest = without_implied(words[1..], verb)
+  verb_at = typed.find_where(word => not is_link(word)) else fail Confusion.unknown_verb
+  (before, verb, after) = (typed[..verb_at], typed[verb_at][..], typed[verb_at + 1..])
   if work_of(verb) is some(work) {
-    return :order(:work(parse_deed(work, rest, my_square, must_be_here: typed.has("here"))))
+    return :order(:work(Clause { before, work, after }.deed(work.implied, my_square)))
   }
 
-  match verb[..] {
+  if verb is "suppose" | "if" { return :suppose(parse_supposition(after, my_square)) }
+
+  rest = without_words(without_fillers(after), implied_by(verb))
+  match verb {
     "move" if stone_owner(rest) is not none or rest == ["stone"] => :touch_stone
     "go" | "walk" | "move" => :order(
       if person_of(rest) is some(person) {
@@ -150,10 +155,6 @@ fn parse_words(typed: [Text], my_square: Square, now: Turn) -> Command {
     }
     "notes" | "notebook" => :notes
     "forecast" | "f" => :forecast
-    "suppose" | "if" => {
-      if work_of(rest.first() else "") is none { fail Confusion.suppose_what }
-      :suppose(parse_deeds(typed, my_square))
-    }
     "look" | "l" | "examine" | "x" => {
       if stone_owner(rest) is some(owner) { return :examine_stone(owner) }
       if person_of(rest) is some(person) { :examine_person(person) } else { :look }
@@ -171,7 +172,7 @@ fn parse_words(typed: [Text], my_square: Square, now: Turn) -> Command {
         fail Confusion.unknown_verb
       }
 
-      :order(:walk(parse_place(words, my_square)))
+      :order(:walk(parse_place(without_fillers(typed), my_square)))
     }
   }
 }
@@ -180,85 +181,6 @@ fn parse_words(typed: [Text], my_square: Square, now: Turn) -> Command {
 fn alone(take command: Command, rest: [Text]) -> Command {
   if not rest.is_empty() { fail Confusion.stray_words }
   command
-}
-
-table Work | bad_place: Confusion {
-  saw      | :which_seam
-  freeze   | :which_seam
-  pour     | :pour_where
-}
-
-table work_of(verb: Str) -> Work? {
-  "saw" or "cut"     => :saw
-  "freeze" or "join" => :freeze
-  "pour" or "weaken" => :pour
-  else               => none
-}
-
-// The words are those that give the place, without any "here".
-fn parse_deed(work: Work, words: [Text], my_square: Square, must_be_here: Bool) -> Deed {
-  deed: Deed = match work {
-    :saw => :saw(parse_seam(words, my_square))
-    :freeze => :freeze(parse_seam(words, my_square))
-    :pour => :pour(parse_pour(words, my_square))
-  } catch confusion {
-    fail if must_be_here { work.bad_place } else { confusion }
-  }
-
-  if must_be_here and deed.worksite(my_square) != my_square { fail work.bad_place }
-  deed
-}
-
-// Punch can't be undone, so this takes no landmark: "on the floor" needn't mean the Dance Floor.
-fn parse_pour(words: [Text], my_square: Square) -> Square {
-  if words.is_empty() { return my_square }
-  square_given(words, my_square) else fail Confusion.pour_where
-}
-
-fn parse_deeds(typed: [Text], my_square: Square) -> List<Deed> {
-  var deeds = List<Deed>()
-  for at, word in typed {
-    work = work_of(word) else continue
-    words = supposed_words(work, typed[at + 1..])
-    place = without_implied(words, if work == :pour { "pour" } else { "suppose" })
-
-    // A "here" in front of the first verb can only be meant for that deed.
-    must_be_here = words.has("here") or (deeds.is_empty() and typed[..at].has("here"))
-    deeds.push(parse_deed(work, place, my_square, must_be_here))
-  }
-
-  deeds
-}
-
-// A deed runs from its verb to the fillers that lead up to the next one. But a pour keeps those
-// before a comma or an "and": "pour a, cut east" is cut short, and "pour, a cut east" isn't.
-fn supposed_words(work: Work, after_verb: [Text]) -> List<Text> {
-  var end = after_verb.size
-  if after_verb.find_where(word => work_of(word) is not none) is some(next_verb) {
-    end = next_verb
-    for at, word in reverse after_verb[..next_verb] {
-      if word != "," and not fillers.has(word) { break }
-      if work != :pour or word is "," | "and" { end = at }
-    }
-  }
-
-  without_fillers(after_verb[..end])
-}
-
-// Takes "east", "b2 east" or "b2 c2". A square alone is a neighbor of this one.
-fn parse_seam(words: [Text], my_square: Square) -> Seam {
-  (from, toward) = match words {
-    [word] => (my_square, word)
-    [first, second] => (Square.from_name(first) else fail Confusion.which_seam, second)
-    else => fail Confusion.which_seam
-  }
-
-  side = direction_of(toward)
-    else Direction.all.first_where(
-      side => from.neighbor(side) is some(next) and next.name == toward
-    )
-    else fail Confusion.which_seam
-  from.seam(side) else fail Confusion.off_the_grid
 }
 
 fn person_of(words: [Text]) -> Person? {
