@@ -42,7 +42,7 @@ test "a dealt night pleases one couple at most if left alone, and two pieces of 
         if deed.obstacle(ice, 0) is none { deed.apply(edit ice, 0) }
       }
 
-      expect outcome(night.stones, ice, weathered.wind()) != night.hopes
+      expect outcome(night.stones, ice, weathered.present_wind()) != night.hopes
     }
   }
 }

@@ -11,7 +11,7 @@ import ./sailing { Breakup }
 pub fn write_sunrise(edit page: Page, game: Game) {
   // The tracks, the chart and the gaps are those of the ice as it is, and not of the notebook.
   claim before write_breakup(_, told, stones, wind) {
-    told == game.breakup() and stones == game.night.stones and wind == game.wind()
+    told == game.breakup() and stones == game.night.stones and wind == game.present_wind()
   }
 
   claim before chart.draw_finish(_, drawn) { drawn == game.finish() }
@@ -22,7 +22,7 @@ pub fn write_sunrise(edit page: Page, game: Game) {
   finish = game.finish()
   pairing = game.dance()
 
-  write_breakup(edit page, game.breakup(), game.night.stones, game.wind())
+  write_breakup(edit page, game.breakup(), game.night.stones, game.present_wind())
   page.gap()
   chart.draw_finish(edit page, finish)
   page.paragraph("Breakfast. Tully measures the gaps, and Gus winds the gramophone.")
@@ -41,22 +41,23 @@ fn write_breakup(edit page: Page, breakup: Breakup, stones: Stones, wind: Direct
   page.hang("06:01  ", "Possible displacement of one stone. Probably parallax.")
   page.hang("06:02  ", "It is not parallax.")
 
-  sheets = breakup.crews(stones)
-  for at, crew in sheets {
+  crews = breakup.crews(stones)
+  for at, crew in crews {
     track = breakup.track(stones.of(crew[0]))
     names = listed(crew.map(owner => Text(owner.stone)))
     run = "{track.run.with_noun("square", "squares")} {track.heading.name}"
     page.hang("06:{(3 + at).zero_pad(2)}  ", departure(at, names, run, crew.size > 1))
   }
 
-  swerve = wind.opposite().veered().name
+  aside = wind.opposite().veered().name
   page.hang(
     "06:12  ",
-    "THE WIND IS VEERING. EVERYTHING IS TURNING {swerve.upper_ascii()}. LOOK AT THEM!",
+    "THE WIND IS VEERING. EVERYTHING IS TURNING {aside.upper_ascii()}. LOOK AT THEM!",
   )
-  for crew in sheets {
+  for crew in crews {
     names = listed(crew.map(owner => Text(owner.stone)))
-    page.hang("       - ", "{names}: {turn(breakup.track(stones.of(crew[0])).swerve, swerve)}")
+    track = breakup.track(stones.of(crew[0]))
+    page.hang("       - ", "{names}: {swerve_text(track.swerve, aside)}")
   }
 
   page.hang(
@@ -80,7 +81,7 @@ fn departure(place: Int, names: Str, run: Str, are_several: Bool) -> Text {
   }
 }
 
-fn turn(squares: Int, direction: Str) -> Text {
+fn swerve_text(squares: Int, direction: Str) -> Text {
   match squares {
     0 => "no swerve! The ice has dissolved in a cloud of cloves!"
     1 => "1 square {direction}, tipsily, and aground!"

@@ -147,7 +147,7 @@ test "a forecast with nothing in doubt prints the tracks and couples that sunris
   forecast = session.answer("forecast")
   expect charted(forecast) == charted(session.answer("sleep"))
 
-  wind = session.game.wind()
+  wind = session.game.present_wind()
   (ahead, aside) = model_courses(wind)
   starts = session.game.night.stones
   stones = model_stones(starts, session.game.survey.actual, wind)

@@ -80,10 +80,10 @@ fn judgment(couple: Couple, notebook: Notebook) -> Text {
 
 fn write_caveats(edit page: Page, notebook: Notebook) {
   if notebook.has_read_mast {
-    page.paragraph("The sunrise wind will be from the {notebook.wind.name}, by the mast.")
+    page.paragraph("The sunrise wind will be from the {notebook.expected_wind.name}, by the mast.")
   } else {
     page.paragraph(
-      "The wind is from the {notebook.wind.name} for now, but may veer. I should READ the mast (C2)."
+      "The wind is from the {notebook.present_wind.name} for now, but may veer. I should READ the mast (C2)."
     )
   }
 

@@ -46,7 +46,7 @@ pub fn Game.new(take night: Night) -> Game {
 }
 
 pub fn Game.is_over(self) -> Bool { @now == sunrise }
-pub fn Game.wind(self) -> Direction { @night.weather.wind_at(@now) }
+pub fn Game.present_wind(self) -> Direction { @night.weather.wind_at(@now) }
 
 pub fn Game.duty_of(self, person: Person) -> Duty { @duties[Int(person)] }
 
@@ -74,7 +74,7 @@ pub fn Game.breakup(self) -> Breakup {
   // Sunrise goes by the ice as it is, whatever the notebook says.
   claim result == Breakup(@survey.actual, @night.weather.wind_at(@now))
 
-  Breakup(@survey.actual, @wind())
+  Breakup(@survey.actual, @present_wind())
 }
 
 pub fn Game.finish(self) -> Finish { Finish(@breakup(), @night.stones) }

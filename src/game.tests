@@ -15,7 +15,7 @@ test "the wind veers while you walk" {
   var game = Game(plain_night())
   game.perform(:wait(8))
   game.perform(:walk(:a1))
-  expect game.wind() == :south
+  expect game.present_wind() == :south
   expect game.entries.has(Entry { at: 10, event: :wind_veered(:south) })
 }
 
@@ -257,8 +257,8 @@ test "with the mast read and no noise left unexplained, the forecast comes true"
   notebook = game.notebook()
   if not notebook.doubted.is_empty() or not notebook.has_read_mast { return }
   game.perform(:wait(sunrise)) catch :night_is_over {}
-  expect Finish(Breakup(notebook.ice, notebook.wind), notebook.stones)
-    == Finish(Breakup(game.survey.actual, game.wind()), game.night.stones)
+  expect Finish(Breakup(notebook.ice, notebook.expected_wind), notebook.stones)
+    == Finish(Breakup(game.survey.actual, game.present_wind()), game.night.stones)
 }
 
 test "every change to the ice is your own work, or is announced with its square" (
@@ -284,7 +284,7 @@ test "nothing that you do alters the wind, or the round of anyone unposted but L
   busy = play_at_random(seed, orders)
   var idle = Game(busy.night)
   idle.perform(:wait(busy.now))
-  expect idle.wind() == busy.wind()
+  expect idle.present_wind() == busy.present_wind()
   for person in colleagues {
     is_posted = busy.entries.any(entry => entry.event is :posted(lookout, _) and lookout == person)
     if person != :lucian and not is_posted {

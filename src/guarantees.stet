@@ -15,7 +15,7 @@ pub proof fn rounds_are_kept(game: Game, person: Person) {
 pub proof fn wind_goes_by_the_clock(a: Game, b: Game) {
   require identical(a.night, b.night) and a.now == b.now
 
-  claim a.wind() == b.wind()
+  claim a.present_wind() == b.present_wind()
 }
 
 // Two stones that firm ice joins, by however long a path, finish just as they lay to each other.

@@ -5,7 +5,7 @@ pub fn Game.notebook(self) -> Notebook {
   // Once you've read the mast and looked into every noise, your notes have all that sunrise depends
   // on.
   claim result.stones == @night.stones and result.ice.cups == @survey.actual.cups
-  claim if result.has_read_mast { result.wind == @night.weather.wind_at(sunrise) }
+  claim if result.has_read_mast { result.expected_wind == @night.weather.wind_at(sunrise) }
   claim if result.doubted.is_empty() { result.ice == @survey.actual }
 
   // Until then, they're wrong only where they say that they may be.
@@ -20,11 +20,11 @@ pub fn Game.notebook(self) -> Notebook {
     aware: @aware,
     flask: @flask,
     is_lit: @is_lit,
-    present_wind: @wind(),
+    present_wind: @present_wind(),
     stones: @night.stones,
     ice: @survey.noted,
     doubted: @survey.doubted(),
-    wind: @night.weather.wind_at(if @has_read_mast { sunrise } else { @now }),
+    expected_wind: @night.weather.wind_at(if @has_read_mast { sunrise } else { @now }),
     has_read_mast: @has_read_mast,
     hopes: @confided_hopes(),
   }

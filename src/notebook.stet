@@ -20,7 +20,7 @@ pub data Notebook {
   stones: Stones,
   ice: Ice,
   doubted: List<Square>,
-  wind: Direction,  // at sunrise, as far as you can tell
+  expected_wind: Direction,  // at sunrise, as far as you can tell
   has_read_mast: Bool,
   hopes: [Person?; cast_size],  // of those who have confided
 }
@@ -38,7 +38,7 @@ pub fn Notebook.company(self) -> List<Person> {
 pub fn Notebook.confided_by(self, person: Person) -> Person? { @hopes[Int(person)] }
 
 // What would become of the ice at sunrise, if your notes are right.
-pub fn Notebook.breakup(self) -> Breakup { Breakup(@ice, @wind) }
+pub fn Notebook.breakup(self) -> Breakup { Breakup(@ice, @expected_wind) }
 
 // Hopes are returned, so either one's word will do.
 pub fn Notebook.hope_of(self, person: Person) -> Person? {

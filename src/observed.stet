@@ -7,7 +7,7 @@ pub spec fn Game.looks_like(self, other: Game) -> Bool {
   @now == other.now
     and @flask == other.flask
     and @is_lit == other.is_lit
-    and @wind() == other.wind()
+    and @present_wind() == other.present_wind()
     and @night.stones == other.night.stones
     and @square == other.square
     and every person: Person { @square_of(person) == other.square_of(person) }

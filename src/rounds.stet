@@ -8,8 +8,8 @@ import ./lake { Square, mast_square, urn_square }
 pub data Round { stops: [Square; 3], linger: Linger }
 pub type Linger = Int where 3 <= it <= 6
 
-// Where each person's duties take them.
-table post(person: Person) -> Square {
+// Where each person's job takes them.
+table workplace(person: Person) -> Square {
   :odile  => :b1
   :tully  => :e3
   :gus    => :d4
@@ -20,9 +20,9 @@ table post(person: Person) -> Square {
   :you    => :b4
 }
 
-// Everyone visits their post, their stone and the urn, in some order.
+// Everyone visits their workplace, their stone and the urn, in some order.
 pub fn Round.draw(edit rng: Rng, person: Person, stone: Square) -> Round {
-  var stops = [post(person), stone, urn_square]
+  var stops = [workplace(person), stone, urn_square]
   rng.shuffle(edit stops)
   Round { stops, linger: rng.between(3, 6) }
 }

@@ -4,7 +4,8 @@ import ./deeds { Deed }
 import ./ice { Ice, Joint }
 import ./lake { Seam, Square, all_seams, seam_slots, square_count }
 
-// A square is in doubt from when you hear a noise there until you go and look.
+// A square is in doubt from when you hear a noise there until its seams are seen by lantern, yours
+// or that of a lookout on watch there.
 pub type Survey {
   pub readonly actual: Ice,
   pub readonly noted: Ice,

@@ -68,7 +68,7 @@ fn Game.run_weather(edit self) {
     @survey.actual.joint(seam) == (old @survey).actual.joint(seam) or @has_snap_at(seam)
   }
 
-  if @night.weather.veers.has(@now) { @note(:wind_veered(@wind())) }
+  if @night.weather.veers.has(@now) { @note(:wind_veered(@present_wind())) }
   for snap in @night.weather.snaps.filter(snap => snap.at == @now) {
     invariant @is_accounted_for_since(old self) and @has_no_corrections_since(old self)
 
