@@ -39,7 +39,7 @@ pub fn advise(notebook: Notebook) -> Advice {
 
   choices = possible_deeds(notebook.ice)
     .filter(deed => deed.obstacle_from(here, notebook.ice, notebook.now) is none)
-    .sorted_by(deed => here.steps_to(deed.worksite(here)))
+    .sorted_by(deed => deed.stint(here, notebook.now).starts_at)
   goal = Goal { stones: notebook.stones, wind: notebook.expected_wind, couples }
   worker = Worker { square: here, now: notebook.now, flask: notebook.flask }
   plan = best_plan(goal, notebook.ice, choices, deeds_ahead, deeds => {

@@ -25,6 +25,17 @@ pub fn Deed.worksite(self, from: Square) -> Square {
   }
 }
 
+// Where a deed would be done, and the turns at which it would start and end. They may be after
+// sunrise.
+pub data Stint { site: Square, starts_at: Int, ends_at: Int }
+
+// The work starts as soon as you've walked to it.
+pub fn Deed.stint(self, from: Square, now: Turn) -> Stint {
+  site = @worksite(from)
+  starts_at = now + from.steps_to(site)
+  Stint { site, starts_at, ends_at: starts_at + @turns() }
+}
+
 // Why this deed would do nothing, if it were begun now.
 pub fn Deed.obstacle(self, ice: Ice, now: Turn) -> Obstacle? {
   match self {
@@ -37,8 +48,8 @@ pub fn Deed.obstacle(self, ice: Ice, now: Turn) -> Obstacle? {
 }
 
 // The same, if you first had to walk to the worksite.
-pub fn Deed.obstacle_from(self, here: Square, ice: Ice, now: Turn) -> Obstacle? {
-  @obstacle(ice, min(now + here.steps_to(@worksite(here)), sunrise))
+pub fn Deed.obstacle_from(self, from: Square, ice: Ice, now: Turn) -> Obstacle? {
+  @obstacle(ice, min(@stint(from, now).starts_at, sunrise))
 }
 
 pub fn Deed.apply(self, edit ice: Ice, now: Turn) {

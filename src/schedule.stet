@@ -37,8 +37,8 @@ fn Worker.after(self, deed: Deed, ice: Ice) -> Worker? {
   cups = if deed is :pour(_) { 1 } else { 0 }
   if cups > @flask or deed.obstacle_from(@square, ice, @now) is not none { return none }
 
-  square = deed.worksite(@square)
-  Worker { square, now: @now + @square.steps_to(square) + deed.turns(), flask: @flask - cups }
+  stint = deed.stint(@square, @now)
+  Worker { square: stint.site, now: stint.ends_at, flask: @flask - cups }
 }
 
 test "a freeze goes first, if it wouldn't otherwise hold by sunrise" {

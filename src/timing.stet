@@ -11,8 +11,8 @@ pub fn Game.ending_of(self, order: Order) -> Ending? {
     // A rehearsal would drop the work if its seam had changed, and so show ice that you haven't
     // seen.
     :work(deed) => {
-      site = deed.worksite(@square)
-      Ending { square: site, at: @now + @square.steps_to(site) + deed.turns() }
+      stint = deed.stint(@square, @now)
+      Ending { square: stint.site, at: stint.ends_at }
     }
     // A watch stops for the weather, so it's timed only if none that's hidden could come first.
     :watch => {
