@@ -48,7 +48,7 @@ fn marks(notebook: Notebook, square: Square) -> Text {
 
 fn seam_mark(ice: Ice, square: Square, side: Direction, now: Turn) -> Str {
   seam = square.seam(side) else return " "
-  if ice.joint(seam) is :open { return " " }
+  if ice.is_open(seam) { return " " }
   match (ice.is_firm(seam, now), side == :east) {
     (true, true) => "="
     (true, false) => "|"

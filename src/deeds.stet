@@ -39,8 +39,8 @@ pub fn Deed.stint(self, from: Square, now: Turn) -> Stint {
 // Why this deed would do nothing, if it were begun now.
 pub fn Deed.obstacle(self, ice: Ice, now: Turn) -> Obstacle? {
   match self {
-    :saw(seam) if ice.joint(seam) is :open => :already_open
-    :freeze(seam) if ice.joint(seam) is :closed(_) => :already_closed
+    :saw(seam) if ice.is_open(seam) => :already_open
+    :freeze(seam) if not ice.is_open(seam) => :already_closed
     :pour(square) if ice.cups_in(square) == max_cups => :already_rotten
     :freeze(_) if now + freezing_turns > sunrise => :too_late
     else => if now + @turns() > sunrise { :too_late } else { none }

@@ -15,7 +15,7 @@ pub fn Goal.happy_couples(self, ice: Ice) -> Int {
 
 // One deed for each seam and for each square.
 pub fn possible_deeds(ice: Ice) -> List<Deed> {
-  all_seams.map(seam => if ice.joint(seam) is :open { Deed.freeze(seam) } else { Deed.saw(seam) })
+  all_seams.map(seam => if ice.is_open(seam) { Deed.freeze(seam) } else { Deed.saw(seam) })
     + Square.all.map(square => Deed.pour(square))
 }
 

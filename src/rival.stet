@@ -54,7 +54,7 @@ pub fn Rival.act(edit self, night: Night, ice: Ice, now: Turn) -> Mischief? {
 fn worst_errand(night: Night, ice: Ice, now: Turn) -> Errand {
   errands = all_seams.map(seam => Errand {
     seam,
-    joint: if ice.joint(seam) is :open { :closed(now) } else { :open },
+    joint: if ice.is_open(seam) { :closed(now) } else { :open },
   })
 
   errands.min_by(errand => {

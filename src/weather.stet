@@ -12,7 +12,7 @@ pub fn Snap.joint(self) -> Joint {
   if @kind == :gust { :open } else { :closed(@at) }
 }
 
-pub fn Snap.changes(self, ice: Ice) -> Bool { (ice.joint(@seam) is :open) == (@kind == :frost) }
+pub fn Snap.changes(self, ice: Ice) -> Bool { ice.is_open(@seam) == (@kind == :frost) }
 
 // A wind is named for where it blows from. It veers a quarter turn at each of `veers`.
 pub data Weather { dusk_wind: Direction, veers: List<Turn>, snaps: List<Snap> = [] }
