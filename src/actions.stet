@@ -129,7 +129,7 @@ fn Game.do_job(edit self, order: Order) {
       @stay_a_turn()
     }
     :talk(person) => {
-      bystander = @company().first_where(other => other != person)
+      bystander = @whereabouts().company().first_where(other => other != person)
       @note(:talked(person, @secrets.ask(person, bystander)))
       @stay_a_turn()
     }

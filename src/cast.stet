@@ -31,3 +31,13 @@ pub fn Stones.of(self, owner: Person) -> Square { @squares[Int(owner)] }
 pub fn Stones.owner_at(self, square: Square) -> Person? {
   Person.all.first_where(person => @of(person) == square)
 }
+
+// The square that each person is in.
+pub data Whereabouts { squares: [Square; cast_size] }
+
+pub fn Whereabouts.of(self, person: Person) -> Square { @squares[Int(person)] }
+
+// The colleagues who are in the same square as you.
+pub fn Whereabouts.company(self) -> List<Person> {
+  colleagues.filter(person => @of(person) == @of(:you))
+}

@@ -2,7 +2,7 @@
 part actions, waits, turn, note_taking, timing
 part guarantees, lights, news, observed  // These hold only proofs, and the terms that claims use.
 
-import ./cast { Person, cast_size, colleagues }
+import ./cast { Person, Whereabouts, cast_size, colleagues }
 import ./clock { Turn, sunrise }
 import ./dance { Finish, Pairing, pair_off }
 import ./deeds { Deed }
@@ -58,16 +58,13 @@ pub fn Game.square_of(self, person: Person) -> Square {
   }
 }
 
-fn Game.whereabouts(self) -> [Square; cast_size] {
-  claim every at, person in Person.all { result[at] == @square_of(person) }
+pub fn Game.whereabouts(self) -> Whereabouts {
+  claim every at, person in Person.all { result.squares[at] == @square_of(person) }
 
   var squares = [@square; cast_size]
   for at, person in Person.all { squares[at] = @square_of(person) }
-  squares
+  Whereabouts { squares }
 }
-
-// The colleagues who are in the same square as you.
-fn Game.company(self) -> List<Person> { colleagues.filter(person => @square_of(person) == @square) }
 
 // What would become of the ice if the sun rose now, as it does once the night is over.
 pub fn Game.breakup(self) -> Breakup {

@@ -84,7 +84,7 @@ test "you can catch up with someone who is walking away" {
   expect game.perform(:find(:gus)) fails :already_there
   game.perform(:wait(7))
   game.perform(:find(:gus))
-  expect game.square == :e2 and game.company() == [:gus, :juno]
+  expect game.square == :e2 and game.whereabouts().company() == [:gus, :juno]
 }
 
 test "someone who is shy in company confides once you're alone" {

@@ -1,7 +1,7 @@
 // Everything that you've been able to observe, and nothing else. Maps, scenery, forecasts and hints
 // are worked out from this alone, so they can't give away a secret or a change that you haven't
 // seen.
-import ./cast { Person, Stones, cast_size, colleagues }
+import ./cast { Person, Stones, Whereabouts, cast_size }
 import ./clock { Turn }
 import ./dance { Couple }
 import ./ice { Ice }
@@ -11,7 +11,7 @@ import ./sailing { Breakup }
 
 pub data Notebook {
   now: Turn,
-  whereabouts: [Square; cast_size],  // The lake is so flat that every lantern can be seen.
+  whereabouts: Whereabouts,  // The lake is so flat that every lantern can be seen.
   duties: [Duty; cast_size],
   aware: [Bool; cast_size],  // who knows that you're with them
   flask: Int,
@@ -25,15 +25,11 @@ pub data Notebook {
   hopes: [Person?; cast_size],  // of those who have confided
 }
 
-pub fn Notebook.square_of(self, person: Person) -> Square { @whereabouts[Int(person)] }
+pub fn Notebook.square_of(self, person: Person) -> Square { @whereabouts.of(person) }
 pub fn Notebook.here(self) -> Square { @square_of(:you) }
 
 pub fn Notebook.duty_of(self, person: Person) -> Duty { @duties[Int(person)] }
 pub fn Notebook.is_aware(self, person: Person) -> Bool { @aware[Int(person)] }
-
-pub fn Notebook.company(self) -> List<Person> {
-  colleagues.filter(person => @square_of(person) == @here())
-}
 
 pub fn Notebook.confided_by(self, person: Person) -> Person? { @hopes[Int(person)] }
 

@@ -90,7 +90,7 @@ pub fn describe_place(edit page: Page, notebook: Notebook) {
 }
 
 fn describe_company(edit page: Page, notebook: Notebook) {
-  for person in notebook.company() {
+  for person in notebook.whereabouts.company() {
     doing = if notebook.duty_of(person) is :on_watch(_) {
       "is here, on watch."
     } else if notebook.is_lit {

@@ -10,9 +10,9 @@ fn Game.stay_a_turn(edit self) {
   claim @is_accounted_for_since(old self)
   claim not @lets_rival_meddle_in_the_light()
 
-  before = @company()
+  before = @whereabouts().company()
   @pass_turn()
-  after = @company()
+  after = @whereabouts().company()
   for person in colleagues {
     if after.has(person) and not before.has(person) { @note(:came_by(person)) }
     if before.has(person) and not after.has(person) { @note(:moved_on(person, @square_of(person))) }
@@ -154,7 +154,7 @@ fn Game.look_around(edit self, person: Person) {
 
 // Someone who thinks that they're alone with their stone tells it everything.
 fn Game.eavesdrop(edit self) {
-  [person] = @company() else return
+  [person] = @whereabouts().company() else return
   if @aware[Int(person)] { return }
   if @night.stones.of(person) == @square and not @secrets.knows(person) {
     @secrets.learn(person)
