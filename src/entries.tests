@@ -1,6 +1,5 @@
 // These check the words that a player reads, and not the events behind them.
-import ./cast { cast_size, colleagues }
-import ./fixtures { hopes_joining, plain_night }
+import ./fixtures { plain_night }
 import ./ice { Ice }
 import ./lake { Direction, Seam, Square, all_seams }
 import ./night { Night }
@@ -80,30 +79,6 @@ test "every entry is printed, however long you sleep" (seed: Int, orders: List<O
   }
 
   expect times == session.game.entries.map(entry => time_of(entry.at))
-}
-
-test "nobody who is alone with their stone calls anyone you" {
-  speaker = each(colleagues)
-  hoped_for = each(Person.all.filter(person => person != speaker))
-  entry = event_text(:overheard(speaker), hopes_joining(speaker, hoped_for))
-
-  // Gus really is putting this question to Dumpling.
-  expect not entry.replace("Who do you think", "").lower_ascii().contains("you")
-}
-
-test "where a name would go, I'm you to my face, and the one with the notebook to a stone" {
-  speaker = each(colleagues)
-  other = each(colleagues.filter(person => person != speaker))
-  (event, my_name) = each(
-    (Event.talked(speaker, :confides), "you"),
-    (Event.shared_punch(speaker), "you"),
-    (Event.overheard(speaker), "the one with the notebook"),
-  )
-
-  about_other = event_text(event, hopes_joining(speaker, other))
-  expect about_other.contains(other.title) and about_other.ends_with("Noted.")
-  expect event_text(event, hopes_joining(speaker, :you))
-    == about_other.replace(other.title, my_name).replace("Noted.", "Pencil broke. Cause unknown.")
 }
 
 // What a player could know of the ice, from the survey at dusk and the printed entries alone.

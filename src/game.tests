@@ -1,7 +1,7 @@
 import ./deeds { freezing_turns }
 import ./fixtures { happy_couples, plain_night, seam }
 import ./ice { Joint }
-import ./player { drawn_night, play_at_random }
+import ./player { play_at_random }
 import ./weather { Snap }
 
 test "a walk takes a turn for each square" {
@@ -85,66 +85,6 @@ test "you can catch up with someone who is walking away" {
   game.perform(:wait(7))
   game.perform(:find(:gus))
   expect game.square == :e2 and game.whereabouts().company() == [:gus, :juno]
-}
-
-test "someone who is shy in company confides once you're alone" {
-  var game = Game(plain_night())
-  game.perform(:walk(:e2))
-  game.perform(:wait(10))  // Gus is here from turn 9 to turn 14.
-  for _ in 0..2 { game.perform(:talk(:juno)) }
-  expect game.entries.any(entry => entry.event == :talked(:juno, :shy_before(:gus)))
-  expect not game.secrets.knows(:juno)
-  game.perform(:wait(17))
-  game.perform(:talk(:juno))
-  expect game.secrets.knows(:juno)
-}
-
-test "a cup of punch gets a secret at once, and isn't wasted on one that you know" {
-  var game = Game(plain_night())
-  game.perform(:offer_punch(:lucian))
-  expect game.secrets.knows(:lucian) and game.flask == 2
-  expect game.perform(:offer_punch(:lucian)) fails :already_confided
-}
-
-test "in the dark you overhear people at their own stones, but can't work" {
-  var game = Game(plain_night())
-  game.perform(:walk(:a3))
-  expect not game.secrets.knows(:mei)
-  game.perform(:set_lantern(false))
-  game.perform(:walk(:a4))
-  expect game.secrets.knows(:lucian) and not game.secrets.knows(:mei)
-  expect game.perform(:work(:pour(:a4))) fails :too_dark
-}
-
-test "nobody confides in their stone, or in you, while someone else is there" {
-  // Gus is with Juno, at her stone, from turn 9 to turn 14.
-  var game = Game(plain_night())
-  game.perform(:walk(:e2))
-  game.perform(:wait(10))
-  for _ in 0..2 { game.perform(:talk(:gus)) }
-  game.perform(:set_lantern(false))
-  game.perform(:wait(14))
-  expect not game.secrets.knows(:gus) and not game.secrets.knows(:juno)
-  game.perform(:wait(15))
-  expect game.secrets.knows(:juno)
-}
-
-test "a secret is overheard only in the dark, from someone alone with their own stone" (
-  seed: Int,
-  owner: Person,
-) {
-  var game = Game(drawn_night(seed))
-  game.perform(:walk(game.night.stones.of(owner))) catch :already_there {}
-  game.perform(:set_lantern(false))
-  var known = Set.of([Person.you])
-  while not game.is_over() {
-    game.perform(:wait(game.now + 1))
-    if colleagues.filter(person => game.square_of(person) == game.square) == [owner] {
-      known.add(owner)
-    }
-
-    expect Set.of(Person.all.filter(person => game.secrets.knows(person))) == known
-  }
 }
 
 fn gusty_night() -> Night {

@@ -132,21 +132,6 @@ test "a lookout can be dismissed from afar and on the way, which frees the post"
   expect unwrapped(session.answer("people")).ends_with("Lookouts: Gus on the way to A1.")
 }
 
-test "a lookout spoils my eavesdropping until they've been dismissed and have gone" {
-  var session = night_five(["douse", "go C3", "watch", "post Gus at A2", "go A2", "wait 20"])
-  expect entries_on(session.answer("dismiss Gus")) == ["22:30 Waved Gus off watch."]
-  expect not session.game.secrets.knows(:juno)
-  expect entries_on(session.answer("watch"))[1].starts_with("22:40 Juno has not seen me")
-}
-
-test "someone whom I've talked to isn't overheard, even once the lookout has gone" {
-  var session =
-    night_five(["douse", "go C3", "watch", "post Gus at A2", "go A2", "talk Juno", "talk Juno"])
-  expect entries_on(session.answer("dismiss Gus")) == ["22:30 Waved Gus off watch."]
-  expect entries_on(session.answer("watch"))
-    == ["22:30 Kept watch.", "23:00 The noise at D2 has stopped. A smug cough."]
-}
-
 const first_alarms: List<Text> = [
   "21:50 Wind veered. Now from the east.",
   "21:50 A gust, and a long crack like a rifle shot, from D2.",

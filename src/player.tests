@@ -2,6 +2,7 @@
 import random
 import ./clock { minutes_per_turn }
 import ./deal { deal }
+import ./fixtures { plain_night }
 import ./game { Game }
 import ./night { Night }
 import ./orders { Order }
@@ -26,6 +27,12 @@ pub fn night_five(lines: [Text] = []) -> Session { playing(deal(5), lines) }
 
 pub fn type_in(edit session: Session, lines: [Text]) {
   for line in lines { _ = session.answer(line) }
+}
+
+// Plays the lines on the plain night, and returns the last reply with its wrapping undone.
+pub fn last_reply(lines: [Text]) -> Text {
+  var session = playing(plain_night(), lines[..lines.size - 1])
+  unwrapped(session.answer(lines[lines.size - 1]))
 }
 
 // The reply is just this, line breaks and all, and nothing has changed.

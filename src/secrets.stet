@@ -33,16 +33,3 @@ pub fn Secrets.ask(edit self, person: Person, bystander: Person?) -> Reply {
     :confided => :chats
   }
 }
-
-test "a secret takes two talks, and privacy" {
-  var secrets = Secrets()
-  expect secrets.ask(:mei, :gus) == :hints and secrets.ask(:mei, :gus) == :shy_before(:gus)
-  expect not secrets.knows(:mei)
-  expect secrets.ask(:mei, none) == :confides and secrets.knows(:mei)
-  expect secrets.ask(:mei, none) == :chats
-}
-
-test "talk alone never gets it out of Lucian" {
-  var secrets = Secrets()
-  expect secrets.ask(:lucian, none) == :hints and secrets.ask(:lucian, none) == :too_proud
-}

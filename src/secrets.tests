@@ -1,115 +1,42 @@
-// These play whole lines, to see who knows that I'm there, and who can be overheard.
-import ./cast { colleagues }
-import ./deal { deal }
+// What talk and punch get out of people. overhearing.tests has the third way to learn a hope.
 import ./fixtures { plain_night }
-import ./lake { Direction }
-import ./notebook { Notebook }
-import ./player { drawn_night, entries_on, playing, unwrapped }
-import ./session { Session }
+import ./game { Game }
+import ./player { last_reply }
 
-test "someone whom I interview in the dark knows that I'm there, even if we move on together" {
-  var session = playing(deal(13), ["douse"])
-  interview = unwrapped(session.answer("talk to Tully"))
-  expect interview.contains("There may be more. 20:40 Kwame moved on, to C2. C1, the Old Tracks.")
-  expect interview.contains("Tully is here, and knows that I am too. [20:40 |")
-  expect entries_on(session.answer("wait")) == ["20:40 Waited.", "20:50 Odile came by."]
-  expect unwrapped(session.answer("south")).contains(
-    "Odile is here, and has not noticed me. Tully is here, and knows that I am too. Juno is here, and has not noticed me."
-  )
-  expect not session.game.secrets.knows(:tully)
+test "a secret takes two talks, and privacy" {
+  var secrets = Secrets()
+  expect secrets.ask(:mei, :gus) == :hints and secrets.ask(:mei, :gus) == :shy_before(:gus)
+  expect not secrets.knows(:mei)
+  expect secrets.ask(:mei, none) == :confides and secrets.knows(:mei)
+  expect secrets.ask(:mei, none) == :chats
 }
 
-test "dousing the lantern doesn't make them forget me, but leaving does" {
-  var session = playing(deal(9), ["talk to Mei", "douse"])
-  expect entries_on(session.answer("wait")) == ["20:40 Waited."]
-  expect unwrapped(session.answer("look")).contains("Mei is here, and knows that I am too.")
-
-  _ = session.answer("go A2")
-  back = unwrapped(session.answer("go A3"))
-  expect back.starts_with("21:10 Mei has not seen me, and is confiding in Gerald.")
-  expect back.contains("Mei is here, and has not noticed me.")
+test "talk alone never gets it out of Lucian" {
+  var secrets = Secrets()
+  expect secrets.ask(:lucian, none) == :hints and secrets.ask(:lucian, none) == :too_proud
 }
 
-// Each of these takes a turn at most, and most are aimed at one person.
-type Move = talk | offer | post(Direction) | dismiss | follow | step(Direction) | wait | switch
-
-fn Move.line(self, notebook: Notebook, person: Person) -> Text {
-  (here, there) = (notebook.here(), notebook.square_of(person))
-  match self {
-    :dismiss => "dismiss {person.name}"
-    :step(side) => side.name
-    :wait => "wait"
-    :switch => if notebook.is_lit { "douse" } else { "light" }
-    _ if here != there => "go {here.step_toward(there).name}"
-    :talk => "talk to {person.name}"
-    :offer => "offer {person.name} punch"
-    :post(side) => "post {person.name} at {(here.neighbor(side) else here).name}"
-    :follow => "wait"
-  }
+test "someone who is shy in company confides once you're alone" {
+  var game = Game(plain_night())
+  game.perform(:walk(:e2))
+  game.perform(:wait(10))  // Gus is here from turn 9 to turn 14.
+  for _ in 0..2 { game.perform(:talk(:juno)) }
+  expect game.entries.any(entry => entry.event == :talked(:juno, :shy_before(:gus)))
+  expect not game.secrets.knows(:juno)
+  game.perform(:wait(17))
+  game.perform(:talk(:juno))
+  expect game.secrets.knows(:juno)
 }
 
-// How the square's description would go on about this person, if the lantern were out.
-fn line_in_the_dark(take session: Session, person: Person) -> Text {
-  _ = session.answer("douse")
-  session.answer("look").lines.filter_map(line => line.strip_prefix("{person.title} ")).join("")
+test "a cup of punch gets a secret at once, and isn't wasted on one that you know" {
+  var game = Game(plain_night())
+  game.perform(:offer_punch(:lucian))
+  expect game.secrets.knows(:lucian) and game.flask == 2
+  expect game.perform(:offer_punch(:lucian)) fails :already_confided
 }
 
-test "whoever I've dealt with knows that I'm there until we part, and anyone else is overheard" (
-  seed: Int,
-  owner: Person,
-  is_lit: Bool,
-  moves: List<Move>,
-) {
-  // I begin by waiting for them at their stone.
-  var session = Session(drawn_night(seed))
-  stone = session.game.night.stones.of(owner)
-  _ = session.answer("go {stone.name}")
-  while session.game.square_of(owner) != stone and session.game.now < 40 {
-    _ = session.answer("wait")
-  }
-
-  if not is_lit { _ = session.answer("douse") }
-  var knowing = Set<Person>()
-  for move in moves {
-    before = copy session.game
-    page = unwrapped(session.answer(move.line(before.notebook(), owner)))
-    if session.is_over() { return }
-
-    game = session.game
-    company = colleagues.filter(person => game.square_of(person) == game.square)
-    for entry in game.entries[before.entries.size..] {
-      if entry.event is :talked(person, _) | :shared_punch(person) | :posted(person, _) {
-        knowing.add(person)
-      }
-    }
-
-    knowing.retain(person => company.has(person))
-    for person in colleagues {
-      is_overheard = game.now > before.now
-        and not game.is_lit
-        and company == [person]
-        and game.night.stones.of(person) == game.square
-        and not before.secrets.knows(person)
-        and not knowing.has(person)
-      expect page.contains("{person.title} has not seen me") == is_overheard
-    }
-
-    for person in company {
-      expect line_in_the_dark(session, person)
-        == if game.duty_of(person) is :on_watch(_) {
-          "is here, on watch."
-        } else if knowing.has(person) {
-          "is here, and knows that I am too."
-        } else {
-          "is here, and has not noticed me."
-        }
-    }
-  }
-}
-
-test "someone who leaves and comes back during one long wait has forgotten me" {
-  // Gus is at his stone from turn 15 to turn 20, and is back at turn 40.
-  var session = playing(plain_night(), ["go E1", "wait 110", "talk to Gus", "douse"])
-  heard = entries_on(session.answer("wait 240")).filter(entry => entry.contains("Gus has not seen"))
-  expect heard.map(entry => Text(entry[..5])) == ["02:40"]
+test "a first talk describes the one hoped for, and a confession names them" {
+  expect last_reply(["talk to lucian"]).contains("a suitable present for four hundred shrimp")
+  expect last_reply(["offer lucian punch"]).contains("it kept saying Mei")
+  expect last_reply(["talk kwame", "talk kwame"]).contains("it's mostly you.\" Pencil broke.")
 }

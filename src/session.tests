@@ -1,19 +1,13 @@
 import ./deal { deal }
 import ./fixtures { plain_night, seam }
 import ./page { page_width }
-import ./player { entries_on, expect_told, night_five, playing, unwrapped }
+import ./player { entries_on, expect_told, last_reply, night_five, playing, unwrapped }
 import ./weather { Snap }
 
-// Plays the lines on the plain night, and returns the last reply with its wrapping undone.
-fn reply(lines: [Text]) -> Text {
-  var session = playing(plain_night(), lines[..lines.size - 1])
-  unwrapped(session.answer(lines[lines.size - 1]))
-}
-
 test "a walk is entered in the notebook, and ends with a look around" {
-  expect reply(["east"]).starts_with("20:10 Proceeded to D4. D4, the Dance Floor.")
-  expect reply(["east"]).contains("Stone present: Firmware Update (Kwame's).")
-  expect reply(["east"]).contains("Seams: north open, east frozen, west frozen.")
+  expect last_reply(["east"]).starts_with("20:10 Proceeded to D4. D4, the Dance Floor.")
+  expect last_reply(["east"]).contains("Stone present: Firmware Update (Kwame's).")
+  expect last_reply(["east"]).contains("Seams: north open, east frozen, west frozen.")
 }
 
 test "the map shows the stones, the frozen seams and you" {
@@ -176,7 +170,7 @@ test "a seam that's as my survey has it isn't corrected, whatever happened to it
 }
 
 test "sunrise reports each sheet's track, and who is happy" {
-  ending = reply(["sleep"])
+  ending = last_reply(["sleep"])
   expect ending.contains("Tenure and Exhibit A observed to proceed 2 squares east, all of a piece.")
   expect ending.contains("Tenure and Exhibit A: 2 squares south")
   expect ending.contains("ODILE AND TULLY (10.0 m apart) Odile throws her walking stick")
@@ -185,66 +179,42 @@ test "sunrise reports each sheet's track, and who is happy" {
 
 test "work on the ice changes who dances with whom" {
   // Gerald stops next to Tenure, but the tie goes to Tully.
-  ending = reply(["pour a3", "pour a3", "sleep"])
+  ending = last_reply(["pour a3", "pour a3", "sleep"])
   expect ending.contains("Gerald: no swerve!")
   expect ending.contains("ODILE AND TULLY")
 
   // Now Gerald has a sheet of two, and runs into the very square where Tenure stops.
-  upset = reply(["pour a3", "pour a3", "freeze a3 b3", "sleep"])
+  upset = last_reply(["pour a3", "pour a3", "freeze a3 b3", "sleep"])
   expect upset.contains("ODILE AND MEI (side by side) It turns into a thesis defense.")
   expect upset.contains("(Odile keeps looking at Tully, and Mei keeps looking at Lucian.)")
   expect upset.ends_with("Happy couples: 2 of 4.")
 }
 
 test "the roster says where everyone is" {
-  expect reply(["wait 100", "people"]).contains("Gus, cook E2 Dumpling, E1")
-  expect reply(["look"]).contains("Gus is here, whisking")
-}
-
-test "a hint describes the one hoped for, and a confession names them" {
-  expect reply(["talk to lucian"]).contains("a suitable present for four hundred shrimp")
-  expect reply(["offer lucian punch"]).contains("it kept saying Mei")
-  expect reply(["talk kwame", "talk kwame"]).contains("it's mostly you.\" Pencil broke.")
-}
-
-test "my admirer doesn't declare their love to a stone" {
-  var session = night_five(["douse", "go c3"])
-  expect unwrapped(session.answer("wait 90")).contains(
-    `21:30 Gus has not seen me, and is confiding in Dumpling. "Who do you think gets the middle of the lasagna? Every time? It's the one with the notebook. It has always been the one with the notebook." Pencil broke. Cause unknown.`
-  )
-  expect unwrapped(session.answer("notes")).contains("Gus me Juno no data")
-
-  session = playing(deal(60), ["douse"])
-  heard = unwrapped(session.answer("go e2"))
-  expect heard.contains(`it's mostly Tully." Noted.`)
-  expect heard.contains(`I wish I could, with the one with the notebook." Pencil broke.`)
-}
-
-test "to my face, my admirer still calls me you" {
-  var session = night_five()
-  expect unwrapped(session.answer("offer Gus punch"))
-    .contains(`It's you. It has always been you." Pencil broke. Cause unknown.`)
+  expect last_reply(["wait 100", "people"]).contains("Gus, cook E2 Dumpling, E1")
+  expect last_reply(["look"]).contains("Gus is here, whisking")
 }
 
 test "the forecast goes by the present wind until you read the mast" {
-  expect reply(["forecast"]).contains("2 west, 2 north O (A1), T (B1)")
-  expect reply(["read mast"])
+  expect last_reply(["forecast"]).contains("2 west, 2 north O (A1), T (B1)")
+  expect last_reply(["read mast"])
     .contains("veer at 21:40 and 03:30, and at sunrise will be from the west")
-  expect reply(["read mast", "forecast"]).contains("2 east, 2 south O (A1), T (B1)")
+  expect last_reply(["read mast", "forecast"]).contains("2 east, 2 south O (A1), T (B1)")
 }
 
 test "the forecast judges only the couples whose hopes you know" {
-  expect reply(["forecast"]).contains("Odile and Tully 10.0 m apart hopes unknown")
-  expect reply(["forecast"]).contains("Kwame and me 10.0 m apart as hoped")
-  expect reply(["offer gus", "notes"]).contains("Gus Juno Juno Gus, presumably Mei no data")
+  expect last_reply(["forecast"]).contains("Odile and Tully 10.0 m apart hopes unknown")
+  expect last_reply(["forecast"]).contains("Kwame and me 10.0 m apart as hoped")
+  expect last_reply(["offer gus", "notes"]).contains("Gus Juno Juno Gus, presumably Mei no data")
 
-  supposed = reply(["offer gus", "offer mei", "read", "suppose pour a3, pour a3, freeze a3-b3"])
+  supposed =
+    last_reply(["offer gus", "offer mei", "read", "suppose pour a3, pour a3, freeze a3-b3"])
   expect supposed.contains("Odile and Mei side by side no: wanted M+L and O+T")
-  expect reply(["suppose saw c1-c2"]).starts_with("Can't saw C1-C2.")
+  expect last_reply(["suppose saw c1-c2"]).starts_with("Can't saw C1-C2.")
 }
 
 test "a job that's somewhere else begins with the walk there" {
-  expect reply(["pour a4"]).starts_with("20:20 Proceeded to A4. 20:20 Spilled one cup")
+  expect last_reply(["pour a4"]).starts_with("20:20 Proceeded to A4. 20:20 Spilled one cup")
 }
 
 const vocabulary: List<Text> = "saw freeze pour suppose go talk offer post dismiss wait watch douse light fill read hint look n e a1 b1 b2 mei me lucian gerald 20 -".words()
@@ -260,24 +230,25 @@ test "no line breaks the game, or runs off the page" (lines: List<List<u8>>, noi
 }
 
 test "the wind is given as it is, and the mast tells only of what's still to come" {
-  later = reply(["read mast", "wait 90"])
+  later = last_reply(["read mast", "wait 90"])
   expect later.contains("21:40 Wind veered. Now from the south.")
   expect later.ends_with("[22:00 | C2 | wind from the south | 3 cups of punch | lantern lit]")
-  expect reply(["wait 100", "read mast"]).contains(
+  expect last_reply(["wait 100", "read mast"]).contains(
     "The wind will veer at 03:30, and at sunrise will be from the west. So the stones will run east, and then swerve south."
   )
-  expect reply(["wait 450", "read mast"]).contains("The wind will hold, and at sunrise")
+  expect last_reply(["wait 450", "read mast"]).contains("The wind will hold, and at sunrise")
 }
 
 test "in the dark you can neither see the seams nor read the mast" {
-  expect reply(["douse", "look"]).starts_with("C4, the Landing. Too dark to make out the ice. Gus")
-  expect not reply(["douse", "east"]).contains("Seams")
-  expect reply(["douse", "read mast"]) == "Not in the dark. I should LIGHT the lantern."
+  expect last_reply(["douse", "look"])
+    .starts_with("C4, the Landing. Too dark to make out the ice. Gus")
+  expect not last_reply(["douse", "east"]).contains("Seams")
+  expect last_reply(["douse", "read mast"]) == "Not in the dark. I should LIGHT the lantern."
 }
 
 test "a look tells slush from firm ice" {
-  expect reply(["freeze west", "wait", "look"]).contains("west slush until 20:30.")
-  expect reply(["freeze west", "wait 20", "look"]).contains("west frozen.")
+  expect last_reply(["freeze west", "wait", "look"]).contains("west slush until 20:30.")
+  expect last_reply(["freeze west", "wait 20", "look"]).contains("west frozen.")
 }
 
 test "the notes and the forecast warn of a noise until you've looked into it" {
@@ -289,13 +260,6 @@ test "the notes and the forecast warn of a noise until you've looked into it" {
   expect unwrapped(session.answer(reading)).ends_with("I haven't looked into the noise at A1.")
   _ = session.answer("go a1")
   expect not unwrapped(session.answer(reading)).contains("noise")
-}
-
-test "a watch in the dark stops for an overheard secret" {
-  var session = night_five(["douse", "go C3"])
-  [kept, heard] = entries_on(session.answer("watch")) else panic("there are two entries")
-  expect kept == "20:10 Kept watch." and heard.starts_with("21:30 Gus has not seen me")
-  expect time_of(session.game.now) == "21:30"
 }
 
 test "once the work is done, the hint is to keep watch, and that wins in time" {
