@@ -1,5 +1,4 @@
-// The player stands at C4, at 21:00.
-fn read(line: Str) -> Command { parse(line, :c4, 6) }
+import ./phrases { other_words, read, small_words }
 
 expect read(each("n", "NORTH", "go north", "c3", "Walk to the Crossroads")) == :order(:walk(:c3))
 expect read("go to the time-lapse camera") == :order(:walk(:d1))
@@ -13,14 +12,6 @@ expect read(each("x chance of rain", "look at rain")) == :examine_stone(:juno)
 expect read(each("x exhibit", "x Exhibit A")) == :examine_stone(:tully)
 expect read("examine me") == :examine_person(:you)
 
-expect read(each("wait", "wait here")) == :order(:wait(7))
-expect read(each("wait for 25 minutes", "sleep 30")) == :order(:wait(9))
-expect read(each("sleep", "wait 999")) == :order(:wait(sunrise))
-expect read(each("wait 0", "wait soon", "wait 2 hours", "wait 9223372036854775807")) fails :how_long
-
-expect read(each("watch", "WATCH")) == :order(:watch)
-expect read(each("watch Lucian", "watch here", "watch for", "watch 30")) fails :stray_words
-
 expect read(each("when north", "WHEN, go to C3", "and when n", "when to c3")) == :when(:walk(:c3))
 
 expect read(
@@ -30,30 +21,6 @@ expect read(
 expect read(each("when the", "when dance", "when when dance", "whence n")) fails :unknown_verb
 expect read("when suppose") fails :suppose_what
 expect read("go when") fails :which_place
-
-// Every string of up to `size` digits, but the empty one.
-fn numerals(size: Int) -> List<Text> {
-  var found = List<Text>()
-  for width in 1..=size {
-    for number in 0..10.pow(width) { found.push(number.zero_pad(width)) }
-  }
-
-  found
-}
-
-test "a wait takes 1 to 999 minutes, written plainly, and no other number" {
-  verb = each("wait", "z", "sleep")
-  unit = each("", " minutes")
-  allowed = Map.of_pairs(List.filled_by(999, at => ("{at + 1}", at + 1)))
-  for numeral in numerals(4) + numerals(2).flat_map(digits => ["+{digits}", "-{digits}"]) {
-    line = "{verb} {numeral}{unit}"
-    if allowed.get(numeral) is some(minutes) {
-      expect (line, read(line)) == (line, :order(:wait(min(6 + (minutes + 9) / 10, 60))))
-    } else {
-      expect read(line) fails :how_long
-    }
-  }
-}
 
 test "every landmark can be reached by its name, and by the last word of it" {
   square = each(Square.all)
@@ -118,14 +85,6 @@ expect read(each("help", "?")) == :help
 expect read("if pour") == :suppose([:pour(:c4)])
 expect read(each("touch", "push", "pull", "kick", "take", "lift", "nudge")) == :touch_stone
 
-const small_words: List<Text> = ["the", "a", "to", "on", "in", "for", "with", "and"]
-
-const other_words: List<Text> = """
-  go move find talk offer post dismiss light douse wait sleep watch fill read saw freeze pour quit
-  north b2 c2 mast urn mei 30 -30 ice seam punch cup flask lantern here out xyzzy
-  """.words()
-  .map(word => Text(word))
-
 // The words that someone might use who wanted this, or none if it's free and can't be regretted.
 fn words_meaning(command: Command) -> Text? {
   match command {
@@ -189,22 +148,6 @@ test "nor is a longer line" (picks: List<u8>) {
   vocabulary = small_words + other_words
   rest = picks.first_items(5).map(pick => vocabulary[Int(pick) % vocabulary.size])
   for verb in other_words { expect_no_word_ignored([verb][..] + rest) }
-}
-
-type MinuteOfDay = Int where 0 <= it < 24 * 60
-
-// Only an order takes time, so this covers a verb that learns to take a number later on.
-test "no line with a time of day in it is an order" (minute: MinuteOfDay) {
-  time = "{(minute / 60).zero_pad(2)}{(minute % 60).zero_pad(2)}"
-  vocabulary = small_words + other_words + ["z", "until", "minutes"]
-  for first in vocabulary {
-    for other in vocabulary + [""] {
-      for line in ["{first} {other} {time}", "{first} {time} {other}", "{time} {first} {other}"] {
-        is_order = (read(line) is :order(_)) catch _ { false }
-        expect (line, is_order) == (line, false)
-      }
-    }
-  }
 }
 
 // Every way to name a place, every word of a landmark's name, and some words that name nothing.

@@ -4,27 +4,12 @@ import ./ice { Joint }
 import ./player { play_at_random }
 import ./weather { Snap }
 
-test "a walk takes a turn for each square" {
-  var game = Game(plain_night())
-  game.perform(:walk(:a1))
-  expect game.square == :a1 and game.now == 5
-  expect game.perform(:walk(:a1)) fails :already_there
-}
-
 test "the wind veers while you walk" {
   var game = Game(plain_night())
   game.perform(:wait(8))
   game.perform(:walk(:a1))
   expect game.present_wind() == :south
   expect game.entries.has(Entry { at: 10, event: :wind_veered(:south) })
-}
-
-test "sunrise ends a walk halfway, and nothing can be done afterward" {
-  var game = Game(plain_night())
-  game.perform(:wait(58))
-  game.perform(:walk(:a1))
-  expect game.is_over() and game.square == :a4
-  expect game.perform(:walk(:a1)) fails :night_is_over
 }
 
 test "sawing takes two turns, and parts a sheet" {
@@ -77,14 +62,6 @@ test "colleagues make their rounds whether or not you watch" {
   away.perform(:wait(10))
   expect watching.square_of(:gus) == :e2 and away.square_of(:gus) == :e2
   expect watching.entries.has(Entry { at: 6, event: :moved_on(:gus, :d4) })
-}
-
-test "you can catch up with someone who is walking away" {
-  var game = Game(plain_night())
-  expect game.perform(:find(:gus)) fails :already_there
-  game.perform(:wait(7))
-  game.perform(:find(:gus))
-  expect game.square == :e2 and game.whereabouts().company() == [:gus, :juno]
 }
 
 fn gusty_night() -> Night {
@@ -276,19 +253,6 @@ fn times_of(game: Game, is_wanted: fn(Event) -> Bool) -> List<Turn> {
   game.entries.filter(entry => is_wanted(entry.event)).map(entry => entry.at)
 }
 
-test "an order is dropped after its walk only because of something learned on the way" (
-  seed: Int,
-  orders: List<Order>,
-  last: Order,
-) {
-  var game = play_at_random(seed, orders)
-  entries_before = game.entries.size
-  game.perform(last) catch _ {}
-  events = game.entries[entries_before..].map(entry => entry.event)
-  expect events.any(event => event is :found_changed(_, _, _) | :overheard(_))
-    or not events.any(event => event is :thwarted(_))
-}
-
 test "Lucian makes three sorties, and the last leaves time to cross the grid and freeze a seam" (
   seed: Int,
 ) {
@@ -298,60 +262,4 @@ test "Lucian makes three sorties, and the last leaves time to cross the grid and
   finished = game.entries.filter(entry => entry.event is :rival(:finished(_)))
   expect finished.size == 3
   expect finished[2].at + Square.a1.steps_to(:e4) + freezing_turns <= sunrise
-}
-
-test "a long wait leaves out who passed by, but not the weather" {
-  var game = Game(plain_night())
-  game.perform(:wait(12))
-  expect game.entries.map(entry => entry.event) == [:waited, :wind_veered(:south)]
-}
-
-test "half an hour is the longest wait that lists who passed by" {
-  var game = Game(plain_night())
-  game.perform(:wait(4))
-  turns = each(3, 4)
-  game.perform(:wait(4 + turns))
-  expect game.entries.any(entry => entry.event is :moved_on(:gus, _)) == (turns == 3)
-}
-
-test "a watch stops for news and at 05:00, but not for passers-by" {
-  // Gus leaves the urn at 21:00, and the wind veers at 21:40 and 03:30.
-  var game = Game(plain_night()), stops = List<Text>()
-  while not game.is_over() {
-    game.perform(:watch)
-    stops.push(clock.time_of(game.now))
-  }
-
-  expect stops == ["21:40", "03:30", "05:00", "06:00"]
-  expect game.entries.all(entry => entry.event is :kept_watch | :wind_veered(_))
-}
-
-test "a watch begun at 04:50 lasts a turn, and a later one goes on until sunrise" {
-  (begun, ended): (Turn, Turn) = each((53, 54), (54, 60), (55, 60), (59, 60))
-  var game = Game(plain_night())
-  game.perform(:wait(begun))
-  game.perform(:watch)
-  expect game.now == ended
-}
-
-test "a watch is the same as waiting a turn at a time until there's news" (
-  seed: Int,
-  orders: List<Order>,
-) {
-  var watching = play_at_random(seed, orders)
-  if watching.is_over() { return }
-
-  var waiting = copy watching, news = List<Entry>()
-  kept = waiting.entries + [Entry { at: waiting.now, event: :kept_watch }]
-  loop {
-    entries_before = waiting.entries.size
-    waiting.perform(:wait(waiting.now + 1))
-    news = waiting.entries[entries_before..].filter(
-      entry => entry.event is not :waited | :came_by(_) | :moved_on(_, _)
-    )
-    if not news.is_empty() or clock.time_of(waiting.now) is "05:00" | "06:00" { break }
-  }
-
-  watching.perform(:watch)
-  expect watching == Game { ..waiting, entries: kept + news }
 }

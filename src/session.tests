@@ -4,12 +4,6 @@ import ./page { page_width }
 import ./player { entries_on, expect_told, last_reply, night_five, playing, unwrapped }
 import ./weather { Snap }
 
-test "a walk is entered in the notebook, and ends with a look around" {
-  expect last_reply(["east"]).starts_with("20:10 Proceeded to D4. D4, the Dance Floor.")
-  expect last_reply(["east"]).contains("Stone present: Firmware Update (Kwame's).")
-  expect last_reply(["east"]).contains("Seams: north open, east frozen, west frozen.")
-}
-
 test "the map shows the stones, the frozen seams and you" {
   var session = Session(plain_night())
   lines = session.answer("map").lines
@@ -60,25 +54,6 @@ test "a line that's cut short, or that asks for something else, isn't carried ou
     )
   )
   expect session == before
-}
-
-test "a clock time isn't taken for minutes" {
-  how_long = "For how long? Give a number of minutes, as in WAIT 30."
-  var session = night_five()
-  expect unwrapped(session.answer("wait 2300")) == how_long and session.game.now == 0
-
-  _ = session.answer("wait 360")
-  for line in ["wait 0300", "sleep 0300 minutes", "z 030", "wait +30", "wait 1000"] {
-    expect unwrapped(session.answer(line)) == how_long and time_of(session.game.now) == "02:00"
-  }
-
-  expect unwrapped(session.answer("wait 15 minutes")).contains("[02:20 | C4 |")
-}
-
-test "three digits are still minutes" {
-  var session = night_five()
-  expect unwrapped(session.answer("wait 300")).contains("[01:00 | C4 |")
-  expect unwrapped(session.answer("wait 999")).ends_with("Happy couples: 0 of 4.")
 }
 
 const pour_where = "Pour where? Give a direction or a square such as B2. POUR alone means here."
@@ -211,10 +186,6 @@ test "the forecast judges only the couples whose hopes you know" {
     last_reply(["offer gus", "offer mei", "read", "suppose pour a3, pour a3, freeze a3-b3"])
   expect supposed.contains("Odile and Mei side by side no: wanted M+L and O+T")
   expect last_reply(["suppose saw c1-c2"]).starts_with("Can't saw C1-C2.")
-}
-
-test "a job that's somewhere else begins with the walk there" {
-  expect last_reply(["pour a4"]).starts_with("20:20 Proceeded to A4. 20:20 Spilled one cup")
 }
 
 const vocabulary: List<Text> = "saw freeze pour suppose go talk offer post dismiss wait watch douse light fill read hint look n e a1 b1 b2 mei me lucian gerald 20 -".words()

@@ -1,12 +1,59 @@
-// These play orders that walk me to a person.
+// Walks to a square, and then chases, which are walks to a person.
 import ./cast { Person, colleagues }
 import ./clock { time_of }
 import ./deal { deal }
+import ./fixtures { plain_night }
 import ./game { Game }
 import ./lake { Square }
 import ./orders { Order }
-import ./player { drawn_night, entries_on, playing, typed, unwrapped }
+import ./player { drawn_night, entries_on, last_reply, play_at_random, playing, typed, unwrapped }
 import ./session { Session }
+
+test "a walk takes a turn for each square" {
+  var game = Game(plain_night())
+  game.perform(:walk(:a1))
+  expect game.square == :a1 and game.now == 5
+  expect game.perform(:walk(:a1)) fails :already_there
+}
+
+test "a walk is entered in the notebook, and ends with a look around" {
+  expect last_reply(["east"]).starts_with("20:10 Proceeded to D4. D4, the Dance Floor.")
+  expect last_reply(["east"]).contains("Stone present: Firmware Update (Kwame's).")
+  expect last_reply(["east"]).contains("Seams: north open, east frozen, west frozen.")
+}
+
+test "sunrise ends a walk halfway, and nothing can be done afterward" {
+  var game = Game(plain_night())
+  game.perform(:wait(58))
+  game.perform(:walk(:a1))
+  expect game.is_over() and game.square == :a4
+  expect game.perform(:walk(:a1)) fails :night_is_over
+}
+
+test "a job that's somewhere else begins with the walk there" {
+  expect last_reply(["pour a4"]).starts_with("20:20 Proceeded to A4. 20:20 Spilled one cup")
+}
+
+test "an order is dropped after its walk only because of something learned on the way" (
+  seed: Int,
+  orders: List<Order>,
+  last: Order,
+) {
+  var game = play_at_random(seed, orders)
+  entries_before = game.entries.size
+  game.perform(last) catch _ {}
+  events = game.entries[entries_before..].map(entry => entry.event)
+  expect events.any(event => event is :found_changed(_, _, _) | :overheard(_))
+    or not events.any(event => event is :thwarted(_))
+}
+
+test "you can catch up with someone who is walking away" {
+  var game = Game(plain_night())
+  expect game.perform(:find(:gus)) fails :already_there
+  game.perform(:wait(7))
+  game.perform(:find(:gus))
+  expect game.square == :e2 and game.whereabouts().company() == [:gus, :juno]
+}
 
 test "a chase is given up after two hours, and no cup is spent" {
   var session = playing(deal(214), ["wait 290"])
@@ -21,7 +68,7 @@ test "a chase is given up after two hours, and no cup is spent" {
   expect unwrapped(session.answer("notes")).contains("Lucian no data")
 }
 
-test "catching up in the last turn counts, and a chase can be taken up again" {
+test "a chase succeeds if I catch up in its last turn, and otherwise can be taken up again" {
   var session = playing(deal(41), ["wait 240"])
   expect session.answer("when talk to Lucian").lines
     == ["That would take 130 minutes, and leave me at D3 at 02:10."]
@@ -91,7 +138,7 @@ test "a chase of anyone, begun at any time, goes as a plain model does" (
 
 // Few chases are long. On night 829, the twelfth turn of one for Lucian ends at sunrise. On night
 // 276, Kwame can't be caught even on his round, and once he has confided I can try to post him.
-test "so does a long one" {
+test "even the longest chases go as a plain model does" {
   (seed, lines): (Int, List<Text>) =
     each((214, []), (829, []), (276, []), (276, ["offer kwame", "fill"]))
   session = playing(deal(seed), lines)
