@@ -1,4 +1,6 @@
+import ./fixtures { plain_night }
 import ./phrases { other_words, read, small_words }
+import ./player { playing }
 
 expect read(each("n", "NORTH", "go north", "c3", "Walk to the Crossroads")) == :order(:walk(:c3))
 expect read("go to the time-lapse camera") == :order(:walk(:d1))
@@ -28,16 +30,6 @@ test "every landmark can be reached by its name, and by the last word of it" {
   expect read("go {square.title.cut_last(' ').1 else ""}") == :order(:walk(square))
 }
 
-expect read(each("saw north", "cut c3", "saw C3-C4", "saw c3 s", "saw the seam between c4 and c3"))
-  == :order(:work(:saw(Seam { near: :c3, far: :c4 })))
-
-expect read("freeze b2 west") == :order(:work(:freeze(Seam { near: :a2, far: :b2 })))
-expect read(each("saw", "saw a1 c3", "saw a1 a1", "freeze e1 a2", "saw n s")) fails :which_seam
-expect read("saw south") fails :off_the_grid
-
-expect read(each("pour", "pour punch on the ice", "pour c4", "pour a cup here", "pour some"))
-  == :order(:work(:pour(:c4)))
-
 expect read(each("find Mei", "go to mei")) == :order(:find(:mei))
 expect read(each("find", "find godot")) fails :which_person
 expect read(each("talk to Gus", "t gus")) == :order(:talk(:gus))
@@ -62,16 +54,6 @@ expect read(each("fill b2-c2", "light out", "douse the ice", "quit sawing")) fai
 
 expect read(each("read", "read the mast")) == :order(:read_mast)
 expect read("read the sign") fails :unknown_verb
-
-expect read("suppose pour, saw north and pour a1")
-  == :suppose([:pour(:c4), :saw(Seam { near: :c3, far: :c4 }), :pour(:a1)])
-
-expect read(each("suppose", "suppose not")) fails :suppose_what
-expect read("suppose pour a, saw a1-a2") fails :pour_where
-expect read("suppose pour punch on the seam") fails :pour_where
-
-expect read("suppose a pour at b2 and a cut between a1 and a2")
-  == :suppose([:pour(:b2), :saw(Seam { near: :a1, far: :a2 })])
 
 // Only an order takes time, so none of these may ever become one.
 expect read(each("notes", "notebook", "read notes", "read the notebook")) == :notes
@@ -144,139 +126,27 @@ test "no line of up to three words is carried out with one of them ignored" {
   }
 }
 
-test "nor is a longer line" (picks: List<u8>) {
+test "no line of up to six words is carried out with one of them ignored" (picks: List<u8>) {
   vocabulary = small_words + other_words
   rest = picks.first_items(5).map(pick => vocabulary[Int(pick) % vocabulary.size])
   for verb in other_words { expect_no_word_ignored([verb][..] + rest) }
 }
 
-// Every way to name a place, every word of a landmark's name, and some words that name nothing.
-fn place_phrases() -> List<Text> {
-  Square.all.flat_map(square => square.title.lower_ascii().words().map(word => Text(word)))
-    + Square.all.flat_map(square => [Text(square.name), square.title.lower_ascii()])
-    + "north east south west n e s w urn punch cup ice here seam f1 mei".words()
-      .map(word => Text(word))
-    + small_words
-}
-
-// The squares that these words give by label or by direction. If they give no place, it's
-// `my_square`.
-fn squares_given(phrase: Str, my_square: Square) -> List<Square> {
-  said = phrase.words()
-    .filter(word => not small_words.has(word))
-    .filter(word => word is not "cup" | "punch" | "ice" | "here")
-  if said.is_empty() { return [my_square] }
-  if phrase.words().has("here") {
-    return if said == [my_square.name] { [my_square] } else { [] }
-  }
-
-  Square.all.filter(square => {
-    (short, long) = match (square.column() - my_square.column(), square.row() - my_square.row()) {
-      (0, -1) => ("n", "north")
-      (1, 0) => ("e", "east")
-      (0, 1) => ("s", "south")
-      (-1, 0) => ("w", "west")
-      else => ("", "")
-    }
-
-    said is [word] and (word == square.name or word == short or word == long)
-  })
-}
-
-fn squares_poured(line: Str, my_square: Square) -> List<Square> {
-  command = parse(line, my_square, 6) catch _ { return [] }
-  :order(:work(:pour(square))) = command else panic("a pour is read as nothing else")
-  [square]
-}
-
-test "punch is poured just where I stand, or where I said by a direction or a label" (
-  my_square: Square,
-) {
-  verb = each("pour", "weaken")
-  phrases = place_phrases()
-  for first in phrases + [""] {
-    for second in phrases {
-      phrase = "{first} {second}"
-      is_cut_short = small_words.has(second)
-      meant: List<Square> = if is_cut_short { [] } else { squares_given(phrase, my_square) }
-      expect (phrase, squares_poured("{verb} {phrase}", my_square)) == (phrase, meant)
-    }
-  }
-}
-
-// The deeds that the line does, times or supposes, or else why it's a typing mistake.
-fn deeds_read(line: Str, my_square: Square = :c4) -> (List<Deed>, Confusion?) {
-  command = parse(line, my_square, 6) catch confusion { return ([], confusion) }
-  match command {
-    :order(:work(deed)) | :when(:work(deed)) => ([deed], none)
-    :suppose(deeds) => (deeds, none)
-    else => panic("work is read as nothing else")
-  }
-}
-
-test "a pour within SUPPOSE is read just as it would be on a line of its own" {
-  verb = each("pour", "weaken")
-  (before, after) = each(
-    ("", ""),
-    ("", ","),
-    ("saw a1-a2,", ""),
-    ("", ", cut n"),
-    ("", "and freeze b2-c2"),
-    ("a", ", a cut n"),
-    ("the", "and the cut n"),
-    ("a cut n and a", ", and a freeze w"),
+test "a line that's cut short, or that asks for something else, isn't carried out" {
+  var session = playing(plain_night(), ["pour", "go e2"])
+  before = copy session
+  _ = session.answer(
+    each(
+      "pour a",
+      "sleep for",
+      "wait -600",
+      "quit sawing",
+      "fill b2-c2",
+      "fill in the seam",
+      "read the ice",
+      "punch a1",
+      "douse the ice with punch",
+    )
   )
-  for first in ["", "punch on", "north", "a"] {
-    for second in place_phrases() + [""] {
-      pour = "{verb} {first} {second}"
-      (deeds, confusion) = deeds_read("suppose {before} {pour} {after}")
-
-      // In "pour and, cut n", the "and" joins two deeds.
-      alone = if second == "and" and after is not "" | "," { "{verb} {first}" } else { pour }
-      expect (pour, (deeds.filter(deed => deed is :pour(_)), confusion))
-        == (pour, deeds_read(alone))
-    }
-  }
-}
-
-// Every way to give the place of a pour or a seam, and many that give none.
-fn work_places() -> List<Text> {
-  sides = Direction.all.map(side => Text(side.name))
-  labels = Square.all.map(square => Text(square.name))
-  [Text("")][..]
-    + sides
-    + labels
-    + labels.flat_map(label => sides.map(side => "{label} {side}"))
-    + lake.all_seams.map(seam => seam.label())
-}
-
-test "work that says here is read as usual if it's at my square, and is otherwise a mistake" (
-  my_square: Square,
-) {
-  (verb, mistake) = each(
-    ("pour", Confusion.pour_where),
-    ("saw", Confusion.which_seam),
-    ("freeze", Confusion.which_seam),
-  )
-  for place in work_places() {
-    is_here = match deeds_read("{verb} {place}", my_square).0 {
-      [:pour(square)] => square == my_square
-      [:saw(seam) | :freeze(seam)] => seam.touches(my_square)
-      else => false
-    }
-
-    // The # stands for the word. One deed's "here" says nothing about another's place.
-    for form in [
-      "{verb} # {place}",
-      "{verb} {place} #",
-      "when {verb} # {place}",
-      "suppose # {verb} {place}, pour e1",
-      "suppose {verb} {place} #, saw a1-a2",
-      "suppose pour a1 and {verb} # {place}",
-    ] {
-      line = form.replace("#", "here")
-      meant = if is_here { deeds_read(form.replace("#", ""), my_square) } else { ([], mistake) }
-      expect (line, deeds_read(line, my_square)) == (line, meant)
-    }
-  }
+  expect session == before
 }

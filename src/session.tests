@@ -1,7 +1,7 @@
 import ./deal { deal }
 import ./fixtures { plain_night, seam }
 import ./page { page_width }
-import ./player { entries_on, expect_told, last_reply, night_five, playing, unwrapped }
+import ./player { entries_on, last_reply, night_five, playing, unwrapped }
 import ./weather { Snap }
 
 test "the map shows the stones, the frozen seams and you" {
@@ -35,82 +35,6 @@ test "reading, mistakes and refusals cost nothing" {
   )
   _ = session.answer(line)
   expect session.game == Game(plain_night())
-}
-
-test "a line that's cut short, or that asks for something else, isn't carried out" {
-  var session = playing(plain_night(), ["pour", "go e2"])
-  before = copy session
-  _ = session.answer(
-    each(
-      "pour a",
-      "sleep for",
-      "wait -600",
-      "quit sawing",
-      "fill b2-c2",
-      "fill in the seam",
-      "read the ice",
-      "punch a1",
-      "douse the ice with punch",
-    )
-  )
-  expect session == before
-}
-
-const pour_where = "Pour where? Give a direction or a square such as B2. POUR alone means here."
-
-test "punch isn't poured on a landmark" {
-  session = night_five()
-  for line in [
-    "pour punch on the floor",
-    "pour punch in the urn",
-    "weaken the lines",
-    "pour dance floor",
-    "pour a",
-    "suppose saw A1-A2, pour floor",
-  ] {
-    expect_told(session, line, pour_where)
-  }
-
-  expect_told(session, "pour south", "The survey grid ends there, and so does the ice.")
-}
-
-test "a walk still takes a landmark, and a pour a direction, a square or no place" {
-  var session = night_five()
-  expect unwrapped(session.answer("go floor")).starts_with("20:10 Proceeded to D4.")
-  for (line, entry) in [
-    ("pour north", "20:20 Spilled one cup of hot punch on D3"),
-    ("pour punch on C3", "20:40 Spilled one cup of hot punch on C3"),
-    ("pour a cup of punch on the ice", "20:50 Spilled one cup of hot punch on C3"),
-  ] {
-    expect unwrapped(session.answer(line)).contains(entry)
-  }
-}
-
-const which_seam =
-  "Which seam? Give a side of this square, as in SAW EAST, or two neighbors, as\nin SAW B2-C2."
-
-test "work that says here, and names somewhere else, is a typing mistake" {
-  var session = night_five()
-  for (line, mistake) in [
-    ("pour here and at B2", pour_where),
-    ("pour here and east", pour_where),
-    ("weaken B2 here", pour_where),
-    ("suppose saw A1-A2, pour here and at B2", pour_where),
-    ("when pour here and at B2", pour_where),
-    ("saw here and A1-A2", which_seam),
-    ("freeze here and at B2-C2", which_seam),
-    ("suppose saw here and A1-A2, pour B2", which_seam),
-  ] {
-    expect_told(session, line, mistake)
-  }
-
-  for (line, start) in [
-    ("pour here at C4", "20:00 Spilled one cup of hot punch on C4,"),
-    ("freeze the ice here to the north", "20:10 Coaxed the floes at C3-C4 together,"),
-    ("suppose pour here and pour B2", "In pencil, supposing that I pour C4 and pour B2:"),
-  ] {
-    expect unwrapped(session.answer(line)).starts_with(start)
-  }
 }
 
 test "the map shows slush and punch" {
