@@ -9,7 +9,7 @@ import ./lake { Seam, Square, all_seams }
 import ./night { Night }
 import ./rounds { Round }
 import ./sailing { Offset, Point }
-import ./weather { Weather }
+import ./weather { Snap, Weather }
 
 pub fn seam(near: Square, far: Square) -> Seam { Seam { near, far } }
 
@@ -44,6 +44,13 @@ pub fn plain_night() -> Night {
     weather: Weather { dusk_wind: :east, veers: [10, 45] },
     hopes: outcome(stones, dusk_ice, :west),
   }
+}
+
+// The plain night, but that a gust opens A1-B1 at 20:20.
+pub fn gusty_night() -> Night {
+  var night = plain_night()
+  night.weather.snaps.push(Snap { at: 2, seam: seam(:a1, :b1), kind: :gust })
+  night
 }
 
 // Stones along one line, in the order of the roster.

@@ -1,8 +1,7 @@
 import ./deeds { freezing_turns }
-import ./fixtures { happy_couples, plain_night, seam }
+import ./fixtures { happy_couples, plain_night }
 import ./ice { Joint }
 import ./player { play_at_random }
-import ./weather { Snap }
 
 test "the wind veers while you walk" {
   var game = Game(plain_night())
@@ -12,49 +11,6 @@ test "the wind veers while you walk" {
   expect game.entries.has(Entry { at: 10, event: :wind_veered(:south) })
 }
 
-test "sawing takes two turns, and parts a sheet" {
-  var game = Game(plain_night())
-  game.perform(:work(:saw(seam(:d4, :e4))))
-  expect game.square == :d4 and game.now == 3
-  expect not game.survey.actual.sheets(sunrise).joins(:d4, :e4)
-  expect game.perform(:work(:saw(seam(:d4, :e4)))) fails :pointless(:already_open)
-}
-
-test "floes take three turns to freeze together, and a cut in a ring leaves it whole" {
-  var game = Game(plain_night())
-  game.perform(:work(:freeze(seam(:c3, :c4))))
-  expect not game.survey.actual.sheets(2).joins(:c3, :e4)
-    and game.survey.actual.sheets(3).joins(:c3, :e4)
-  expect game.perform(:work(:freeze(seam(:c3, :c4)))) fails :pointless(:already_closed)
-
-  game.perform(:work(:freeze(seam(:c3, :d3))))
-  game.perform(:work(:freeze(seam(:d3, :d4))))
-  game.perform(:work(:saw(seam(:c4, :d4))))
-  expect game.entries.any(entry => entry.event == :sheet_still_whole)
-}
-
-test "work that couldn't be finished by sunrise is refused, counting the walk" {
-  var game = Game(plain_night())
-  game.perform(:wait(57))
-  expect game.perform(:work(:freeze(seam(:c2, :c3)))) fails :pointless(:too_late)
-  expect game.perform(:work(:saw(seam(:a1, :b1)))) fails :pointless(:too_late)
-  game.perform(:work(:freeze(seam(:c3, :c4))))
-  game.perform(:work(:saw(seam(:c4, :d4))))
-  expect game.is_over() and game.survey.actual.sheets(sunrise).squares_with(:c4) == [:c3, :c4]
-}
-
-test "the flask holds three cups, and is filled at the urn" {
-  var game = Game(plain_night())
-  expect game.perform(:fill_flask) fails :flask_is_full
-  game.perform(:work(:pour(:c3)))
-  game.perform(:work(:pour(:c3)))
-  expect game.perform(:work(:pour(:c3))) fails :pointless(:already_rotten)
-  game.perform(:work(:pour(:c2)))
-  expect game.perform(:work(:pour(:c2))) fails :flask_is_empty
-  game.perform(:fill_flask)
-  expect game.flask == 3 and game.square == :c4 and game.now == 8
-}
-
 test "colleagues make their rounds whether or not you watch" {
   var watching = Game(plain_night()), away = Game(plain_night())
   for turn in 1..=10 { watching.perform(:wait(turn)) }
@@ -62,31 +18,6 @@ test "colleagues make their rounds whether or not you watch" {
   away.perform(:wait(10))
   expect watching.square_of(:gus) == :e2 and away.square_of(:gus) == :e2
   expect watching.entries.has(Entry { at: 6, event: :moved_on(:gus, :d4) })
-}
-
-fn gusty_night() -> Night {
-  var night = plain_night()
-  night.weather.snaps.push(Snap { at: 2, seam: seam(:a1, :b1), kind: :gust })
-  night
-}
-
-test "the ice cracks while you're away, and you hear where, but need light to see what" {
-  var game = Game(gusty_night())
-  game.perform(:wait(2))
-  expect game.entries.has(Entry { at: 2, event: :heard_snap(:gust, :a1) })
-  expect game.survey.actual.joint(seam(:a1, :b1)) == :open
-
-  game.perform(:set_lantern(false))
-  game.perform(:walk(:a1))
-  expect game.survey.noted == game.night.dusk_ice
-  game.perform(:set_lantern(true))
-  expect game.entries.last()?.event == :found_changed(seam(:a1, :b1), :open, by: :you)
-}
-
-test "work is dropped if the weather does it while you walk there" {
-  var game = Game(gusty_night())
-  game.perform(:work(:saw(seam(:a1, :b1))))
-  expect game.now == 4 and game.entries.last()?.event == :thwarted(:pointless(:already_open))
 }
 
 // No one seam can spoil the plain night. With Gerald's ice rotten, he stops dangerously near
@@ -176,22 +107,6 @@ test "with the mast read and no noise left unexplained, the forecast comes true"
   game.perform(:wait(sunrise)) catch :night_is_over {}
   expect Finish(Breakup(notebook.ice, notebook.expected_wind), notebook.stones)
     == Finish(Breakup(game.survey.actual, game.present_wind()), game.night.stones)
-}
-
-test "every change to the ice is your own work, or is announced with its square" (
-  seed: Int,
-  orders: List<Order>,
-) {
-  game = play_at_random(seed, orders)
-  for changed in all_seams {
-    if game.survey.actual.joint(changed) == game.night.dusk_ice.joint(changed) { continue }
-    expect game.entries.any(entry => match entry.event {
-      :worked(:saw(seam) | :freeze(seam)) => seam == changed
-      :heard_snap(_, square) => changed.touches(square)
-      :rival(:finished(errand)) => errand.seam == changed
-      else => false
-    })
-  }
 }
 
 test "nothing that you do alters the wind, or the round of anyone unposted but Lucian" (

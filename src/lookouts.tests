@@ -1,14 +1,11 @@
 // These play whole lines, on night 5 and then on generated nights.
 import ./cast { Person, colleagues }
-import ./deal { deal }
 import ./events { Entry }
 import ./fixtures { plain_night }
 import ./game { Game }
 import ./lake { all_seams }
 import ./orders { Order }
-import ./player {
-  drawn_night, entries_on, expect_told, night_five, playing, type_in, typed, unwrapped,
-}
+import ./player { drawn_night, entries_on, expect_told, night_five, type_in, typed, unwrapped }
 import ./session { Session }
 
 test "a lookout sets out at once, and is on watch on arriving" {
@@ -199,27 +196,6 @@ test "a lookout calls a seam that has closed" {
   var session = night_five(["offer Gus punch", "wait 170", "post Gus at E3"])
   expect unwrapped(session.answer("wait 250"))
     .contains("01:40 Gus calls: E3-E4 has closed. Survey corrected.")
-}
-
-test "a lookout says nothing of a seam that has cracked and closed again, but settles the doubt" {
-  var session = night_five(["offer Gus punch", "wait 170"])
-  expect session.doubted() == [:d2]
-  expect not (
-    unwrapped(session.answer("post Gus at D2")) + unwrapped(session.answer("wait 80"))
-  ).contains("D2-E2")
-  expect not session.doubted().has(:d2)
-}
-
-test "a lookout doesn't call a seam that my survey has right" {
-  var session =
-    playing(deal(3), ["offer Tully punch", "go C2", "wait 80", "freeze C2-C3", "go C4", "wait 60"])
-
-  expect entries_on(session.answer("post Tully at C3")) == [
-    "23:20 Posted Tully at C3, with a cup of punch against the cold.",
-    "23:30 Tully is on watch at C3.",
-    "23:30 Tully moved on, to C3.",
-    "23:30 Lucian came by.",
-  ]
 }
 
 test "a dismissed lookout neither looks nor catches" {

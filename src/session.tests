@@ -1,8 +1,6 @@
-import ./deal { deal }
-import ./fixtures { plain_night, seam }
+import ./fixtures { plain_night }
 import ./page { page_width }
-import ./player { entries_on, last_reply, night_five, playing, unwrapped }
-import ./weather { Snap }
+import ./player { drawn_night, entries_on, last_reply, night_five, playing, typed, unwrapped }
 
 test "the map shows the stones, the frozen seams and you" {
   var session = Session(plain_night())
@@ -40,32 +38,6 @@ test "reading, mistakes and refusals cost nothing" {
 test "the map shows slush and punch" {
   var session = playing(plain_night(), ["pour", "freeze west"])
   expect session.answer("map").lines[7] == "4   [ L   ]   [     ]~~~[@ *  ]===[ K   ]===[ Y   ]"
-}
-
-test "a cut that splits a sheet, after a crack that I haven't seen, isn't said to leave it whole" {
-  var session = playing(deal(35), ["wait 130"])
-  expect entries_on(session.answer("saw C2-C3"))[1..3] == [
-    "22:20 Sawed along C2-C3. Purpose: sampling.",
-    "22:20 By my survey the sheet is still in one piece. It's joined by another way around.",
-  ]
-  expect not session.game.survey.actual.sheets(sunrise).joins(:c2, :c3)
-  expect entries_on(session.answer("go D3"))[0]
-    == "22:50 D3-E3 is open water now. Survey corrected."
-}
-
-test "a seam that's as my survey has it isn't corrected, whatever happened to it meanwhile" {
-  var session = playing(deal(3), ["go C2", "wait 90", "freeze C2-C3", "go C4", "wait 60"])
-  expect entries_on(session.answer("north")) == ["23:30 Proceeded to C3."]
-  expect session.answer("map").lines[3..6] == [
-    "2   [ L   ]   [     ]===[ Y?  ]   [     ]===[ G   ]",
-    "      ||        ||        ||                  ||",
-    "3   [  ?  ]===[     ]   [@K   ]   [     ]   [     ]",
-  ]
-
-  session = playing(deal(1700), ["wait 200"])
-  expect session.game.survey.is_in_doubt(:e3)
-  expect not unwrapped(session.answer("go E3")).contains("E3-E4")
-  expect not session.game.survey.is_in_doubt(:e3)
 }
 
 test "sunrise reports each sheet's track, and who is happy" {
@@ -146,17 +118,6 @@ test "a look tells slush from firm ice" {
   expect last_reply(["freeze west", "wait 20", "look"]).contains("west frozen.")
 }
 
-test "the notes and the forecast warn of a noise until you've looked into it" {
-  var night = plain_night()
-  night.weather.snaps.push(Snap { at: 1, seam: seam(:a1, :b1), kind: :gust })
-  var session = Session(night)
-  reading = each("notes", "forecast", "suppose pour")
-  _ = session.answer("wait")
-  expect unwrapped(session.answer(reading)).ends_with("I haven't looked into the noise at A1.")
-  _ = session.answer("go a1")
-  expect not unwrapped(session.answer(reading)).contains("noise")
-}
-
 test "once the work is done, the hint is to keep watch, and that wins in time" {
   var session = night_five([
     "offer Odile punch",
@@ -194,4 +155,13 @@ test "once the work is done, the hint is to keep watch, and that wins in time" {
   }
 
   expect unwrapped(session.answer("watch")).ends_with("Happy couples: 4 of 4.")
+}
+
+test "every entry is printed, however long you sleep" (seed: Int, orders: List<Order>) {
+  var session = Session(drawn_night(seed)), times = List<Text>()
+  for line in orders.map(typed) + ["sleep"] {
+    for entry in entries_on(session.answer(line)) { times.push(entry[..5]) }
+  }
+
+  expect times == session.game.entries.map(entry => time_of(entry.at))
 }

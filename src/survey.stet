@@ -69,13 +69,3 @@ pub fn Survey.inspect(edit self, square: Square) -> List<Seam> {
   @doubts[Int(square)] = false
   corrected
 }
-
-test "a change is only a doubt until you look" {
-  seam = Seam { near: :b2, far: :c2 }
-  var survey = Survey(Ice {})
-  survey.disturb(seam, :closed(0))
-  expect survey.doubted() == [:b2] and survey.noted == Ice {}
-  expect survey.inspect(:b3).is_empty() and survey.doubted() == [:b2]
-  expect survey.inspect(:b2) == [seam]
-  expect survey.doubted().is_empty() and survey.noted == survey.actual
-}

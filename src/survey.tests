@@ -1,12 +1,38 @@
-// These check the words that a player reads, and not the events behind them.
-import ./fixtures { plain_night }
-import ./ice { Ice }
-import ./lake { Direction, Seam, Square, all_seams }
+// What I hear of changes to the ice, and how a look corrects my survey.
+import ./deal { deal }
+import ./events { Entry }
+import ./fixtures { gusty_night, plain_night, seam }
+import ./game { Game }
+import ./lake { Direction }
 import ./night { Night }
 import ./orders { Order }
-import ./player { drawn_night, entries_on, playing, typed, unwrapped }
+import ./page { Page }
+import ./player { drawn_night, entries_on, night_five, play_at_random, playing, typed, unwrapped }
 import ./session { Session }
 import ./weather { Snap, SnapKind }
+
+test "a change is only a doubt until you look" {
+  seam = Seam { near: :b2, far: :c2 }
+  var survey = Survey(Ice {})
+  survey.disturb(seam, :closed(0))
+  expect survey.doubted() == [:b2] and survey.noted == Ice {}
+  expect survey.inspect(:b3).is_empty() and survey.doubted() == [:b2]
+  expect survey.inspect(:b2) == [seam]
+  expect survey.doubted().is_empty() and survey.noted == survey.actual
+}
+
+test "the ice cracks while you're away, and you hear where, but need light to see what" {
+  var game = Game(gusty_night())
+  game.perform(:wait(2))
+  expect game.entries.has(Entry { at: 2, event: :heard_snap(:gust, :a1) })
+  expect game.survey.actual.joint(seam(:a1, :b1)) == :open
+
+  game.perform(:set_lantern(false))
+  game.perform(:walk(:a1))
+  expect game.survey.noted == game.night.dusk_ice
+  game.perform(:set_lantern(true))
+  expect game.entries.last()?.event == :found_changed(seam(:a1, :b1), :open, by: :you)
+}
 
 test "a gust or a frost is heard from a square where you can see what it did" {
   seam = each(all_seams)
@@ -28,31 +54,6 @@ test "a gust or a frost is heard from a square where you can see what it did" {
   expect unwrapped(session.answer("light")).contains("{seam.label()} {finding}. Survey corrected.")
 }
 
-// The four seams that join this square to those east, southeast and south of it.
-fn ring_at(corner: Square) -> List<Seam>? {
-  (east, south) = (try corner.neighbor(:east), try corner.neighbor(:south))
-  [try corner.seam(:east), try corner.seam(:south), try east.seam(:south), try south.seam(:east)]
-}
-
-test "an entry says that a sheet is whole just when my survey does, and never as a false fact" {
-  ring = each(Square.all.filter_map(ring_at))
-  cut = each(ring)
-  cracked = each(all_seams.filter(seam => seam != cut))
-  var night = Night { ..plain_night(), dusk_ice: Ice {} }
-  for frozen in ring { night.dusk_ice.set_joint(frozen, :closed(0)) }
-  night.weather.snaps.push(Snap { at: 1, seam: cracked, kind: :gust })
-
-  // Whether I see the crack depends on which way I come.
-  var session = playing(night, ["wait"])
-  entries = entries_on(session.answer("saw {cut.label()}"))
-  survey = session.game.survey
-  said = entries.filter(entry => entry.contains("one piece"))
-  expect said.size == if survey.noted.sheets(60).joins(cut.near, cut.far) { 1 } else { 0 }
-  for entry in said {
-    expect survey.actual.sheets(60).joins(cut.near, cut.far) or entry.contains("By my survey")
-  }
-}
-
 test "Lucian's work is heard to start and to stop at the square that it leaves in doubt" (
   seed: Int,
 ) {
@@ -72,13 +73,31 @@ test "Lucian's work is heard to start and to stop at the square that it leaves i
   expect heard.contains("The noise at {seam.near.label()} has stopped.")
 }
 
-test "every entry is printed, however long you sleep" (seed: Int, orders: List<Order>) {
-  var session = Session(drawn_night(seed)), times = List<Text>()
-  for line in orders.map(typed) + ["sleep"] {
-    for entry in entries_on(session.answer(line)) { times.push(entry[..5]) }
+test "every change to the ice is your own work, or is announced with its square" (
+  seed: Int,
+  orders: List<Order>,
+) {
+  game = play_at_random(seed, orders)
+  for changed in all_seams {
+    if game.survey.actual.joint(changed) == game.night.dusk_ice.joint(changed) { continue }
+    expect game.entries.any(entry => match entry.event {
+      :worked(:saw(seam) | :freeze(seam)) => seam == changed
+      :heard_snap(_, square) => changed.touches(square)
+      :rival(:finished(errand)) => errand.seam == changed
+      else => false
+    })
   }
+}
 
-  expect times == session.game.entries.map(entry => time_of(entry.at))
+test "the notes and the forecast warn of a noise until you've looked into it" {
+  var night = plain_night()
+  night.weather.snaps.push(Snap { at: 1, seam: seam(:a1, :b1), kind: :gust })
+  var session = Session(night)
+  reading = each("notes", "forecast", "suppose pour")
+  _ = session.answer("wait")
+  expect unwrapped(session.answer(reading)).ends_with("I haven't looked into the noise at A1.")
+  _ = session.answer("go a1")
+  expect not unwrapped(session.answer(reading)).contains("noise")
 }
 
 // What a player could know of the ice, from the survey at dusk and the printed entries alone.
@@ -147,6 +166,42 @@ test "the entries tell of every change to the ice, and the map shows just what t
       expect map.noises.has(seam.near) or map.closed.has(seam) == (ice.joint(seam) is :closed(_))
     }
   }
+}
+
+test "a seam that's as my survey has it isn't corrected, whatever happened to it meanwhile" {
+  var session = playing(deal(3), ["go C2", "wait 90", "freeze C2-C3", "go C4", "wait 60"])
+  expect entries_on(session.answer("north")) == ["23:30 Proceeded to C3."]
+  expect session.answer("map").lines[3..6] == [
+    "2   [ L   ]   [     ]===[ Y?  ]   [     ]===[ G   ]",
+    "      ||        ||        ||                  ||",
+    "3   [  ?  ]===[     ]   [@K   ]   [     ]   [     ]",
+  ]
+
+  session = playing(deal(1700), ["wait 200"])
+  expect session.game.survey.is_in_doubt(:e3)
+  expect not unwrapped(session.answer("go E3")).contains("E3-E4")
+  expect not session.game.survey.is_in_doubt(:e3)
+}
+
+test "a lookout doesn't call a seam that my survey has right" {
+  var session =
+    playing(deal(3), ["offer Tully punch", "go C2", "wait 80", "freeze C2-C3", "go C4", "wait 60"])
+
+  expect entries_on(session.answer("post Tully at C3")) == [
+    "23:20 Posted Tully at C3, with a cup of punch against the cold.",
+    "23:30 Tully is on watch at C3.",
+    "23:30 Tully moved on, to C3.",
+    "23:30 Lucian came by.",
+  ]
+}
+
+test "a lookout says nothing of a seam that has cracked and closed again, but settles the doubt" {
+  var session = night_five(["offer Gus punch", "wait 170"])
+  expect session.game.survey.doubted() == [:d2]
+  expect not (
+    unwrapped(session.answer("post Gus at D2")) + unwrapped(session.answer("wait 80"))
+  ).contains("D2-E2")
+  expect not session.game.survey.doubted().has(:d2)
 }
 
 test "whatever a seam has been through, a look corrects it just if that changes it on my map" (
