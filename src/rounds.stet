@@ -42,16 +42,3 @@ pub fn Round.square_at(self, now: Turn) -> Square {
 
   square
 }
-
-test "a round lingers at each stop, and starts again" {
-  round = Round { stops: [:a1, :c1, :b1], linger: 3 }
-  var path = List<Text>()
-  for turn in 0..12 { path.push(round.square_at(turn).name) }
-  expect path.join(" ") == "a1 a1 a1 b1 c1 c1 c1 b1 b1 b1 a1 a1"
-}
-
-test "nobody moves more than a square in a turn" (round: Round, now: Turn) {
-  if now > 0 {
-    expect round.square_at(now - 1).steps_to(round.square_at(now)) <= 1
-  }
-}

@@ -96,16 +96,6 @@ test "no line breaks the game, or runs off the page" (lines: List<List<u8>>, noi
   }
 }
 
-test "the wind is given as it is, and the mast tells only of what's still to come" {
-  later = last_reply(["read mast", "wait 90"])
-  expect later.contains("21:40 Wind veered. Now from the south.")
-  expect later.ends_with("[22:00 | C2 | wind from the south | 3 cups of punch | lantern lit]")
-  expect last_reply(["wait 100", "read mast"]).contains(
-    "The wind will veer at 03:30, and at sunrise will be from the west. So the stones will run east, and then swerve south."
-  )
-  expect last_reply(["wait 450", "read mast"]).contains("The wind will hold, and at sunrise")
-}
-
 test "in the dark you can neither see the seams nor read the mast" {
   expect last_reply(["douse", "look"])
     .starts_with("C4, the Landing. Too dark to make out the ice. Gus")

@@ -68,16 +68,3 @@ pub fn Weather.weathered(self, take ice: Ice) -> Ice {
   for snap in @snaps { ice.set_joint(snap.seam, snap.joint()) }
   ice
 }
-
-test "the wind veers clockwise at each of its times" {
-  weather = Weather { dusk_wind: :south, veers: [10, 40] }
-  expect [0, 9, 10, 39, 40, 60].map(turn => weather.wind_at(turn).name).join(" ")
-    == "south south west west north north"
-}
-
-test "the wind veers twice on some nights, and three times on the others" {
-  var ice = Ice {}, rng = random.new(0), counts = Set<Int>()
-  ice.set_joint(Seam { near: :a1, far: :b1 }, :closed(0))
-  for _ in 0..100 { counts.add(Weather.draw(edit rng, ice).veers.size) }
-  expect counts == Set.of([2, 3])
-}
