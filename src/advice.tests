@@ -4,9 +4,8 @@ import ./commands
 import ./dance { outcome }
 import ./fixtures { all_deeds, happy_couples, plain_night }
 import ./game { Flask, Game }
-import ./lake { all_seams }
 import ./night { Night }
-import ./player { drawn_night, play_at_random, playing, typed }
+import ./player { drawn_night, entries_on, night_five, play_at_random, unwrapped }
 
 fn follow(edit game: Game) -> Advice {
   advice = advise(game.notebook())
@@ -133,4 +132,43 @@ test "hints keep their promises, however late you first ask" (seed: Int, turns_l
   var game = informed_game(seed)
   game.perform(:wait(sunrise - turns_left % 20))
   expect happy_couples_after_hints(game) >= most_happy_couples(game, 0)
+}
+
+test "once the work is done, the hint is to keep watch, and that wins in time" {
+  var session = night_five([
+    "offer Odile punch",
+    "offer Juno punch",
+    "read mast",
+    "freeze C2-C3",
+    "pour C2",
+    "freeze B2-C2",
+    "saw D2-D3",
+    "freeze D1-D2",
+    "saw A1-A2",
+  ])
+
+  expect session.answer("hint").lines
+    == ["As things stand, everyone will be happy. I should keep an ear on the ice.", "Try: watch"]
+  expect entries_on(session.answer("watch"))
+    == ["22:50 Kept watch.", "23:10 The noise at E2 has stopped. A smug cough."]
+
+  for (line, ends_at) in [
+    ("go E2", "23:50"),
+    ("watch", "00:00"),
+    ("watch", "00:40"),
+    ("watch", "01:10"),
+    ("go C2", "01:30"),
+    ("freeze C2-C3", "01:40"),
+    ("go E3", "02:10"),
+    ("saw E2-E3", "02:30"),
+    ("watch", "03:00"),
+    ("watch", "03:30"),
+    ("go C2", "04:00"),
+    ("freeze C2-C3", "04:10"),
+    ("watch", "05:00"),
+  ] {
+    expect unwrapped(session.answer(line)).contains("[{ends_at} |")
+  }
+
+  expect unwrapped(session.answer("watch")).ends_with("Happy couples: 4 of 4.")
 }

@@ -1,6 +1,20 @@
 import ./cast { cast_size }
+import ./fixtures { plain_night }
 import ./page { page_width }
-import ./player { charted }
+import ./player { charted, playing }
+import ./session { Session }
+
+test "the map shows the stones, the frozen seams and you" {
+  var session = Session(plain_night())
+  lines = session.answer("map").lines
+  expect lines[1] == "1   [ O   ]===[ T   ]   [     ]   [     ]   [ G   ]"
+  expect lines[7] == "4   [ L   ]   [     ]   [@    ]===[ K   ]===[ Y   ]"
+}
+
+test "the map shows slush and punch" {
+  var session = playing(plain_night(), ["pour", "freeze west"])
+  expect session.answer("map").lines[7] == "4   [ L   ]   [     ]~~~[@ *  ]===[ K   ]===[ Y   ]"
+}
 
 test "four stones in one square don't push their row out of line" {
   var points = [Point { x: 1, y: 0 }; cast_size], page = Page()

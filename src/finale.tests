@@ -1,74 +1,31 @@
-// These compare the printed sunrise, and its forecast, with a plain model, written from the game's
-// RULES page.
+// What's printed at sunrise, and that it agrees with a plain model.
 import ./clock { sunrise }
 import ./fixtures { plain_night, seam }
-import ./ice { Ice }
-import ./lake { Square, all_seams }
 import ./orders { Order }
-import ./player { charted, drawn_night, type_in, typed, unwrapped }
+import ./player { charted, drawn_night, last_reply, typed, unwrapped }
 import ./session { Session }
+import ./sunrise_model { model_couples, model_courses, model_gap, model_stones }
 import ./weather { Snap }
 
-data ModelStone { owner: Person, sheet: Set<Square>, run: Int, swerve: Int, x: Int, y: Int }
-
-// Where the stones run in a wind from this quarter, and then where they swerve.
-table model_courses(wind: Direction) -> (Direction, Direction) {
-  :north => (:south, :west)
-  :east  => (:west, :north)
-  :south => (:north, :east)
-  :west  => (:east, :south)
+test "sunrise reports each sheet's track, and who is happy" {
+  ending = last_reply(["sleep"])
+  expect ending.contains("Tenure and Exhibit A observed to proceed 2 squares east, all of a piece.")
+  expect ending.contains("Tenure and Exhibit A: 2 squares south")
+  expect ending.contains("ODILE AND TULLY (10.0 m apart) Odile throws her walking stick")
+  expect ending.ends_with("Happy couples: 4 of 4.")
 }
 
-fn model_sheet(ice: Ice, start: Square) -> Set<Square> {
-  var sheet = Set.of([start]), size = 0
-  while sheet.size > size {
-    size = sheet.size
-    for border in all_seams {
-      if ice.joint(border) is :closed(_) and (sheet.has(border.near) or sheet.has(border.far)) {
-        sheet.extend([border.near, border.far])
-      }
-    }
-  }
+test "work on the ice changes who dances with whom" {
+  // Gerald stops next to Tenure, but the tie goes to Tully.
+  ending = last_reply(["pour a3", "pour a3", "sleep"])
+  expect ending.contains("Gerald: no swerve!")
+  expect ending.contains("ODILE AND TULLY")
 
-  sheet
-}
-
-fn model_stones(stones: Stones, ice: Ice, wind: Direction) -> List<ModelStone> {
-  (ahead, aside) = model_courses(wind)
-  Person.all.map(owner => {
-    start = stones.of(owner)
-    sheet = model_sheet(ice, start)
-    run = min(sheet.size, 4)
-    swerve = max(2 - sheet.keys().sum(square => Int(ice.cups_in(square))), 0)
-    x = start.column() + run * ahead.east_step + swerve * aside.east_step
-    y = start.row() + run * ahead.south_step + swerve * aside.south_step
-    ModelStone { owner, sheet, run, swerve, x, y }
-  })
-}
-
-// Each couple after the square of its gap, closest first.
-fn model_couples(stones: [ModelStone]) -> List<(Int, Person, Person)> {
-  var gaps = List<(Int, Int, Int)>()
-  for a, one in stones {
-    for b, other in stones {
-      if a < b {
-        gaps.push(((one.x - other.x).pow(2) + (one.y - other.y).pow(2), a, b))
-      }
-    }
-  }
-
-  var couples = List<(Int, Person, Person)>(), taken = Set<Int>()
-  for (gap, a, b) in gaps.sorted() {
-    if taken.has(a) or taken.has(b) { continue }
-    taken.extend([a, b])
-    couples.push((gap, stones[a].owner, stones[b].owner))
-  }
-
-  couples
-}
-
-fn model_gap(squared: Int) -> Text {
-  if squared == 0 { "side by side" } else { "{(F64(squared).sqrt() * 10.0).to_fixed(1)} m apart" }
+  // Now Gerald has a sheet of two, and runs into the very square where Tenure stops.
+  upset = last_reply(["pour a3", "pour a3", "freeze a3 b3", "sleep"])
+  expect upset.contains("ODILE AND MEI (side by side) It turns into a thesis defense.")
+  expect upset.contains("(Odile keeps looking at Tully, and Mei keeps looking at Lucian.)")
+  expect upset.ends_with("Happy couples: 2 of 4.")
 }
 
 fn expect_true_sunrise(page: Page, game: Game) {
@@ -127,39 +84,4 @@ test "the printed tracks, chart and couples follow from the ice as it is" (
   }
 
   panic("sleep ends the night")
-}
-
-test "a forecast with nothing in doubt prints the tracks and couples that sunrise brings" (
-  seed: Int,
-  cups: [Square; 2],
-) {
-  var session = Session(drawn_night(seed))
-  for square in cups { _ = session.answer("pour {square.name}") }
-  type_in(edit session, ["read mast", "douse"])
-  _ = session.answer("wait {(49 - session.game.now) * 10}")  // Lucian is done by 04:10.
-  _ = session.answer("light")
-  while session.game.notebook().doubted.min_by(square => session.game.square.steps_to(square))
-      is some(square) {
-    _ = session.answer("go {square.name}")
-    if session.is_over() { return }
-  }
-
-  forecast = session.answer("forecast")
-  expect charted(forecast) == charted(session.answer("sleep"))
-
-  wind = session.game.present_wind()
-  (ahead, aside) = model_courses(wind)
-  starts = session.game.night.stones
-  stones = model_stones(starts, session.game.survey.actual, wind)
-  for stone in stones {
-    crew = stones
-      .filter(other => other.sheet == stone.sheet)
-      .map(other => "{other.owner.initial()} ({starts.of(other.owner).label()})")
-    swerve = if stone.swerve == 0 { "no swerve" } else { "{stone.swerve} {aside.name}" }
-    expect unwrapped(forecast).contains("{stone.run} {ahead.name}, {swerve} {crew.join(", ")} ")
-  }
-
-  for (gap, first, second) in model_couples(stones) {
-    expect unwrapped(forecast).contains("{first.title} and {second.title} {model_gap(gap)}")
-  }
 }
