@@ -13,7 +13,9 @@ test "a tie goes to whoever is first on the roster" {
   expect initials(pair_off(in_a_row([1, 4, 0, 2, 7, 7, 8, 8]))) == "OG TJ ML KY"
 }
 
-test "pairs off as if every gap were measured and the list read from the top" (finish: Finish) {
+test "people pair off as if every gap were measured and the list read from the top" (
+  finish: Finish,
+) {
   var measured = List<(Int, Int, Int)>()
   for a, here in finish.points {
     for b, there in finish.points {

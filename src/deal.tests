@@ -6,7 +6,7 @@ test "the reserve seed has a night of its own" {
   expect first_good_night(reserve_seed, draws_per_seed) is not none
 }
 
-test "other seeds find their own nights, long before they run out of draws" {
+test "an ordinary seed finds a night of its own, long before it runs out of draws" {
   seed = each(1, 2, 3, -1, Int.max_value(), Int.min_value())
   expect first_good_night(seed, 1_000) is some(night) and night != deal(reserve_seed)
 }

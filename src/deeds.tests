@@ -56,7 +56,7 @@ test "work is dropped if the weather does it while you walk there" {
   expect game.now == 4 and game.entries.last()?.event == :thwarted(:pointless(:already_open))
 }
 
-test "a cut that splits a sheet, after a crack that I haven't seen, isn't said to leave it whole" {
+test "after a crack that I haven't seen, a cut is said to leave a sheet whole only by my survey" {
   var session = playing(deal(35), ["wait 130"])
   expect entries_on(session.answer("saw C2-C3"))[1..3] == [
     "22:20 Sawed along C2-C3. Purpose: sampling.",

@@ -92,7 +92,7 @@ test "no reply depends on a crack that you never go near" (seed: Int, orders: Li
   twins.expect_alike(["wait"] + orders.filter(stays_south).map(typed))
 }
 
-test "a lookout tells the twins apart only from a post beside the crack" {
+test "a lookout gives away which seam cracked only from a post beside it" {
   post = each(Square.all)
   var twins = cracked_twins(plain_night(), :c1)
   twins.expect_alike(["offer gus", "post gus {post.name}"])
@@ -157,7 +157,7 @@ test "WHEN doesn't tell two nights' weather apart, before any of it shows a diff
   }
 }
 
-test "asking does tell the twins apart" {
+test "talk, punch and the mast do tell apart two nights that differ in hopes and weather" {
   var other = Night { ..plain_night(), hopes: hopes_joining(:odile, :gus) }
   other.weather.veers.push(59)
   var twins = Twins(plain_night(), other)

@@ -7,7 +7,7 @@ test "ice that already pleases everyone needs no work" {
   expect plan == Plan { deeds: [], happy_couples: 4 }
 }
 
-test "finds a plan that takes two cups in one square, and settles for less if it must" {
+test "the planner can put two cups in one square, and settles for less if it must" {
   night = plain_night()
   goal = Goal {
     stones: night.stones,

@@ -11,7 +11,7 @@ import ./player { drawn_night, entries_on, night_five, play_at_random, playing, 
 import ./session { Session }
 import ./weather { Snap, SnapKind }
 
-test "a change is only a doubt until you look" {
+test "a change to the ice is only a doubt in the survey until you look" {
   seam = Seam { near: :b2, far: :c2 }
   var survey = Survey(Ice {})
   survey.disturb(seam, :closed(0))

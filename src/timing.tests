@@ -91,7 +91,7 @@ test "WHEN takes only an order" {
   }
 }
 
-test "an order that sunrise ends or cuts short takes until sunrise" {
+test "WHEN says until sunrise of an order that sunrise ends or cuts short" {
   var session = night_five()
   for (line, reply) in [
     ("when wait", "That would take 10 minutes, and leave me at C4 at 20:10."),
@@ -135,7 +135,7 @@ test "WHEN doesn't say when the wind will veer, until I've read the mast" {
   expect_told(session, "when watch", "That would take 80 minutes, and leave me at C2 at 21:50.")
 }
 
-test "even the mast doesn't tell when the frost will come" {
+test "WHEN doesn't say when the frost will come, even once I've read the mast" {
   // It comes at 01:40, and Lucian sets out at 02:10.
   var session = night_five(["read mast", "wait 290"])
   expect_told(session, "when watch", no_telling)
@@ -143,7 +143,7 @@ test "even the mast doesn't tell when the frost will come" {
   expect_told(session, "when watch", "That would take 30 minutes, and leave me at C2 at 02:10.")
 }
 
-test "a watch is timed if no weather could end it sooner" {
+test "WHEN times a watch if no weather could end it sooner" {
   expect_told(
     night_five(["offer Mei", "post Mei at A1"]),
     "when watch",
@@ -199,7 +199,10 @@ test "WHEN tells what then happens, and the night goes on as if I hadn't asked" 
   }
 }
 
-test "at every turn of a night, a watch that's timed ends just then" (seed: Int, reads_mast: Bool) {
+test "at every turn of a night, a watch that WHEN has timed ends just then" (
+  seed: Int,
+  reads_mast: Bool,
+) {
   var session = Session(drawn_night(seed))
   if reads_mast { _ = session.answer("read mast") }
   while not session.is_over() {
