@@ -2,10 +2,13 @@ import ./cast { colleagues }
 import ./clock { Turn, sunrise }
 import ./commands
 import ./dance { outcome }
+import ./deal { deal }
 import ./fixtures { all_deeds, happy_couples, plain_night }
 import ./game { Flask, Game }
 import ./night { Night }
-import ./player { drawn_night, entries_on, night_five, play_at_random, unwrapped }
+import ./player {
+  drawn_night, entries_on, expect_told, night_five, play_at_random, playing, unwrapped,
+}
 
 fn follow(edit game: Game) -> Advice {
   advice = advise(game.notebook())
@@ -171,4 +174,24 @@ test "once the work is done, the hint is to keep watch, and that wins in time" {
   }
 
   expect unwrapped(session.answer("watch")).ends_with("Happy couples: 4 of 4.")
+}
+
+test "after a delay the hints may give up with hours left, and then suggest the forecast" {
+  var session = playing(deal(32), ["wait 10"])
+  for (thought, line) in [
+    ("I don't know whom Odile hopes for.", "offer Odile punch"),
+    ("I don't know whom Lucian hopes for.", "offer Lucian punch"),
+    ("Everything depends on the wind at sunrise.", "read mast"),
+    ("Something has happened to the ice at A4.", "go A4"),
+    ("I make it 2 happy couples, if I freeze A4-B4, pour A3 and saw B2-C2.", "freeze A4-B4"),
+    ("I make it 2 happy couples, if I pour A3 and saw B2-C2.", "pour A3"),
+    ("I make it 2 happy couples, if I saw B2-C2.", "saw B2-C2"),
+    ("No three pieces of work that I have time for would improve on this.", "forecast"),
+  ] {
+    expect_told(session, "hint", "{thought}\nTry: {line}")
+    _ = session.answer(line)
+  }
+
+  ending = unwrapped(session.answer("sleep"))
+  expect ending.starts_with("23:10 Waited.") and ending.ends_with("Happy couples: 0 of 4.")
 }

@@ -109,6 +109,16 @@ expect read("suppose pour punch on the seam") fails :pour_where
 expect read("suppose a pour at b2 and a cut between a1 and a2")
   == :suppose([:pour(:b2), :saw(Seam { near: :a1, far: :a2 })])
 
+test "a pour within SUPPOSE can be cut short by the comma before the next deed" {
+  expect_told(night_five(), "suppose pour a, cut east", pour_where)
+}
+
+test "within SUPPOSE, and only there, a saw or a freeze may have words about punch after it" {
+  verb = each("saw", "freeze")
+  expect read("suppose {verb} east, a cup of punch") == read("suppose {verb} east")
+  expect read("{verb} east, a cup of punch") fails :which_seam
+}
+
 // The deeds that the line does, times or supposes, or else why it's a typing mistake.
 fn deeds_read(line: Str, my_square: Square = :c4) -> (List<Deed>, Confusion?) {
   command = parse(line, my_square, 6) catch confusion { return ([], confusion) }
@@ -166,6 +176,17 @@ test "work that says here, and names somewhere else, is a typing mistake" {
   ] {
     expect unwrapped(session.answer(line)).starts_with(start)
   }
+}
+
+test "work that says here and points off the grid is asked for its place, as if it were elsewhere" {
+  session = night_five()
+  expect_told(session, "saw here south", which_seam)
+  expect_told(session, "pour here south", pour_where)
+  expect_told(session, "saw south", "The survey grid ends there, and so does the ice.")
+}
+
+test "within SUPPOSE, a here in front of the first verb belongs to that deed" {
+  expect_told(night_five(), "suppose here pour B2", pour_where)
 }
 
 // Every way to give the place of a pour or a seam, and many that give none.

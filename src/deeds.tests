@@ -4,7 +4,7 @@ import ./fixtures { gusty_night, plain_night, seam }
 import ./game { Game }
 import ./lake { all_seams }
 import ./night { Night }
-import ./player { entries_on, playing }
+import ./player { entries_on, expect_told, playing, unwrapped }
 import ./weather { Snap }
 
 test "sawing takes two turns, and parts a sheet" {
@@ -38,6 +38,26 @@ test "the flask holds three cups, and is filled at the urn" {
   expect game.perform(:work(:pour(:c2))) fails :flask_is_empty
   game.perform(:fill_flask)
   expect game.flask == 3 and game.square == :c4 and game.now == 8
+}
+
+test "a square takes two cups at most, and a third cup in its sheet does no more to the swerve" {
+  var session = playing(deal(-3), ["forecast", "read mast", "pour C2", "pour C2"])
+  expect_told(session, "pour C2", "That square is as much punch as ice. More would do nothing.")
+  _ = session.answer("pour C1")
+  expect_told(session, "pour C1", "The flask is empty. I can FILL it at the urn (C4).")
+
+  _ = session.answer("freeze B1-C1")
+  expect unwrapped(session.answer("look"))
+    .contains("Seams: east open, south frozen, west slush until 21:40.")
+  expect session.answer("map").lines[1..4] == [
+    "1   [     ]===[     ]~~~[@ *  ]   [ Y   ]   [     ]",
+    "      ||                  ||                  ||",
+    "2   [ L   ]===[ G   ]===[  ** ]   [ T   ]   [     ]",
+  ]
+
+  forecast = session.answer("forecast").lines
+  expect forecast.has("  4 south, no swerve   G (B2), J (B3), L (A2)")
+  expect forecast.has("  Odile and Lucian    side by side   no: wanted L+Y")
 }
 
 test "work that couldn't be finished by sunrise is refused, counting the walk" {

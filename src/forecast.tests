@@ -2,7 +2,9 @@
 import ./clock { sunrise }
 import ./lake { Square }
 import ./orders { Order }
-import ./player { charted, drawn_night, last_reply, play_at_random, type_in, unwrapped }
+import ./player {
+  charted, drawn_night, expect_told, last_reply, night_five, play_at_random, type_in, unwrapped,
+}
 import ./sailing { Breakup }
 import ./session { Session }
 import ./sunrise_model { model_couples, model_courses, model_gap, model_stones }
@@ -23,6 +25,14 @@ test "the forecast judges only the couples whose hopes you know" {
     last_reply(["offer gus", "offer mei", "read", "suppose pour a3, pour a3, freeze a3-b3"])
   expect supposed.contains("Odile and Mei side by side no: wanted M+L and O+T")
   expect last_reply(["suppose saw c1-c2"]).starts_with("Can't saw C1-C2.")
+}
+
+test "SUPPOSE refuses work that my survey shows to be pointless" {
+  expect_told(
+    night_five(),
+    "suppose saw north",
+    "Can't saw C3-C4. By my survey that seam is open water, which saws badly.",
+  )
 }
 
 test "with the mast read and no noise left unexplained, the forecast comes true" (

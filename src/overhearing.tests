@@ -106,6 +106,32 @@ test "someone whom I've talked to isn't overheard, even once the lookout has gon
     == ["22:30 Kept watch.", "23:00 The noise at D2 has stopped. A smug cough."]
 }
 
+test "someone whom I've posted still knows that I'm there once they're dismissed" {
+  var session = night_five(["douse", "go C3", "watch"])
+  expect entries_on(session.answer("post Gus at C3")) == [
+    "21:30 Posted Gus at C3, with a cup of punch against the cold.",
+    "21:40 Gus is on watch at C3.",
+  ]
+  expect session.answer("look").lines[1] == "Gus is here, on watch."
+  expect entries_on(session.answer("dismiss Gus")) == ["21:40 Waved Gus off watch."]
+  expect session.answer("look").lines[1] == "Gus is here, and knows that I am too."
+}
+
+test "someone whom I overhear on my way to give them punch gets none, and hasn't noticed me" {
+  var session = playing(deal(1), ["douse"])
+  page = session.answer("offer Odile")
+  expect entries_on(page)[0].starts_with("20:20 Odile has not seen me, and is confiding in Tenure.")
+  expect entries_on(page)[1..] == [
+    "20:20 Proceeded to D3.",
+    "20:20 Thought again. I have that secret already. More punch would only bring on singing.",
+  ]
+  expect page.lines.last_items(3) == [
+    "Odile is here, and has not noticed me.",
+    "",
+    "[20:20 | D3 | wind from the east | 3 cups of punch | lantern out]",
+  ]
+}
+
 // Each of these takes a turn at most, and most are aimed at one person.
 type Move = talk | offer | post(Direction) | dismiss | follow | step(Direction) | wait | switch
 

@@ -1,7 +1,7 @@
 // What talk and punch get out of people. overhearing.tests has the third way to learn a hope.
 import ./fixtures { plain_night }
 import ./game { Game }
-import ./player { last_reply }
+import ./player { last_reply, night_five, unwrapped }
 
 test "a secret takes two talks, and privacy" {
   var secrets = Secrets()
@@ -39,4 +39,31 @@ test "a first talk describes the one hoped for, and a confession names them" {
   expect last_reply(["talk to lucian"]).contains("a suitable present for four hundred shrimp")
   expect last_reply(["offer lucian punch"]).contains("it kept saying Mei")
   expect last_reply(["talk kwame", "talk kwame"]).contains("it's mostly you.\" Pencil broke.")
+}
+
+test "Lucian confides only for punch, and anyone who has confided only chats" {
+  var session = night_five()
+  for (line, entry) in [
+    ("talk Lucian", "20:30 Interviewed Lucian, who has no views on the dance,"),
+    ("talk Lucian", "20:40 Lucian does not have hopes, he has projections."),
+    ("offer Lucian", "21:20 Administered one cup of punch to Lucian. Onset was rapid."),
+    ("talk Lucian", `21:30 Lucian: "If you have repeated a word of that,`),
+    ("offer Lucian", "I have that secret already. More punch would only bring on singing."),
+    ("talk Kwame", "22:10 Interviewed Kwame, who has no views on the dance,"),
+    ("talk Kwame", "23:10 Kwame checks that we are alone."),
+    ("talk Kwame", `23:20 Kwame: "From above you can see it:`),
+  ] {
+    expect unwrapped(session.answer(line)).contains(entry)
+  }
+
+  expect session.answer("notes").lines[1..9] == [
+    "  Odile   no data",
+    "  Tully   Lucian, presumably",
+    "  Gus     me, presumably",
+    "  Juno    Kwame, presumably",
+    "  Mei     no data",
+    "  Lucian  Tully",
+    "  Kwame   Juno",
+    "  Me      Gus",
+  ]
 }

@@ -149,6 +149,11 @@ test "WHEN times a watch if no weather could end it sooner" {
     "when watch",
     "That would take 40 minutes, and leave me at C4 at 21:00.",
   )
+  expect_told(
+    night_five(["wait 110", "saw D2-E2"]),
+    "when watch",
+    "That would take 100 minutes, and leave me at D2 at 00:00.",
+  )
   for (wait, reply) in [
     ("wait 110", "That would take 40 minutes, and leave me at C4 at 22:30."),
     ("wait 460", "That would take 80 minutes, and leave me at C4 at 05:00."),
@@ -156,11 +161,6 @@ test "WHEN times a watch if no weather could end it sooner" {
   ] {
     expect_told(night_five([wait]), "when watch", reply)
   }
-}
-
-test "HELP covers WHEN" {
-  var session = night_five()
-  expect unwrapped(session.answer("help")).contains("when talk to Mei When I'd be done")
 }
 
 // What WHEN should have said of this line, going by the page that it gets when it's typed alone.

@@ -6,7 +6,9 @@ import ./fixtures { plain_night }
 import ./game { Game }
 import ./lake { Square }
 import ./orders { Order }
-import ./player { drawn_night, entries_on, last_reply, play_at_random, playing, typed, unwrapped }
+import ./player {
+  drawn_night, entries_on, expect_told, last_reply, play_at_random, playing, typed, unwrapped,
+}
 import ./session { Session }
 
 test "a walk takes a turn for each square" {
@@ -79,6 +81,18 @@ test "a chase succeeds if I catch up in its last turn, and otherwise can be take
   expect entries_on(session.answer("find Lucian")).last_items(2)
     == ["02:10 Proceeded to D3.", "02:10 Gave up following Lucian, for now."]
   expect entries_on(session.answer("find Lucian")).last() == "02:20 Proceeded to D2."
+}
+
+test "a chase whose last turn ends at sunrise has no entry for giving up" {
+  var session = playing(deal(829), ["wait 480"])
+  expect_told(session, "when find Lucian", "That would take until sunrise.")
+  expect entries_on(session.answer("find Lucian")) == [
+    "04:20 B2-B3 is open water now. Survey corrected.",
+    "04:20 A3-B3 is open water now. Survey corrected.",
+    "04:40 A1-A2 is open water now. Survey corrected.",
+    "06:00 Proceeded to E2.",
+  ]
+  expect session.is_over()
 }
 
 // A plain model of a chase, in which I order each step myself, twelve times at most.
