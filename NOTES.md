@@ -19,8 +19,8 @@ None.
 9. No reply gives away ice that I haven't seen, a hope that nobody has let slip, or a mast that I
    haven't read, except by what Lucian chooses to do. A lookout tells me the truth about the seams of
    their post, which counts as seeing them, and nothing about other ice.
-10. Work is never done at a place that I didn't give. Punch lands only on the square where I stand, or on
-    one that I gave by its direction or its label, and work that says "here" never walks me anywhere.
+10. Punch lands only on the square where I stand, or on one that I gave by its direction or its label, and
+    no work that says "here" walks me anywhere.
 11. No order walks me for more than two hours.
 12. Nobody who thinks that they're alone with their stone calls me "you".
 13. Lucian never changes a seam while a lookout is on watch on either side of it.
@@ -29,7 +29,6 @@ None.
 ## Other rules that a player would notice
 
 ### The night
-- A night runs from 20:00 to 06:00, in turns of ten minutes. A wait is rounded up to a whole turn.
 - A seed is any 64-bit signed integer. There's no saving or undoing. The end of input ends the game
   quietly, with exit code 0.
 - No night is dealt in which the ice, with only the weather's changes, would please two couples, or
@@ -45,29 +44,32 @@ None.
   Either is skipped, and makes no noise, if its seam is that way already.
 - Sheets don't collide. Thin ice rides over thin ice, and two stones may finish side by side in one
   square.
-- The closest two stones of all pair off first, then the closest two of the rest, and so on. A tie goes
-  by the roster.
+- A tie between two couples at the dance goes by the roster.
 
 ### Typing
 - A line with a word that doesn't fit its order, or that stops at a word such as "a" or "for", is a
   typing mistake. So is any word after WATCH. Commas and hyphens only separate words, but for the minus
   sign of a number, and a comma that ends a pour within SUPPOSE.
+- POUR and WEAKEN take a direction, a square's label or no place, which means where I stand. Unlike GO,
+  they never take a landmark, so `pour punch on the floor` is a typing mistake.
 - A pour within SUPPOSE ends at the comma or "and" before the next deed, and is read just as on a line
   of its own. So `suppose pour a, cut east` is a typing mistake, and `suppose pour, a cut east` isn't.
-- Work that says "here" and points off the grid gets "Pour where?" or "Which seam?", like any other that
-  isn't at my square. Within SUPPOSE, a "here" belongs to the verb before it, or else to the first deed.
+- Work that says "here" has to be a pour on my square, or be on a seam that touches it. Any other gets "Pour
+  where?" or "Which seam?", even if it points off the grid. The same goes after WHEN, and within SUPPOSE,
+  where a "here" belongs to the verb before it, or else to the first deed.
 
 ### Walking and waiting
-- An order includes the walk to where it's done. If the ice changes on the way and the work has become
-  pointless, the work is dropped, but the walk has still taken its time.
+- If the ice changes on the way to some work and makes it pointless, the work is dropped, but the walk has
+  still taken its time.
 - A chase that's given up has no effect on the person, so a lookout keeps their old post. If sunrise ends
   its last turn, there's no entry for giving up.
-- A wait of more than 30 minutes doesn't list who passed by.
+- A wait is rounded up to a whole turn. One of more than 30 minutes doesn't list who passed by.
+- A watch lasts to the end of the first turn that makes an entry, or until sunrise. Passers-by aren't listed,
+  and don't stop it.
 
 ### Work and the survey
-- Work that couldn't be finished by sunrise is refused. Frozen-together floes need 30 minutes to hold.
-- The flask holds three cups, for the ice or for people, and the urn never runs out. A square takes at
-  most two cups. Punch shortens the swerve of a whole sheet, never splits it, and can't be undone.
+- Work that couldn't be finished by sunrise is refused. So is a freeze that wouldn't hold by then.
+- A square takes at most two cups. Punch never splits a sheet.
 - Work goes by my survey, whatever the real ice is like. The survey decides whether work is pointless, so
   look at a seam that has changed before you undo the change. A cut gets "By my survey the sheet is still
   in one piece" if the survey has its two sides still joined.
@@ -76,11 +78,7 @@ None.
 - With the lantern out I can't work, read the mast or see the seams.
 
 ### Hopes
-- Every hope is returned. So one person's word settles both halves of a couple in the notes, and the
-  forecast infers the last couple.
-- People hint at the first talk, and confide at a later one if nobody else is there. Lucian never
-  confides by talk. Anyone confides for a cup of punch, or is overheard when alone with their own stone
-  if the lantern is out and they don't know that I'm there.
+- One person's word settles both halves of a couple in the notes, and the forecast infers the last couple.
 - Someone whom I talk to, give punch or post knows that I'm there, lit or dark, until a turn ends with us
   in different squares. In the dark their line says so, unless they're on watch. Nobody else knows, even
   if I've found them, dismissed them or doused the lantern in front of them.
@@ -88,10 +86,8 @@ None.
   face, by talk or for punch.
 
 ### Lucian
-- Lucian sets out three times, to saw or freeze whichever seam does the most harm, and is done by 04:10.
-  He never uses punch. He gives up if he's at his seam while a lit lantern is on either side of it, whether
-  mine or that of a lookout on watch. He may act on the true ice, everyone's hopes and the sunrise wind, so
-  where he goes can be a clue.
+- Lucian sets out three times, to saw or freeze, and never uses punch. He may choose his seam by the true
+  ice, everyone's hopes and the sunrise wind.
 
 ### Lookouts
 - POST takes a person and then a square's label, never a direction or a landmark, and works in the dark.
@@ -108,17 +104,18 @@ None.
 - PEOPLE ends with the lookouts and their posts, in roster order, if there are any.
 
 ### WHEN
-- WHEN takes just an order, and touching a stone isn't one. Anything else that I could type gets "When
-  what?", and so does WHEN with only commas or hyphens after it. A typing mistake gets its own reply, even
-  within SUPPOSE or a second WHEN.
+- WHEN takes just an order, and touching a stone isn't one. Any other command gets "When what?", and so does
+  WHEN with only commas or hyphens after it. A typing mistake gets its own reply, even within SUPPOSE or a
+  second WHEN.
 - WHEN gives away only what rule 9 allows. It times work by the notebook, and counts the whole job, even
   if the seam will turn out to have changed. It counts what Lucian will choose to do, in a chase of him or
   in a watch. It says that there's no telling how long a watch would take if a veer that I haven't read of,
   or the frost, could come before the watch's last turn. That goes by the hours above, and each stretch of
   them stops counting once I've noticed its veer or its frost.
-- WHEN says "until sunrise" of any order that sunrise ends, even a chase in which I'm still behind.
+- WHEN says "no time" of an order that takes none, and "until sunrise" of any that sunrise ends, even a
+  chase in which I'm still behind.
 
 ### Hints
 - A hint looks three pieces of work ahead, and suggests only a plan that there's time to finish, counting
-  the walks and any trip to the urn. It says WATCH when there's nothing to do. After a delay, and Lucian's
-  work, hints may give up with hours left.
+  the walks and any trip to the urn. It says WATCH when there's nothing to do. After a delay it may give
+  up with hours left.

@@ -1,7 +1,7 @@
 // What holds of a sitting, whatever is typed.
 import ./fixtures { plain_night }
 import ./page { page_width }
-import ./player { drawn_night, entries_on, typed }
+import ./player { drawn_night, entries_on, night_five, typed }
 
 test "reading, mistakes and refusals cost nothing" {
   var session = Session(plain_night())
@@ -48,4 +48,15 @@ test "every entry is printed, however long you sleep" (seed: Int, orders: List<O
   }
 
   expect times == session.game.entries.map(entry => time_of(entry.at))
+}
+
+const readme: Str = embed "../README.md"
+
+test "the example in README.md runs as shown" {
+  example = (readme.cut_text("```text\n> ").1 else panic("there's an example")).cut_text("```").0
+  var session = night_five()
+  for exchange in example.split_text("\n> ") {
+    (line, some(reply)) = exchange.cut('\n') else panic("each line has a reply")
+    expect session.answer(line).lines.join("\n") == reply.trim_end()
+  }
 }
