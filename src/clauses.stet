@@ -30,10 +30,10 @@ fn Clause.says_here(self) -> Bool { @before.has("here") or @after.has("here") }
 
 // "Here" gives no place by itself. It insists that the place is one that you needn't walk to.
 fn Clause.deed(self, implied: Str, my_square: Square) -> Deed {
-  place = without_words(without_fillers(@after), implied)
+  place = without_words(without_fillers(@after), "{implied} here")
   if not @says_here() { return @work.deed_at(place, my_square) }
 
-  deed = @work.deed_at(without_words(place, "here"), my_square) catch _ { fail @work.bad_place }
+  deed = @work.deed_at(place, my_square) catch _ { fail @work.bad_place }
   if deed.worksite(my_square) != my_square { fail @work.bad_place }
   deed
 }

@@ -45,7 +45,7 @@ const fillers: List<Text> = [
 ]
 
 // A link only leads up to another word, and says nothing by itself.
-fn is_link(word: Text) -> Bool { word == "," or fillers.has(word) }
+fn is_link(word: Text) -> Bool { fillers.has(word) or word == "," }
 
 // A comma counts as a word, since it may end a deed within SUPPOSE.
 fn words_of(line: Str) -> List<Text> {
